@@ -1,0 +1,57 @@
+// What the kernel's counter of process numbers says about the time between two samples.
+//
+// Linux gives each new process or thread the next free number after the last one that it gave out,
+// and starts again from the bottom at pid_max. So if the counter hasn't passed a number, no new
+// process has had that number, however briefly it lived.
+
+// The kernel doesn't let pid_max be higher than this.
+const highest_limit = 1 << 22
+
+// After its first lap, the counter starts again from here.
+const reserved_numbers = 300
+
+pub type Pid = Int where 0 < it < highest_limit
+pub type Limit = Int where 0 < it <= highest_limit
+
+pub data Reading {
+  last: Int,     // the number that was given out last
+  limit: Limit,  // pid_max
+  forks: Size,   // how many processes and threads have been started since the boot
+  tasks: Size,   // how many there are now
+}
+
+// The numbers that the counter passed: the `steps` that follow `after`, in a cycle of `limit`.
+pub data Sweep { after: Pid, steps: Size, limit: Limit } where after < limit and steps < limit
+
+pub fn Sweep.passed(self, pid: Pid) -> Bool {
+  // No number that the counter stepped onto is overlooked, even where it went past the top.
+  claim every step in 1..=@steps {
+    if (@after + step) % @limit == pid { result }
+  }
+
+  end = @after + @steps
+  @after < pid <= end or pid + @limit <= end
+}
+
+// Returns none if any number at all may have been given out between the two readings.
+pub fn sweep(before: Reading, after: Reading) -> Sweep? {
+  claim if result is some(swept) {
+    swept.after == before.last and (swept.after + swept.steps) % after.limit == after.last
+  }
+
+  limit = after.limit
+  if before.limit != limit or after.forks < before.forks { return none }
+  if not (0 < before.last < limit and 0 < after.last < limit) { return none }
+
+  // Each step of the counter either starts a task or skips a number that's in use. A task keeps at
+  // most three in use: its own, its group's and its session's.
+  most_steps = after.forks - before.forks + 3 * before.tasks
+  if most_steps >= limit - reserved_numbers { return none }
+
+  // If it went further than that, forks are failing or someone has set it, and it may have lapped.
+  has_wrapped = after.last < before.last
+  steps = after.last - before.last + if has_wrapped { limit } else { 0 }
+  if steps > most_steps + if has_wrapped { reserved_numbers } else { 0 } { return none }
+
+  Sweep { after: before.last, steps, limit }
+}
