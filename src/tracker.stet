@@ -1,0 +1,116 @@
+// Turns one recording's samples into the entries of a history.
+import ./counter { Pid }
+import ./entries { Birth, BootId, Entry, Exec, Link, Parent, Program }
+import ./reuse { Watch }
+import ./samples { Processes, Sample, find_elder, is_still_there }
+import ./spans { Span }
+
+// With nothing to tell, an entry is still made this often, in milliseconds. That's the most
+// coverage that's lost if the recorder is killed.
+const heartbeat = 5000
+
+// How far readings of the same offset may differ, in milliseconds, from rounding and delays.
+const offset_jitter = 2
+
+pub type Tracker {
+  boot: BootId,
+  latest: Sample,
+  watch: Watch,
+  followed: Map<Pid, Program> = Map(),  // the live processes of the trees, and their programs
+
+  // What the last entry said.
+  entry_began: Int,
+  offset: Span,
+}
+
+// Returns the tracker and the recording's first entry.
+pub fn Tracker.start(boot: BootId, take first: Sample) -> (Tracker, Entry) {
+  var tracker = Tracker {
+    boot,
+    watch: Watch.new(first),
+    entry_began: first.taken.from,
+    offset: first.offset.widened(offset_jitter),
+    latest: first,
+  }
+
+  var entry = tracker.new_entry()
+  entry.in_use = tracker.latest.processes.keys().sorted()
+  tracker.note_programs(edit entry)
+  (tracker, entry)
+}
+
+pub fn Tracker.has_live_processes(self) -> Bool { not @followed.is_empty() }
+
+// Returns the processes that the trees have now. One stays in its tree when its parent ends.
+pub fn Tracker.members(self, processes: Processes) -> Set<Pid> {
+  survivors = @followed.keys().filter(pid => is_still_there(pid, @latest.processes, processes))
+  samples.trees(processes, survivors)
+}
+
+// Returns none if the sample isn't worth an entry. The last sample of a recording always is.
+pub fn Tracker.observe(edit self, take sample: Sample, is_last: Bool = false) -> Entry? {
+  earlier = replace(edit @latest, sample)
+  has_stepped = @update_offset()
+
+  var entry = @new_entry()
+  entry.follows = Link { entry: @entry_began, sample: earlier.taken.from }
+  entry.gone = @followed.keys().filter(pid => {
+    not is_still_there(pid, earlier.processes, @latest.processes)
+  })
+
+  for pid in entry.gone { _ = @followed.swap_remove(pid) }
+  entry.released = @watch.advance(earlier, @latest, entry.gone)
+  @note_programs(edit entry)
+
+  has_news = entry.gone.size + entry.released.size + entry.ran.size + entry.born.size > 0
+  is_due = entry.sampled.from - @entry_began >= heartbeat
+  if not (has_news or has_stepped or is_due or is_last) { return none }
+
+  @entry_began = entry.sampled.from
+  entry
+}
+
+fn Tracker.new_entry(self) -> Entry {
+  Entry { boot: @boot, sampled: @latest.taken, offset: @offset }
+}
+
+// Returns whether the offset had to change. It also does after a reading that was held up, since
+// so wide a range could hide a small step.
+fn Tracker.update_offset(edit self) -> Bool {
+  claim @offset.covers(@latest.offset)
+
+  reading = @latest.offset
+  if @offset.covers(reading) and reading.widened(2 * offset_jitter).covers(@offset) { return false }
+  @offset = reading.widened(offset_jitter)
+  true
+}
+
+// Adds the latest sample's new processes and new programs to the entry.
+fn Tracker.note_programs(edit self, edit entry: Entry) {
+  for pid, program in @latest.programs {
+    if @followed.get(pid) is some(known) {
+      if is_same_program(known, program) { continue }
+      entry.ran.push(Exec { pid, program })
+    } else {
+      entry.born.push(birth(@latest.processes, @watch, pid, program))
+    }
+
+    @followed[pid] = program
+  }
+}
+
+// A process loses its command line as it exits, and that isn't a new program.
+fn is_same_program(known: Program, seen: Program) -> Bool {
+  seen.name == known.name and (seen.command.is_empty() or seen.command == known.command)
+}
+
+fn birth(processes: Processes, watch: Watch, pid: Pid, program: Program) -> Birth {
+  process = processes.get(pid) else panic("a sample only has the programs of its own processes")
+  parent = find_elder(processes, process, process.parent).map(number => {
+    elder = processes.get(number) else panic("find_elder returns one of the processes")
+    Parent { pid: number, started: elder.started, name: elder.name }
+  })
+
+  alone_from = watch.alone_from(pid, process.started)
+  Birth { pid, started: process.started, alone_from, parent, program }
+}
