@@ -1,0 +1,158 @@
+// Takes samples from Linux's /proc and clocks.
+import io
+import system
+import unix
+import ./counter { Limit, Pid, Reading }
+import ./entries { BootId, Program, tick }
+import ./samples { Process, Processes, Sample }
+import ./spans { Millis, Span }
+
+const nanos_per_milli = 1_000_000
+
+pub type Unusable = garbled(Text) | hides_processes | foreign
+
+pub Unusable is Shown {
+  fn text(self) -> LogLine {
+    match self {
+      :garbled(path) => "{path} isn't in the form that Linux gives it"
+      :hides_processes => "/proc hides other users' processes, so their numbers can't be ruled out"
+      :foreign => "/proc belongs to another PID namespace"
+    }
+  }
+}
+
+// Also checks that /proc can be relied on to show who has each number.
+pub fn identify_boot() -> BootId {
+  (own_number, _) = io.read("/proc/self/stat").cut(' ')
+  if own_number.to_int() != unix.Process.pid() { fail Unusable.foreign }
+
+  init = read_process(1) catch io.Error { reason: :denied, .. } { none }
+  init_started = init?.started else fail Unusable.hides_processes
+  BootId { id: io.read_text("/proc/sys/kernel/random/boot_id").trim(), init_started }
+}
+
+// `choose` picks the processes whose programs are wanted.
+pub fn take_sample(choose: fn(Processes) -> Set<Pid>) -> Sample {
+  // Both ends are moved out by a millisecond, so that rounding can't put a reading outside them.
+  began = uptime() - 1
+  offset = read_offset()
+
+  // Forks are counted outside both readings of the last number, so that none between is left out.
+  forks_before = read_forks()
+  counter_before = read_counter(forks_before)
+  processes = read_processes()
+  counter_after = Reading { ..read_counter(forks_before), forks: read_forks() }
+
+  var programs = Map<Pid, Program>()
+  for pid in choose(processes) {
+    process = processes.get(pid) else panic("`choose` picks among the processes")
+    programs[pid] = Program { name: process.name, command: read_command(pid, process) }
+  }
+
+  taken = Span { from: began, to: uptime() + 1 }
+  Sample { taken, offset, counter_before, counter_after, processes, programs }
+}
+
+// This clock counts the time that the machine is asleep, as a process's start time does.
+fn uptime() -> Int { unix.Process.read_clock(:since_boot) / nanos_per_milli }
+
+// The two clocks can't be read at one instant, so this keeps the tightest of a few tries.
+fn read_offset() -> Span {
+  tries = List.filled_by(3, _ => {
+    before = unix.Process.read_clock(:since_boot)
+    wall = unix.Process.read_clock(:wall)
+    after = unix.Process.read_clock(:since_boot)
+    Span {
+      from: (wall - after).floor_div(nanos_per_milli),
+      to: (wall - before).floor_div(nanos_per_milli) + 1,
+    }
+  })
+
+  tries.min_by(span => span.to - span.from) else panic("there are three")
+}
+
+fn read_forks() -> Size {
+  parse_forks(io.read("/proc/stat")) else fail Unusable.garbled("/proc/stat")
+}
+
+fn read_counter(forks: Size) -> Reading {
+  (tasks, last) = parse_load(io.read("/proc/loadavg")) else fail Unusable.garbled("/proc/loadavg")
+  limit = parse_limit(io.read("/proc/sys/kernel/pid_max"))
+    else fail Unusable.garbled("/proc/sys/kernel/pid_max")
+  Reading { last, limit, forks, tasks }
+}
+
+fn read_processes() -> Processes {
+  var processes = Processes()
+  for name in io.list_names("/proc") {
+    number = name.to_int() else continue
+    pid = Pid.of(number) else continue
+    if read_process(pid) is some(process) { processes[pid] = process }
+  }
+
+  processes
+}
+
+// Returns none if the process has ended. One that can't be read mustn't pass for ended.
+fn read_process(pid: Pid) -> Process? {
+  path: Path = "/proc/{pid}/stat"
+  stat = try read_if_present(path)
+  parse_stat(stat) else fail Unusable.garbled("{path}")
+}
+
+// Returns nothing if the process has ended or changed its name since it was read, as the command
+// line could then be another program's.
+fn read_command(pid: Pid, process: Process) -> List<Text> {
+  arguments = read_if_present("/proc/{pid}/cmdline") else return []
+  now = read_process(pid) else return []
+  if now.started != process.started or now.name != process.name { return [] }
+  parse_command(arguments)
+}
+
+// A process that ends between the open and the read gives an error with no name of its own, and
+// its file is missing at the next try.
+fn read_if_present(path: Path) -> List<u8>? {
+  var tries = 0
+  loop {
+    tries += 1
+    return io.read(path) catch e {
+      if e.reason is :missing { return none }
+      if tries < 3 { continue }
+      fail e
+    }
+  }
+}
+
+// The name is in parentheses, and may itself have any bytes in it.
+fn parse_stat(stat: [u8]) -> Process? {
+  (_, some(from_name)) = stat.cut('(') else return none
+  (name, some(rest)) = from_name.cut_last(')') else return none
+  fields = rest.words().list()
+  ticks = try (try fields.get(19)).to_int()
+  Process {
+    started: try Millis.of(try ticks.checked_mul(tick)),
+    parent: try (try fields.get(1)).to_int(),
+    session: try (try fields.get(3)).to_int(),
+    name: system.decode_file_name(name),
+  }
+}
+
+// A process that rewrites its title may pad it with NULs.
+fn parse_command(cmdline: [u8]) -> List<Text> {
+  last = cmdline.find_last_where(byte => byte != 0) else return []
+  cmdline[..last + 1].split(0).map(argument => system.decode_file_name(argument))
+}
+
+fn parse_forks(stat: [u8]) -> Size? {
+  (_, some(rest)) = stat.cut_bytes("\nprocesses ") else return none
+  Size.of(try rest.cut('\n').0.to_int())
+}
+
+// Returns the number of tasks and the last process number, from the end of /proc/loadavg.
+fn parse_load(load: [u8]) -> (Size, Int)? {
+  [_, _, _, running_and_all, last] = load.words().list() else return none
+  (_, some(tasks)) = running_and_all.cut('/') else return none
+  (try Size.of(try tasks.to_int()), try last.to_int())
+}
+
+fn parse_limit(text: [u8]) -> Limit? { Limit.of(try text.trim().to_int()) }
