@@ -23,8 +23,9 @@ pub Unusable is Shown {
 
 // Also checks that /proc can be relied on to show who has each number.
 pub fn identify_boot() -> BootId {
-  (own_number, _) = io.read("/proc/self/stat").cut(' ')
-  if own_number.to_int() != unix.Process.pid() { fail Unusable.foreign }
+  // This line has our number in each namespace, from /proc's down to our own.
+  numbers = find_line(io.read("/proc/self/status"), "NSpid:")
+  if numbers is some(line) and line.words().count() > 1 { fail Unusable.foreign }
 
   init = read_process(1) catch io.Error { reason: :denied, .. } { none }
   init_started = init?.started else fail Unusable.hides_processes
@@ -143,10 +144,16 @@ fn parse_command(cmdline: [u8]) -> List<Text> {
   cmdline[..last + 1].split(0).map(argument => system.decode_file_name(argument))
 }
 
-fn parse_forks(stat: [u8]) -> Size? {
-  (_, some(rest)) = stat.cut_bytes("\nprocesses ") else return none
-  Size.of(try rest.cut('\n').0.to_int())
+// Returns the rest of the first line that starts with the label.
+fn find_line(text: [u8], label: Str) -> List<u8>? {
+  for line in text.split('\n') {
+    if line.strip_prefix(label) is some(rest) { return copy rest }
+  }
+
+  none
 }
+
+fn parse_forks(stat: [u8]) -> Size? { Size.of(try (try find_line(stat, "processes ")).to_int()) }
 
 // Returns the number of tasks and the last process number, from the end of /proc/loadavg.
 fn parse_load(load: [u8]) -> (Size, Int)? {

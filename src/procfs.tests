@@ -8,7 +8,7 @@ fn stat_line(pid: Pid, name: Str, parent: Int, ticks: Int) -> Text {
 fn machine() -> FakeDisk {
   var disk = FakeDisk.new()
   for (path, text) in [
-    ("self/stat", stat_line(4242, "recorder", 1, 900)),
+    ("self/status", "Name:\trecorder\nNSpid:\t4242\n"),
     ("1/stat", stat_line(1, "init", 0, 2)),
     ("70/stat", stat_line(70, "sleep", 1, 300)),
     ("70/cmdline", "sleep\05\0"),
@@ -54,7 +54,7 @@ test "a /proc that hides processes is refused" {
 }
 
 test "another namespace's /proc is refused" {
-  Fs.files["/proc/self/stat"] = stat_line(9, "recorder", 1, 900).bytes
+  Fs.files["/proc/self/status"] = "NSpid:\t9000\t4242\n".bytes
   expect identify_boot() fails Unusable.foreign
 }
 

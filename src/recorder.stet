@@ -1,0 +1,41 @@
+// The loop that samples process trees and saves what it finds.
+import sockets
+import ./counter { Pid }
+import ./history_file { Writer }
+import ./procfs
+import ./samples
+import ./tracker { Tracker }
+
+// How long to go on after the last process has ended. A line about its end has a timestamp that
+// reaches past it, and gets no identity unless that time was covered too.
+const linger = 2s
+
+pub data NoSuchProcess { pid: Pid }
+
+pub NoSuchProcess is Shown {
+  fn text(self) -> LogLine { "there's no process {@pid}" }
+}
+
+// Returns once every process in the trees has ended, or at a signal.
+pub fn record(path: Path, roots: [Pid], interval: Duration, stop: sockets.SignalQueue) {
+  boot = procfs.identify_boot()
+  var history = Writer.open(path)
+  first = procfs.take_sample(processes => samples.trees(processes, roots))
+  for pid in roots {
+    if not first.programs.has(pid) { fail NoSuchProcess { pid } }
+  }
+
+  var (tracker, first_entry) = Tracker.start(boot, first)
+  history.add(first_entry)
+
+  var stop_at: MonotonicTime? = none, is_last = false
+  while not is_last {
+    is_signaled = stop.next(wait: interval) is not none
+    is_last = is_signaled or (stop_at is some(time) and Clock.monotonic() >= time)
+    sample = procfs.take_sample(processes => tracker.members(processes))
+    if tracker.observe(sample, is_last) is some(entry) { history.add(entry) }
+    if stop_at is none and not tracker.has_live_processes() { stop_at = Clock.monotonic() + linger }
+  }
+
+  history.sync()
+}
