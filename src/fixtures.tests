@@ -1,6 +1,6 @@
-// Samples for tests, written in short.
+// Samples and entries for tests, written in short.
 import ./counter { Pid, Reading }
-import ./entries { Program }
+import ./entries { Birth, BootId, Entry, Link, Program }
 import ./samples { Process, Sample }
 import ./spans { Millis, Span }
 
@@ -17,5 +17,31 @@ pub fn sample(at: Int, last: Int, rows: [(Pid, Millis, Int, Str)], laps: Size = 
       (pid, Process { started, parent, session: 0, name })
     }),
     programs: Map.of(rows, ((pid, _, _, name)) => (pid, Program { name, command: [name] })),
+  }
+}
+
+// An entry of boot "b1" with nothing to tell, whose sample takes 2 ms. It follows the entry at
+// `after`, and the sample before it was 100 ms earlier.
+pub fn entry(
+  at: Millis,
+  after: Millis? = none,
+  offset: Int = 1_000_000,
+  boot: Str = "b1",
+) -> Entry {
+  Entry {
+    boot: BootId { id: boot, init_started: 0 },
+    sampled: Span { from: at, to: at + 2 },
+    offset: Span { from: offset, to: offset },
+    follows: after.map(earlier => Link { entry: earlier, sample: at - 100 }),
+  }
+}
+
+pub fn birth(pid: Pid, started: Millis, name: Str, alone_from: Millis? = none) -> Birth {
+  Birth {
+    pid,
+    started,
+    alone_from: alone_from else started + 10,
+    parent: none,
+    program: Program { name },
   }
 }

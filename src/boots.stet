@@ -1,0 +1,166 @@
+// The lifetimes and clock settings of one boot, rebuilt from its entries. All times are uptimes.
+import ./counter { Pid }
+import ./entries { Birth, BootId, Entry, Parent, Program }
+import ./spans { Span, end_of_time }
+
+// `seen` runs from the first sample that showed the program to the last, and is empty if there was
+// just one. The change to the next program came somewhere between two of these.
+pub data Sighting { program: Program, seen: Span }
+
+// The process ended somewhere between `last_seen` and `gone_by`, which is none if no sample says
+// that it has. Throughout `alone`, no other process had its number.
+pub data Lifetime {
+  pid: Pid,
+  started: Int,
+  last_seen: Int,
+  gone_by: Int? = none,
+  alone: Span,
+  parent: Parent? = none,
+  programs: List<Sighting> = [],
+}
+
+// When the process may have had its number.
+pub fn Lifetime.possible(self) -> Span { Span { from: @started, to: @gone_by else end_of_time } }
+
+// The uptimes at which the wall clock may have had one setting. A step is only known to have come
+// between two samples, so each era overlaps the next.
+pub data Era { uptime: Span, offset: Span }
+
+pub type Boot {
+  pub readonly id: BootId,
+  pub readonly lifetimes: Map<Pid, List<Lifetime>> = Map(),  // each number's, oldest first
+  pub readonly eras: List<Era>,
+  pub readonly watched: Span,  // from the beginning of the first entry's sample to the last one's
+
+  // These are about each number's newest lifetime. The first two run on with every entry, so their
+  // ends are only filled in when they stop.
+  live: Set<Pid> = Set(),
+  alone: Set<Pid> = Set(),
+  unended: Set<Pid> = Set(),
+}
+
+pub fn Boot.new(first: Entry) -> Boot {
+  claim result.id == first.boot
+
+  uptime = Span { from: min(first.boot.init_started, first.sampled.from), to: end_of_time }
+  var boot = Boot {
+    id: first.boot,
+    eras: [Era { uptime, offset: first.offset }],
+    watched: Span { from: first.sampled.from, to: first.sampled.from },
+  }
+
+  boot.apply(first, first.sampled.from)
+  boot
+}
+
+// Uptime only goes forward, so an earlier entry is from another run of the machine, even if it has
+// the same id, as after a snapshot is restored.
+pub fn Boot.goes_on_with(self, entry: Entry) -> Bool {
+  entry.boot == @id and entry.sampled.from > @watched.to
+}
+
+// Returns whether no entry is missing between this boot's last one and `entry`.
+pub fn Boot.leads_to(self, entry: Entry) -> Bool {
+  entry.follows is some(link) and @watched.to == link.entry <= link.sample < entry.sampled.from
+}
+
+pub fn Boot.add(edit self, entry: Entry) {
+  proved require entry.boot == @id
+  claim @id == old @id
+
+  if @leads_to(entry) and entry.follows is some(link) {
+    @apply(entry, link.sample)
+  } else {
+    @end_recording()
+    @apply(entry, @watched.to)
+  }
+}
+
+// Nothing is known of the live processes after the last entry.
+pub fn Boot.end_recording(edit self) {
+  for pid in @live { newest(edit @lifetimes, pid).see_until(@watched.to) }
+  for pid in @alone { newest(edit @lifetimes, pid).alone.to = @watched.to }
+  @live.clear()
+  @alone.clear()
+}
+
+// `previous` is when the last sample before this entry's began. If entries were lost, this one may
+// speak of processes that aren't live here, and that's passed over.
+fn Boot.apply(edit self, entry: Entry, previous: Int) {
+  @watched.to = entry.sampled.from
+  if edit @eras.last() is some(era) and era.offset != entry.offset {
+    era.uptime.to = entry.sampled.to
+    @eras.push(Era { uptime: Span { from: previous, to: end_of_time }, offset: entry.offset })
+  }
+
+  if entry.in_use is some(numbers) {
+    in_use = Set.of(numbers)
+    for pid in @unended.keys() {
+      if not in_use.has(pid) { @end(pid, entry.sampled.to) }
+    }
+  }
+
+  for pid in entry.gone {
+    if not @live.swap_remove(pid) { continue }
+    newest(edit @lifetimes, pid).see_until(previous)
+    @end(pid, entry.sampled.to)
+  }
+
+  for pid in entry.released {
+    if @alone.swap_remove(pid) { newest(edit @lifetimes, pid).alone.to = previous }
+  }
+
+  for exec in entry.ran {
+    if not @live.has(exec.pid) { continue }
+    edit lifetime = newest(edit @lifetimes, exec.pid)
+    lifetime.see_until(previous)
+    lifetime.add_program(exec.program, entry.sampled)
+  }
+
+  for birth in entry.born { @add_birth(birth, entry.sampled) }
+}
+
+fn Boot.end(edit self, pid: Pid, by: Int) {
+  newest(edit @lifetimes, pid).gone_by = by
+  _ = @unended.swap_remove(pid)
+}
+
+// A process that an earlier recording saw has the same start, and so has had its number all along.
+fn Boot.add_birth(edit self, birth: Birth, sampled: Span) {
+  edit holders = @lifetimes.get_or_insert(birth.pid, [])
+  is_known = holders.last() is some(last) and last.started == birth.started and last.gone_by is none
+  if not is_known {
+    if edit holders.last() is some(last) {
+      last.gone_by = min(last.possible().to, birth.alone_from - 1)
+    }
+
+    holders.push(Lifetime {
+      pid: birth.pid,
+      started: birth.started,
+      last_seen: sampled.from,
+      alone: Span { from: birth.alone_from, to: sampled.from },
+      parent: birth.parent,
+    })
+  }
+
+  newest(edit @lifetimes, birth.pid).add_program(birth.program, sampled)
+  @live.add(birth.pid)
+  @alone.add(birth.pid)
+  @unended.add(birth.pid)
+}
+
+fn newest(edit lifetimes: Map<Pid, List<Lifetime>>, pid: Pid) -> edit Lifetime {
+  edit holders = lifetimes.get(pid) else panic("only a recorded number is looked up")
+  holders[holders.size - 1]
+}
+
+fn Lifetime.see_until(edit self, time: Int) {
+  @last_seen = time
+  if edit @programs.last() is some(current) { current.seen.to = time }
+}
+
+fn Lifetime.add_program(edit self, program: Program, sampled: Span) {
+  @programs.push(Sighting { program, seen: Span { from: sampled.to, to: sampled.from } })
+}
+
+pub fn Boot.holders(self, pid: Pid) -> [Lifetime] { @lifetimes.get(pid) else [] }

@@ -1,0 +1,73 @@
+import ./entries { Exec }
+import ./fixtures { birth, entry }
+
+fn boot_of(all: [Entry]) -> Boot {
+  var boot = Boot.new(all[0])
+  for next in all[1..] {
+    if next.boot == boot.id { boot.add(next) }
+  }
+
+  boot.end_recording()
+  boot
+}
+
+fn first() -> Entry { Entry { ..entry(1000), born: [birth(7, 50, "sh")] } }
+
+// When each holder of number 7 started, was last seen and was gone by, and when it was alone.
+fn edges(boot: Boot) -> List<(Int, Int, Int?, (Int, Int))> {
+  boot.holders(7)
+    .map(one => (one.started, one.last_seen, one.gone_by, (one.alone.from, one.alone.to)))
+}
+
+test "a lifetime ends between two samples, and its number is its own until it's released" {
+  boot = boot_of([
+    first(),
+    Entry { ..entry(2000, after: 1000), gone: [7] },
+    Entry { ..entry(3000, after: 2000), released: [7] },
+    entry(4000, after: 3000),
+  ])
+
+  expect edges(boot) == [(50, 1900, 2002, (60, 2900))]
+}
+
+test "a change of program comes between two samples" {
+  ran = [Exec { pid: 7, program: Program { name: "cat" } }]
+  boot = boot_of([first(), Entry { ..entry(2000, after: 1000), ran }, entry(3000, after: 2000)])
+  expect boot.holders(7)[0].programs.map(one => (one.program.name, one.seen.from, one.seen.to))
+    == [("sh", 1002, 1900), ("cat", 2002, 3000)]
+}
+
+test "a lifetime has no known end if the recording stopped first" {
+  expect edges(boot_of([first(), entry(2000, after: 1000)])) == [(50, 2000, none, (60, 2000))]
+}
+
+test "a later recording carries a lifetime on, if it sees the same start" {
+  again = Entry { ..entry(9000), in_use: [7], born: [birth(7, 50, "sh")] }
+  expect edges(boot_of([first(), again])) == [(50, 9000, none, (60, 9000))]
+}
+
+test "a later recording ends a lifetime whose number is free or has a new holder" {
+  expect edges(boot_of([first(), Entry { ..entry(9000), in_use: [1] }]))
+    == [(50, 1000, 9002, (60, 1000))]
+  expect edges(boot_of([
+    first(),
+    Entry { ..entry(9000), in_use: [7], born: [birth(7, 5000, "sh")] },
+  ])) == [(50, 1000, 5009, (60, 1000)), (5000, 9000, none, (5010, 9000))]
+}
+
+test "a recording of other trees says nothing about a number that's still in use" {
+  expect edges(boot_of([first(), Entry { ..entry(9000), in_use: [7] }]))
+    == [(50, 1000, none, (60, 1000))]
+}
+
+test "after a lost entry, later ones don't vouch for a lifetime" {
+  boot =
+    boot_of([first(), entry(3000, after: 2000), Entry { ..entry(4000, after: 3000), gone: [7] }])
+  expect edges(boot) == [(50, 1000, none, (60, 1000))]
+}
+
+test "around a step, the clock may have had either setting" {
+  boot = boot_of([first(), entry(2000, after: 1000), entry(3000, after: 2000, offset: 5)])
+  expect boot.eras.map(era => (era.uptime.from, era.uptime.to, era.offset.from))
+    == [(0, 3002, 1_000_000), (2900, end_of_time, 5)]
+}
