@@ -1,6 +1,7 @@
 // Samples and entries for tests, written in short.
 import ./counter { Pid, Reading }
 import ./entries { Birth, BootId, Entry, Link, Program }
+import ./history { Builder, History }
 import ./samples { Process, Sample }
 import ./spans { Millis, Span }
 
@@ -44,4 +45,10 @@ pub fn birth(pid: Pid, started: Millis, name: Str, alone_from: Millis? = none) -
     parent: none,
     program: Program { name },
   }
+}
+
+pub fn history_of(all: [Entry]) -> History {
+  var builder = Builder.new()
+  for one in all { builder.add_line(one.to_line()) }
+  builder.finish()
 }
