@@ -164,3 +164,22 @@ fn Lifetime.add_program(edit self, program: Program, sampled: Span) {
 }
 
 pub fn Boot.holders(self, pid: Pid) -> [Lifetime] { @lifetimes.get(pid) else [] }
+
+// Returns at most `limit`, nearest first. The last is the first one that wasn't itself recorded.
+pub fn Boot.ancestors(self, lifetime: Lifetime, limit: Int = Int.max_value()) -> List<Parent> {
+  var found = List<Parent>(), visited = Set<(Pid, Int)>(), next = copy lifetime.parent
+  while found.size < limit and next is some(parent) {
+    if visited.has((parent.pid, parent.started)) { break }
+    visited.add((parent.pid, parent.started))
+    found.push(parent)
+    next = @holders(parent.pid).first_where(one => one.started == parent.started)?.parent
+  }
+
+  found
+}
+
+// What the wall clock most likely showed. This is only for people to read.
+pub fn Boot.wall_time(self, uptime: Int) -> Int {
+  era = @eras.first_where(one => uptime < one.uptime.to) else panic("the last era has no end")
+  uptime + (era.offset.from + era.offset.to) / 2
+}

@@ -1,6 +1,10 @@
 // Keeps a history on disk. Entries are only ever added to its end.
 import io
 import ./entries { Entry, header }
+import ./history { Builder, History }
+import ./lines
+
+const first_line: Text = "{header}\n"
 
 pub type Refusal = not_a_history(Text) | being_recorded(Text)
 
@@ -21,7 +25,6 @@ pub unique type Writer { file: io.Appender, synced_at: MonotonicTime? = none }
 
 // Creates the file if it's missing. Only its owner may read it, as command lines can hold secrets.
 pub fn Writer.open(path: Path) -> Writer {
-  first_line = "{header}\n"
   if not io.exists(path) {
     io.save_new_private(path, first_line) catch io.Error { reason: :exists, .. } {}
   }
@@ -61,4 +64,17 @@ pub fn Writer.add(edit self, entry: Entry) {
 pub fn Writer.sync(edit self) {
   @file.sync()
   @synced_at = Clock.monotonic()
+}
+
+// This takes no lock, so it can run beside a recorder. A last line with no line break is one that's
+// being written, or that a crash cut short.
+pub fn load(path: Path) -> History {
+  var builder = Builder.new(), is_first = true
+  lines.for_each(io.reader(path), line => {
+    if is_first and line != first_line.bytes { fail Refusal.not_a_history("{path}") }
+    is_first = false
+    if line.strip_suffix("\n") is some(whole) { builder.add_line(whole) }
+  })
+
+  builder.finish()
 }

@@ -126,3 +126,45 @@ test "the recorder says when it can't start or can't save" with scenarios {
     expect recording.stderr().contains("history")
   })
 }
+
+fn listed_identities(arguments: Str) -> List<Text> {
+  listed = run_command("list history {arguments}")
+  expect listed.exit_code == 0 and listed.stderr == ""
+  listed.stdout.lines()
+    .filter_map(line => line.strip_prefix("aaaaaaaa/").map(rest => copy rest.cut('/').0))
+}
+
+test "a history can be listed while it's being recorded" with scenarios {
+  with_machine(() => {
+    recording = start_recorder()
+    spawn(401, 400, "worker")
+    wait(1s)
+    expect listed_identities("") == ["400", "401"]
+    expect listed_identities("401 77") == ["401"]
+    expect run_command("list history 401").stdout.contains("under    super[400] < init[1]\n")
+    stop(recording)
+  })
+}
+
+test "a damaged history is listed as far as it can be, with exit code 1" with scenarios {
+  with_machine(() => {
+    stop(start_recorder())
+    whole = read_file("history") else panic("there's no history")
+    write_file("history", whole + "cut short")
+    expect listed_identities("") == ["400"]
+
+    write_file("history", whole + "damaged\n")
+    listed = run_command("list history")
+    expect listed.exit_code == 1 and listed.stdout.contains("aaaaaaaa/400/")
+    expect listed.stderr
+      == "who-had-that-number: the history is damaged, first at line 4, so some answers are lost\n"
+  })
+}
+
+test "only a history can be listed" with scenarios {
+  with_machine(() => {
+    expect run_command("list history") == refusal(`"history": no such file or folder`)
+    write_file("history", "a line\n")
+    expect run_command("list history") == refusal(`"history" isn't a history of processes`)
+  })
+}

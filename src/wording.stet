@@ -1,0 +1,91 @@
+// How lifetimes are written for people to read.
+import time
+import ./boots { Boot, Lifetime }
+import ./counter { Pid }
+import ./entries { Parent, Program }
+import ./history { History }
+
+const plain_name = ascii_set_where(c => c is 'a'..='z' | 'A'..='Z' | '0'..='9' | '_' | '.' | '-')
+
+// `system.decode_file_name` turns a byte that isn't UTF-8 into this code point plus the byte.
+const escaped_bytes = 0x10fe00
+
+// A process chooses its own name and command line. So that neither can pass for something else, or
+// break the line that it's on, this escapes quotes and whatever isn't printable.
+fn quoted(text: Str) -> Text {
+  var out = "\""
+  for char in text.chars {
+    if char is '"' | '\\' {
+      out.add("\\{char}")
+    } else if Int(char) - escaped_bytes is 0..=255 {
+      out.add("\\x{(Int(char) - escaped_bytes).hex(2)}")
+    } else if char.is_unsafe_to_print() or char is '\t' | '\n' | '\r' {
+      out.add("\\u{Int(char).hex(4)}")
+    } else {
+      out.push_char(char)
+    }
+  }
+
+  out + "\""
+}
+
+fn name(text: Str) -> Text {
+  if not text.is_empty() and text.bytes.all(byte => plain_name.has(byte)) {
+    text
+  } else {
+    quoted(text)
+  }
+}
+
+// The name, and then the command line, if there's one.
+fn program(running: Program) -> Text {
+  if running.command.is_empty() { return name(running.name) }
+  "{name(running.name)} {quoted(running.command.join(" "))}"
+}
+
+// Names one lifetime, by the start of its boot's id, its number, and the uptime at its start.
+fn identity(boot: Boot, lifetime: Lifetime) -> Text {
+  "{name(boot.id.id.first_bytes(8))}/{lifetime.pid}/{lifetime.started}"
+}
+
+fn moment(boot: Boot, uptime: Int) -> Text {
+  time.format_ms(Moment.from_ms(boot.wall_time(uptime)))
+}
+
+fn ancestry(parents: [Parent]) -> Text {
+  parents.map(parent => "{name(parent.name)}[{parent.pid}]").join(" < ")
+}
+
+// Passes on the lifetimes of each boot, oldest first: all of them if `pids` is empty.
+pub fn listing<E>(recorded: History, pids: [Pid], add: fn([u8]) fails E) {
+  for boot in recorded.boots {
+    (first, last) = (moment(boot, boot.watched.from), moment(boot, boot.watched.to))
+    add("boot {name(boot.id.id)}, first sampled {first}, last sampled {last}\n")
+
+    var places = List<(Int, Pid, Int)>()
+    for pid, holders in boot.lifetimes {
+      if not (pids.is_empty() or pids.has(pid)) { continue }
+      for at, lifetime in holders { places.push((lifetime.started, pid, at)) }
+    }
+
+    for (_, pid, at) in places.sorted() { add(details(boot, boot.holders(pid)[at])) }
+  }
+}
+
+fn details(boot: Boot, lifetime: Lifetime) -> Text {
+  var out = "{identity(boot, lifetime)}\n  started  {moment(boot, lifetime.started)}\n"
+  parents = boot.ancestors(lifetime)
+  if not parents.is_empty() { out.add("  under    {ancestry(parents)}\n") }
+
+  for sighting in lifetime.programs {
+    (first, last) = (sighting.seen.from, max(sighting.seen.from, sighting.seen.to))
+    out.add("  ran      {program(sighting.program)}, ")
+    out.add("seen from {moment(boot, first)} to {moment(boot, last)}\n")
+  }
+
+  last_seen = moment(boot, lifetime.last_seen)
+  out + match lifetime.gone_by {
+    some(gone) => "  ended    between {last_seen} and {moment(boot, gone)}\n"
+    none => "  no end recorded, last seen {last_seen}\n"
+  }
+}
