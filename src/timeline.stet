@@ -1,0 +1,93 @@
+// Finds every boot and uptime at which the wall clock may have shown a given time.
+import ./boots { Boot, Era }
+import ./spans { Span, end_of_time }
+
+// An era of the boot that has this place in the history.
+pub data Stretch { boot: Size, uptime: Span, offset: Span }
+
+// Some uptimes of one boot, at which a line may have been written.
+pub data Window { boot: Size, uptime: Span }
+
+pub data Timeline {
+  stretches: List<Stretch>,
+
+  // The wall times of what came before a boot's first sample or after its last. Nobody read the
+  // clock then, and there may have been whole boots that weren't recorded.
+  unwatched: List<Span>,
+}
+
+pub fn Timeline.of(boots: [Boot]) -> Timeline {
+  var stretches = List<Stretch>(), unwatched = List<Span>()
+  if boots.first() is some(first) {
+    unwatched.push(Span { from: -end_of_time, to: latest_start(first) })
+  }
+
+  for at, boot in boots {
+    earliest = boot.eras[0]
+    unwatched.push(Span {
+      from: earliest.uptime.from + earliest.offset.from,
+      to: boot.watched.from + earliest.offset.to,
+    })
+
+    // A boot was over when the next began. But if the clock went back in between, that doesn't say
+    // how long it went on after its last sample.
+    offset = last_era(boot).offset
+    last_seen = boot.watched.to + offset.from
+    next = boots[at + 1..].first_where(later => latest_start(later) >= last_seen)
+    over_by = next.map(later => latest_start(later)) else end_of_time
+    unwatched.push(Span { from: last_seen, to: over_by })
+
+    for era in boot.eras {
+      uptime = Span { from: era.uptime.from, to: min(era.uptime.to, over_by - offset.from) }
+      stretches.push(Stretch { boot: at, uptime, offset: era.offset })
+    }
+  }
+
+  Timeline { stretches, unwatched }
+}
+
+fn last_era(boot: Boot) -> Era { boot.eras[boot.eras.size - 1] }
+
+// The wall time at which a boot began, going by its last setting, as clocks are often wrong at
+// first.
+fn latest_start(boot: Boot) -> Int { boot.eras[0].uptime.from + last_era(boot).offset.to }
+
+pub fn Stretch.window(self, stamp: Span) -> Window {
+  // No instant at which the clock may have shown the stamp is left out.
+  claim result.boot == @boot
+  claim every uptime: Int, offset: Int {
+    if @shows(stamp, uptime, offset) { result.uptime.has(uptime) }
+  }
+
+  uptimes = Span { from: stamp.from - @offset.to, to: stamp.to - @offset.from }
+  Window { boot: @boot, uptime: uptimes.common(@uptime) }
+}
+
+// Whether this stretch has that uptime and offset, and the clock then showed a time in the stamp.
+pub spec fn Stretch.shows(self, stamp: Span, uptime: Int, offset: Int) -> Bool {
+  @uptime.from <= uptime <= @uptime.to
+    and @offset.from <= offset <= @offset.to
+    and stamp.from <= uptime + offset <= stamp.to
+}
+
+// `stamps` are the wall times that a line's timestamp may stand for.
+pub fn Timeline.windows(self, stamps: [Span]) -> List<Window> {
+  claim every window in result { not window.uptime.is_empty() }
+  claim every stamp in stamps, stretch in @stretches {
+    stretch.window(stamp).uptime.is_empty() or result.has(stretch.window(stamp))
+  }
+
+  var found = List<Window>()
+  for stamp in stamps {
+    for stretch in @stretches {
+      window = stretch.window(stamp)
+      if not window.uptime.is_empty() { found.push(window) }
+    }
+  }
+
+  found
+}
+
+pub fn Timeline.is_watched(self, stamps: [Span]) -> Bool {
+  stamps.all(stamp => not @unwatched.any(span => span.overlaps(stamp)))
+}

@@ -1,0 +1,71 @@
+import ./entries { Entry }
+import ./fixtures { entry, history_of }
+
+// The boots and uptimes at which the clock may have shown this time, and whether it was watched.
+fn place(all: [Entry], time: Int) -> (List<(Int, Int)>, Bool) {
+  timeline = Timeline.of(history_of(all).boots)
+  stamps = [Span { from: time, to: time }]
+  (
+    timeline.windows(stamps).map(one => (Int(one.boot), one.uptime.from)),
+    timeline.is_watched(stamps),
+  )
+}
+
+// A recording from 1 s to 9 s after the boot.
+fn recording(boot: Str, offset: Int) -> List<Entry> {
+  [entry(1000, offset: offset, boot: boot), entry(9000, after: 1000, offset: offset, boot: boot)]
+}
+
+fn stepped_to(offset: Int) -> List<Entry> {
+  [
+    entry(1000, offset: 100_000),
+    entry(5000, after: 1000, offset: offset),
+    entry(9000, after: 5000, offset: offset),
+  ]
+}
+
+test "only the time between a boot's first and last samples is watched" {
+  all = recording("b1", 100_000)
+  expect place(all, 50_000) == ([], false)
+  expect place(all, 100_500) == ([(0, 500)], false)
+  expect place(all, 105_000) == ([(0, 5000)], true)
+  expect place(all, 120_000) == ([(0, 20_000)], false)
+}
+
+test "a time comes twice if the clock steps back over it" {
+  expect place(stepped_to(98_000), 102_000) == ([(0, 2000)], true)
+  expect place(stepped_to(98_000), 104_000) == ([(0, 4000), (0, 6000)], true)
+  expect place(stepped_to(98_000), 106_000) == ([(0, 8000)], true)
+}
+
+test "a time never comes if the clock steps over it" {
+  expect place(stepped_to(102_000), 106_000) == ([], true)
+  expect place(stepped_to(102_000), 108_000) == ([(0, 6000)], true)
+}
+
+test "a boot is over when the next one begins" {
+  all = recording("b1", 100_000) + recording("b2", 200_000)
+  expect place(all, 105_000) == ([(0, 5000)], true)
+  expect place(all, 150_000) == ([(0, 50_000)], false)
+  expect place(all, 205_000) == ([(1, 5000)], true)
+}
+
+test "if the clock goes back at a reboot, the old boot may have run on until a later one" {
+  all = recording("b1", 100_000) + recording("b2", 103_000) + recording("b3", 200_000)
+  expect place(all, 105_000) == ([(0, 5000), (1, 2000)], true)
+  expect place(all, 111_000) == ([(0, 11_000), (1, 8000)], false)
+  expect place(all, 205_000) == ([(2, 5000)], true)
+}
+
+test "a boot that starts in 1970 and is then corrected doesn't blur the one before" {
+  corrected = [
+    entry(1000, offset: 0, boot: "b2"),
+    entry(2000, after: 1000, offset: 200_000, boot: "b2"),
+    entry(9000, after: 2000, offset: 200_000, boot: "b2"),
+  ]
+
+  all = recording("b1", 100_000) + corrected
+  expect place(all, 105_000) == ([(0, 5000)], true)
+  expect place(all, 205_000) == ([(1, 5000)], true)
+  expect place(all, 1500) == ([(1, 1500)], false)  // An unrecorded boot may have shown that too.
+}
