@@ -17,10 +17,9 @@ pub data Timeline {
 }
 
 pub fn Timeline.of(boots: [Boot]) -> Timeline {
-  var stretches = List<Stretch>(), unwatched = List<Span>()
-  if boots.first() is some(first) {
-    unwatched.push(Span { from: -end_of_time, to: latest_start(first) })
-  }
+  beginning = boots.first().map(first => latest_start(first)) else end_of_time
+  var unwatched: List<Span> = [Span { from: -end_of_time, to: beginning }]
+  var stretches = List<Stretch>()
 
   for at, boot in boots {
     earliest = boot.eras[0]
@@ -73,8 +72,10 @@ pub spec fn Stretch.shows(self, stamp: Span, uptime: Int, offset: Int) -> Bool {
 // `stamps` are the wall times that a line's timestamp may stand for.
 pub fn Timeline.windows(self, stamps: [Span]) -> List<Window> {
   claim every window in result { not window.uptime.is_empty() }
-  claim every stamp in stamps, stretch in @stretches {
-    stretch.window(stamp).uptime.is_empty() or result.has(stretch.window(stamp))
+  claim every stamp in stamps, stretch in @stretches, uptime: Int, offset: Int {
+    if stretch.shows(stamp, uptime, offset) {
+      any window in result { window.boot == stretch.boot and window.uptime.has(uptime) }
+    }
   }
 
   var found = List<Window>()

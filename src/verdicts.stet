@@ -1,0 +1,104 @@
+// Decides who had a number at the time of a line.
+import ./boots { Boot }
+import ./counter { Pid }
+import ./spans { Span }
+import ./timeline { Timeline, Window }
+
+// One of a number's lifetimes: its boot's place in the history, and its place among the holders.
+pub data Candidate { boot: Size, holder: Size }
+
+// `has_gap` says that a process that wasn't recorded may have had the number too.
+pub data Verdict { candidates: List<Candidate>, has_gap: Bool }
+
+pub fn Verdict.identity(self) -> Candidate? {
+  if @candidates.size == 1 and not @has_gap { @candidates[0] } else { none }
+}
+
+// `stamps` are the wall times that the line's timestamp may stand for.
+pub fn judge(boots: [Boot], timeline: Timeline, pid: Pid, stamps: [Span]) -> Verdict {
+  require timeline.stretches.all(stretch => stretch.boot < boots.size)
+
+  // An identity is only given if, whenever the clock may have shown the stamp, it was being
+  // watched, it was in that lifetime's boot, and no other process can have had the number.
+  claim if result.identity() is some(only) {
+    every stamp in stamps, stretch in timeline.stretches, uptime: Int, offset: Int {
+      if stretch.shows(stamp, uptime, offset) {
+        stretch.boot == only.boot and boots[only.boot].holders(pid)[only.holder].alone.has(uptime)
+      }
+    }
+  }
+
+  claim if result.identity() is not none {
+    every stamp in stamps, span in timeline.unwatched, time: Int {
+      not (stamp.has(time) and span.has(time))
+    }
+  }
+
+  // Every lifetime that may have had the number at such a time is a candidate.
+  claim every stamp in stamps, stretch in timeline.stretches, uptime: Int, offset: Int {
+    every holder, lifetime in boots[stretch.boot].holders(pid) {
+      if stretch.shows(stamp, uptime, offset) and lifetime.possible().has(uptime) {
+        result.candidates.has(Candidate { boot: stretch.boot, holder })
+      }
+    }
+  }
+
+  judge_windows(boots, pid, timeline.windows(stamps), timeline.is_watched(stamps))
+}
+
+fn judge_windows(boots: [Boot], pid: Pid, windows: [Window], is_watched: Bool) -> Verdict {
+  require windows.all(window => window.boot < boots.size)
+
+  // There's an identity exactly when one lifetime fits and nothing could hide another.
+  claim every one: Candidate {
+    (result.identity() == one)
+      == (is_watched
+        and fits(boots, pid, windows, one)
+        and every other: Candidate {
+          if fits(boots, pid, windows, other) { other == one }
+        }
+        and every window in windows { is_alone_in(boots, pid, window, one) })
+  }
+
+  claim every one: Candidate { result.candidates.has(one) == fits(boots, pid, windows, one) }
+
+  candidates = candidates_in(boots, pid, windows)
+  is_covered = windows.all(window => candidates.any(one => {
+    one.boot == window.boot and boots[one.boot].holders(pid)[one.holder].alone.covers(window.uptime)
+  }))
+
+  Verdict { candidates, has_gap: not (is_watched and is_covered) }
+}
+
+fn candidates_in(boots: [Boot], pid: Pid, windows: [Window]) -> List<Candidate> {
+  claim every one: Candidate { result.has(one) == fits(boots, pid, windows, one) }
+  claim every i in 0..result.size, j in 0..i { result[i] != result[j] }
+
+  var found = List<Candidate>()
+  for window in windows {
+    for holder, lifetime in boots[window.boot].holders(pid) {
+      if lifetime.possible().overlaps(window.uptime) {
+        found.push_unique(Candidate { boot: window.boot, holder })
+      }
+    }
+  }
+
+  found
+}
+
+spec fn is_recorded(boots: [Boot], pid: Pid, one: Candidate) -> Bool {
+  one.boot < boots.size and one.holder < boots[one.boot].holders(pid).size
+}
+
+spec fn fits(boots: [Boot], pid: Pid, windows: [Window], one: Candidate) -> Bool {
+  is_recorded(boots, pid, one) and any window in windows {
+    window.boot == one.boot
+      and boots[one.boot].holders(pid)[one.holder].possible().overlaps(window.uptime)
+  }
+}
+
+spec fn is_alone_in(boots: [Boot], pid: Pid, window: Window, one: Candidate) -> Bool {
+  is_recorded(boots, pid, one)
+    and window.boot == one.boot
+    and boots[one.boot].holders(pid)[one.holder].alone.covers(window.uptime)
+}

@@ -1,0 +1,70 @@
+import ./entries { Entry }
+import ./fixtures { birth, entry, history_of }
+
+// The programs that may have had number 7 between two wall times, with "?" for a gap.
+fn who(all: [Entry], from: Int, to: Int) -> Text {
+  recorded = history_of(all).boots
+  verdict = judge(recorded, Timeline.of(recorded), 7, [Span { from, to }])
+  names = verdict.candidates.map(
+    one => copy recorded[one.boot].holders(7)[one.holder].programs[0].program.name
+  )
+  answer = names.join(" ") + if verdict.has_gap { "?" } else { "" }
+  expect (verdict.identity() is not none) == (names.size == 1 and not answer.ends_with("?"))
+  answer
+}
+
+// Number 7 is free, then "old" has it from 2.5 s to about 4 s, and "new" from 6.5 s. The counter
+// shows that nobody had it from 1 s until "old" did, or after it until 4.9 s.
+fn reused(later_offset: Int = 1_000_000) -> List<Entry> {
+  [
+    entry(1000),
+    Entry { ..entry(3000, after: 1000), born: [birth(7, 2500, "old", alone_from: 1002)] },
+    Entry { ..entry(4000, after: 3000), gone: [7] },
+    Entry { ..entry(5000, after: 4000, offset: later_offset), released: [7] },
+    Entry { ..entry(7000, after: 5000, offset: later_offset), born: [birth(7, 6500, "new")] },
+    entry(9000, after: 7000, offset: later_offset),
+  ]
+}
+
+test "a time inside a lifetime names it" {
+  expect who(reused(), 1_003_000, 1_003_000) == "old"
+  expect who(reused(), 1_007_000, 1_007_999) == "new"
+}
+
+test "a time that reaches past a lifetime names it only as far as the number was unused" {
+  expect who(reused(), 1_002_000, 1_002_999) == "old"
+  expect who(reused(), 1_004_000, 1_004_900) == "old"
+  expect who(reused(), 1_004_000, 1_004_901) == "old?"
+  expect who(reused(), 1_006_510, 1_006_999) == "new"
+  expect who(reused(), 1_006_509, 1_006_999) == "new?"
+}
+
+test "a time outside every lifetime names nobody" {
+  expect who(reused(), 1_004_003, 1_006_499) == "?"
+  expect who(reused(), 0, 0) == "?"
+  expect who([], 0, 0) == "?"
+}
+
+test "a coarse time lists every lifetime in it" {
+  expect who(reused(), 1_004_002, 1_006_500) == "old new?"
+}
+
+test "a time that came twice lists the holder at each" {
+  expect who(reused(later_offset: 996_000), 1_003_500, 1_003_500) == "old new"
+}
+
+test "a time that came twice isn't settled by a holder at just one" {
+  expect who(reused(later_offset: 998_000), 1_003_500, 1_003_500) == "old?"
+}
+
+test "a time after the recording isn't settled by its last holder" {
+  expect who(reused(), 1_008_500, 1_009_499) == "new?"
+  expect who(reused(), 4_000_000_000_000, 4_000_000_000_000) == "new?"
+}
+
+test "a time in two boots isn't settled, even if both have the same process" {
+  other = reused().map(one => Entry { ..one, boot: entry(0, boot: "b2").boot })
+  expect who(reused() + other, 1_003_000, 1_003_000) == "old old"
+  expect who(reused() + [entry(1000, boot: "b2"), entry(9000, boot: "b2")], 1_003_000, 1_003_000)
+    == "old?"
+}
