@@ -1,5 +1,6 @@
 import ./entries { Entry }
 import ./fixtures { birth, entry, history_of }
+import ./machine
 
 // The programs that may have had number 7 between two wall times, with "?" for a gap.
 fn who(all: [Entry], from: Int, to: Int) -> Text {
@@ -67,4 +68,64 @@ test "a time in two boots isn't settled, even if both have the same process" {
   expect who(reused() + other, 1_003_000, 1_003_000) == "old old"
   expect who(reused() + [entry(1000, boot: "b2"), entry(9000, boot: "b2")], 1_003_000, 1_003_000)
     == "old?"
+}
+
+data Tally { identified: Int = 0, ambiguous: Int = 0 }
+
+// Judges every line that the simulated machine wrote, and compares that with who really wrote it.
+fn check_against_truth(seed: u32, precision: Int) -> Tally {
+  truth = machine.run(seed, 150)
+  recorded = history_of(truth.saved.map(one => one.entry)).boots
+  timeline = Timeline.of(recorded)
+  var tally = Tally {}
+  for line in truth.lines {
+    from = line.wall / precision * precision
+    verdict = judge(recorded, timeline, line.pid, [Span { from, to: from + precision - 1 }])
+    writer = recorded_writer(recorded, line)
+    is_right = (verdict.identity() is none or verdict.identity() == writer)
+      and (writer is none or (writer is some(one) and verdict.candidates.has(one)))
+    expect is_right or not truth.has_trace_of(line)
+
+    if verdict.identity() is not none { tally.identified += 1 }
+    if verdict.candidates.size > 1 { tally.ambiguous += 1 }
+  }
+
+  tally
+}
+
+fn recorded_writer(recorded: [Boot], line: machine.Line) -> Candidate? {
+  boot = try recorded.find_where(one => one.id.id == "{line.boot}")
+  holder = try recorded[boot].holders(line.pid).find_where(one => one.started == line.started)
+  Candidate { boot, holder }
+}
+
+test "no line is given to another process, and its writer is a candidate if it was recorded" (
+  seed: u32,
+) {
+  for precision in [1, 100, 1000] { _ = check_against_truth(seed, precision) }
+}
+
+// So that the test above can't pass just because nothing is ever identified.
+test "the simulated machine's lines get identities, and some have several candidates" {
+  tallies = List.filled_by(30, seed => check_against_truth(u32(seed), 100))
+  expect tallies.sum(one => one.identified) > 300 and tallies.sum(one => one.ambiguous) > 30
+}
+
+test "with a steady clock, a line is identified if its writer was seen before and after" (
+  seed: u32,
+) {
+  truth = machine.run(seed, 150, has_steady_clock: true)
+  recorded = history_of(truth.saved.map(one => one.entry)).boots
+  timeline = Timeline.of(recorded)
+  for line in truth.lines {
+    writer = recorded_writer(recorded, line) else continue
+    lifetime = recorded[0].holders(line.pid)[writer.holder]
+
+    // Allow 6 ms for the reading of the clock, and a tick for each start that the kernel rounds
+    // down: this lifetime's, and that of the number's next holder.
+    if line.uptime < max(lifetime.started + 10, recorded[0].watched.from) + 6 { continue }
+    if line.uptime > lifetime.last_seen - 10 - 6 { continue }
+    stamp = Span { from: line.wall, to: line.wall }
+    expect judge(recorded, timeline, line.pid, [stamp]).identity() == writer
+  }
 }
