@@ -1,0 +1,197 @@
+// Finds the timestamp in a line of a log.
+import time
+import ./spans { Span }
+
+// `named` is an abbreviation such as CET, which can mean different things in different places.
+pub type Zone = unstated | seconds_east(Int) | named(Text)
+
+// `time` is in milliseconds since midnight, and has all that the timestamp's last digit leaves
+// open.
+pub data Dated { year: Int?, month: Int, day: Int, time: Span, zone: Zone = :unstated }
+
+pub type Stamp = dated(Dated) | since_1970(Span)
+
+const months: [Str; 12] = [
+  "Jan", "Feb", "Mar", "Apr", "May", "Jun", "Jul", "Aug", "Sep", "Oct", "Nov", "Dec",
+]
+
+const weekdays: [Str; 7] = ["Mon ", "Tue ", "Wed ", "Thu ", "Fri ", "Sat ", "Sun "]
+
+// Without a list, a zone couldn't be told from a word such as INFO.
+const zone_names: Set<Text> = Set.of(
+  """
+    ACDT ACST ADT AEDT AEST AKDT AKST AST AWST BST CAT CDT CEST CET CST EAT EDT EEST EET EST HDT HKT
+    HST IDT IST JST KST MDT MEST MET MSK MST NDT NST NZDT NZST PDT PKT PST SAST SGT SST WAT WEST WET
+    WIB WIT WITA
+    """.words()
+    .map(word => copy word)
+)
+
+// Returns the first one, which is taken to say when the line was written.
+pub fn find(line: [u8]) -> Stamp? {
+  for at, byte in line {
+    if not is_word_byte(byte) or (at > 0 and is_word_byte(line[at - 1])) { continue }
+    start = Cursor { line, at }
+    found = if byte.is_digit() {
+      year_first(start) else day_first(start) else seconds_since_1970(start)
+    } else {
+      month_first(start)
+    }
+
+    if found is not none { return found }
+  }
+
+  none
+}
+
+fn is_word_byte(byte: u8) -> Bool { byte.is_digit() or byte.is_letter() }
+
+// 2027-01-07T12:00:00.123+01:00, 2027/01/07 12:00
+fn year_first(take cursor: Cursor) -> Stamp? {
+  year = try cursor.number(4, 4)
+  _ = try cursor.one_of("-/")
+  month = try cursor.number(2, 2)
+  _ = try cursor.one_of("-/")
+  day = try cursor.number(2, 2)
+  _ = try cursor.one_of("T ")
+  clock = try cursor.time_of_day()
+  :dated(Dated { year, month, day, time: clock, zone: cursor.zone() })
+}
+
+// 07/Jan/2027:12:00:00 +0100, 7 Jan 2027 12:00:00
+fn day_first(take cursor: Cursor) -> Stamp? {
+  day = try cursor.number(1, 2)
+  _ = try cursor.one_of("-/ ")
+  month = try cursor.month()
+  _ = try cursor.one_of("-/ ")
+  year = try cursor.number(4, 4)
+  _ = try cursor.one_of(": ")
+  clock = try cursor.time_of_day()
+  :dated(Dated { year, month, day, time: clock, zone: cursor.zone() })
+}
+
+// Jan  7 12:00:00, Thu Jan  7 12:00:00 CET 2027
+fn month_first(take cursor: Cursor) -> Stamp? {
+  has_weekday = weekdays.any(name => cursor.eat(name))
+  month = try cursor.month()
+  if not (cursor.eat("  ") or cursor.eat(" ")) { return none }
+  day = try cursor.number(1, 2)
+  _ = try cursor.one_of(" ")
+  clock = try cursor.time_of_day()
+
+  // In syslog's form, what comes next is the name of a host.
+  if not has_weekday { return :dated(Dated { year: none, month, day, time: clock }) }
+  zone = cursor.zone()
+  year = if cursor.eat(" ") { cursor.number(4, 4) } else { none }
+  :dated(Dated { year, month, day, time: clock, zone })
+}
+
+// 1799323200.123, but only where a number is sure to be a time.
+fn seconds_since_1970(take cursor: Cursor) -> Stamp? {
+  before = cursor.line[..cursor.at]
+  if not (before.is_empty() or before == "[".bytes or before.ends_with("audit(")) { return none }
+  :since_1970(cursor.within_second(try cursor.number(10, 10)))
+}
+
+type Cursor { line: [u8], at: Size }
+
+fn Cursor.eat(edit self, text: Str) -> Bool {
+  if not @line[@at..].starts_with(text) { return false }
+  @at += text.size
+  true
+}
+
+fn Cursor.one_of(edit self, choices: Str) -> u8? {
+  byte = try @line.get(@at)
+  if not choices.bytes.has(byte) { return none }
+  @at += 1
+  byte
+}
+
+const digits = ascii_set("0123456789")
+const letters = ascii_set_where(c => c.is_letter())
+
+// Reads a whole run of digits, if there are this many.
+fn Cursor.number(edit self, fewest: Size, most: Size) -> Int? {
+  end = @line.skip(@at, digits)
+  if not (fewest <= end - @at <= most) { return none }
+  value = @line[@at..end].to_int()
+  @at = end
+  value
+}
+
+fn Cursor.month(edit self) -> Int? { 1 + try months.find_where(name => @eat(name)) }
+
+// Reads the word after a space, if it's one that `is_wanted`.
+fn Cursor.word(edit self, is_wanted: fn(Str) -> Bool) -> Text? {
+  start = if @line.get(@at) == ' ' { @at + 1 } else { @at }
+  end = @line.skip(start, letters)
+  word = try @line[start..end].utf8()
+  if not is_wanted(word) { return none }
+  @at = end
+  word
+}
+
+fn Cursor.time_of_day(edit self) -> Span? {
+  hour = try @number(1, 2)
+  _ = try @one_of(":")
+  minute = try @number(2, 2)
+  second = if @eat(":") { @number(2, 2) } else { none }
+  _ = try time.TimeOfDay.of(hour, minute, second else 0)
+
+  start = hour * 3600 + minute * 60
+  span = match second {
+    some(seconds) => @within_second(start + seconds)
+    none => Span { from: start * 1000, to: start * 1000 + 59_999 }
+  }
+
+  half = @word(word => word is "AM" | "PM" | "am" | "pm") else return span
+  if hour > 12 { return span }
+  shift = (hour % 12 - hour + if half is "PM" | "pm" { 12 } else { 0 }) * 3_600_000
+  Span { from: span.from + shift, to: span.to + shift }
+}
+
+// Reads the fraction of a second, if there's one.
+fn Cursor.within_second(edit self, second: Int) -> Span {
+  whole = Span { from: second * 1000, to: second * 1000 + 999 }
+  mark = @one_of(".,") else return whole
+  start = @at
+  @at = @line.skip(start, digits)
+  count = @at - start
+
+  // A comma may only be what parts the columns of a table.
+  if mark == ',' and (count is not (3 | 6 | 9) or @line.get(@at) == ',') { return whole }
+
+  var from = whole.from, width = 1000
+  for digit in @line[start..@at].first_items(3) {
+    width /= 10
+    from += Int(digit - '0') * width
+  }
+
+  Span { from, to: from + width - 1 }
+}
+
+fn Cursor.zone(edit self) -> Zone {
+  if @word(word => word is "Z" | "UTC" | "GMT") is not none {
+    return :seconds_east(@utc_offset() else 0)
+  }
+
+  if @utc_offset() is some(seconds) { return :seconds_east(seconds) }
+  if @word(word => zone_names.has(word)) is some(name) { :named(name) } else { :unstated }
+}
+
+// +01:00, -0500, +01. Where what follows can't be a zone, this reads nothing.
+fn Cursor.utc_offset(edit self) -> Int? {
+  var ahead = copy self
+  _ = ahead.eat(" ")
+  sign = if (try ahead.one_of("+-")) == '+' { 1 } else { -1 }
+  hours_and_minutes = ahead.number(4, 4) else {
+    hours = try ahead.number(1, 2)
+    hours * 100 + if ahead.eat(":") { try ahead.number(2, 2) } else { 0 }
+  }
+
+  (hours, minutes) = (hours_and_minutes / 100, hours_and_minutes % 100)
+  if hours > 14 or minutes is not (0 | 30 | 45) { return none }
+  @at = ahead.at
+  sign * (hours * 3600 + minutes * 60)
+}

@@ -1,0 +1,62 @@
+// The stamp's date, its earliest time, how many milliseconds it covers, and its zone.
+fn shown(line: Str) -> Text {
+  match find(line) {
+    none => "none"
+    some(:since_1970(span)) => "{span.from} +{span.to - span.from + 1}"
+    some(:dated(Dated { year, month, day, time: span, zone })) => {
+      clock = time.format_ms(Moment.from_ms(span.from))[11..23]
+      "{year else 0}-{month}-{day} {clock} +{span.to - span.from + 1} {zone}"
+    }
+  }
+}
+
+test shown {
+  "2027-01-07T12:00:01Z a"                   => "2027-1-7 12:00:01.000 +1000 seconds_east(0)"
+  "2027-01-07T12:00:01.123456+05:30 a"       => "2027-1-7 12:00:01.123 +1 seconds_east(19800)"
+  "2027-01-07 12:00:01.5 -0800 a"            => "2027-1-7 12:00:01.500 +100 seconds_east(-28800)"
+  "2027-01-07 12:00:01.25 +03 [7] LOG:"      => "2027-1-7 12:00:01.250 +10 seconds_east(10800)"
+  "2027-01-07 12:00:01 GMT+2"                => "2027-1-7 12:00:01.000 +1000 seconds_east(7200)"
+  "2027-01-07 12:00:01,123 - INFO"           => "2027-1-7 12:00:01.123 +1 unstated"
+  "2027-01-07 12:00:01 CET [7]"              => `2027-1-7 12:00:01.000 +1000 named("CET")`
+  "2027/01/07 12:00 ESTABLISHED"             => "2027-1-7 12:00:00.000 +60000 unstated"
+  "2027-01-07 1:00:01 PM"                    => "2027-1-7 13:00:01.000 +1000 unstated"
+  "2027-01-07 12:00:01 AM UTC"               => "2027-1-7 00:00:01.000 +1000 seconds_east(0)"
+  `{"pid":7,"t":"2027-01-07T12:00:01Z"}`     => "2027-1-7 12:00:01.000 +1000 seconds_east(0)"
+  "Jan  7 12:00:01 2026 sshd[7]: a"          => "0-1-7 12:00:01.000 +1000 unstated"
+  "<13>Dec 31 23:59:59.9 CET a"              => "0-12-31 23:59:59.900 +100 unstated"
+  "[Thu Jan 07 12:00:01.123456 2027] a"      => "2027-1-7 12:00:01.123 +1 unstated"
+  "Thu Jan  7 12:00:01 UTC 2027"             => "2027-1-7 12:00:01.000 +1000 seconds_east(0)"
+  "::1 - - [07/Jan/2027:12:00:01 +0100]"     => "2027-1-7 12:00:01.000 +1000 seconds_east(3600)"
+  "7:M 07 Jan 2027 12:00:01.123 * a"         => "2027-1-7 12:00:01.123 +1 unstated"
+  "1799323200 a"                             => "1799323200000 +1000"
+  "type=X msg=audit(1799323200.123:45):"     => "1799323200123 +1"
+  "Jan  7 12:00:01 due 2030-01-01 00:00:00Z" => "0-1-7 12:00:01.000 +1000 unstated"
+}
+
+test "what only looks like a fraction or a zone isn't taken for one" {
+  line = each(",4127,a", ",412,a", "-4127-a", " -1234 a", ". Done")
+  expect shown("2027-01-07 12:00:01{line}") == "2027-1-7 12:00:01.000 +1000 unstated"
+}
+
+test "these have no timestamp" {
+  expect shown(
+    each(
+      "",
+      "2027-01-07",
+      "12:00:01 a",
+      "2027-01-07 24:00:00",
+      "2027-01-07 12:00:61",
+      "12027-01-07 12:00:00",
+      "sent 1799323200 bytes",
+      "[  763.680000] a",
+    )
+  ) == "none"
+}
+
+test "a time that's written to any precision is inside its stamp" (ms: u32, places: u8) {
+  instant = 1_799_000_000_000 + Int(ms)
+  text = time.format_ms(Moment.from_ms(instant)).first_bytes([16, 19, 21, 22, 23][Int(places) % 5])
+  some(:dated(dated)) = find("{text}Z") else panic("no stamp in {text}")
+  expect dated.time.has(instant % 86_400_000)
+    and dated.day == time.date(Moment.from_ms(instant)).day
+}
