@@ -1,0 +1,63 @@
+// Works out which wall times a timestamp may stand for.
+import time
+import zone
+import ./spans { Span }
+import ./stamps { Dated, Stamp }
+
+// What to go by where a timestamp leaves something out. If it has no year and none is given, it
+// may be from any year that puts it within `period`, or else it's from the last year before that.
+pub data Calendar { local: zone.Zone, year: time.Year?, period: Span }
+
+// Leap years can be this far apart.
+const longest_leap_gap = 8
+
+// Returns nothing if there's no such time, or if its zone's name isn't the local one's.
+pub fn Calendar.spans(self, stamp: Stamp) -> List<Span> {
+  match stamp {
+    :since_1970(span) => [span]
+    :dated(dated) => match dated.year else @year {
+      some(year) => @spans_in(year, dated)
+      none => @spans_in_likely_years(dated)
+    }
+  }
+}
+
+fn Calendar.spans_in_likely_years(self, dated: Dated) -> List<Span> {
+  var found = List<Span>()
+  for year in reverse year_of(@period.from) - longest_leap_gap..=year_of(@period.to) + 1 {
+    spans = @spans_in(year, dated)
+    if spans.all(span => span.from > @period.to) { continue }
+    if spans.all(span => span.to < @period.from) {
+      return if found.is_empty() { spans } else { found }
+    }
+
+    found.extend(spans)
+  }
+
+  found
+}
+
+fn year_of(wall: Int) -> Int { time.date(Moment.from_ms(wall)).year }
+
+fn Calendar.spans_in(self, year: Int, dated: Dated) -> List<Span> {
+  date = time.Date.of(year, dated.month, dated.day) else return []
+  clock = time.TimeOfDay.from_ms_since_midnight(dated.time.from)
+  starts: List<Int> = match dated.zone {
+    :seconds_east(seconds) => [date.at(clock).ms() - seconds * 1000]
+    :unstated => @moments(date, clock).map(moment => moment.ms())
+    :named(name) => @moments(date, clock).filter_map(moment => {
+      if @local.offset_at(moment).name == name { moment.ms() } else { none }
+    })
+  }
+
+  starts.map(from => Span { from, to: from + dated.time.to - dated.time.from })
+}
+
+// A local time comes twice when summer time ends, and not at all when it begins.
+fn Calendar.moments(self, date: time.Date, clock: time.TimeOfDay) -> List<Moment> {
+  match @local.to_moment(zone.LocalTime { date, time: clock }) {
+    :unique(moment) => [moment]
+    :ambiguous(earlier, later) => [earlier, later]
+    :skipped(_, _) => []
+  }
+}
