@@ -22,6 +22,19 @@ pub data Lifetime {
 // When the process may have had its number.
 pub fn Lifetime.possible(self) -> Span { Span { from: @started, to: @gone_by else end_of_time } }
 
+// Returns the places in `programs` of those that the process may have been running at these times.
+pub fn Lifetime.programs_during(self, uptimes: Span) -> List<Size> {
+  // A program may have lasted until the next one was seen, and begun once the last no longer was.
+  var at = @programs[1..].partition_point(next => next.seen.from < uptimes.from)
+  var found: List<Size> = [at]
+  while at + 1 < @programs.size and @programs[at].seen.to <= uptimes.to {
+    at += 1
+    found.push(at)
+  }
+
+  found
+}
+
 // The uptimes at which the wall clock may have had one setting. A step is only known to have come
 // between two samples, so each era overlaps the next.
 pub data Era { uptime: Span, offset: Span }

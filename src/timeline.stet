@@ -92,3 +92,16 @@ pub fn Timeline.windows(self, stamps: [Span]) -> List<Window> {
 pub fn Timeline.is_watched(self, stamps: [Span]) -> Bool {
   stamps.all(stamp => not @unwatched.any(span => span.overlaps(stamp)))
 }
+
+// The wall times from the first sample until now, or until the latest that a sampled clock showed.
+pub fn period(boots: [Boot], now: Int) -> Span {
+  var found = Span { from: now, to: now }
+  for boot in boots {
+    found.from = min(found.from, boot.watched.from + last_era(boot).offset.from)
+    for era in boot.eras {
+      found.to = max(found.to, min(era.uptime.to, boot.watched.to) + era.offset.to)
+    }
+  }
+
+  found
+}

@@ -69,3 +69,9 @@ test "a boot that starts in 1970 and is then corrected doesn't blur the one befo
   expect place(all, 205_000) == ([(1, 5000)], true)
   expect place(all, 1500) == ([(1, 1500)], false)  // An unrecorded boot may have shown that too.
 }
+
+test "the period runs from the first sample to now, unless the clock has since been set back" {
+  recorded = history_of(recording("b1", 100_000)).boots
+  expect period(recorded, 500_000) == Span { from: 101_000, to: 500_000 }
+  expect period(recorded, 105_000) == Span { from: 101_000, to: 109_000 }
+}

@@ -4,6 +4,11 @@ import ./boots { Boot, Lifetime }
 import ./counter { Pid }
 import ./entries { Parent, Program }
 import ./history { History }
+import ./spans { Span }
+
+// How much of a lifetime a note shows. A listing has all of it.
+const brief_command_bytes = 60
+const brief_count = 3
 
 const plain_name = ascii_set_where(c => c is 'a'..='z' | 'A'..='Z' | '0'..='9' | '_' | '.' | '-')
 
@@ -38,9 +43,11 @@ fn name(text: Str) -> Text {
 }
 
 // The name, and then the command line, if there's one.
-fn program(running: Program) -> Text {
+fn program(running: Program, max_bytes: Int = Int.max_value()) -> Text {
   if running.command.is_empty() { return name(running.name) }
-  "{name(running.name)} {quoted(running.command.join(" "))}"
+  command = running.command.join(" ")
+  shown = command.first_bytes(min(max_bytes, command.size))
+  "{name(running.name)} {quoted(shown)}{if shown.size < command.size { "..." } else { "" }}"
 }
 
 // Names one lifetime, by the start of its boot's id, its number, and the uptime at its start.
@@ -54,6 +61,39 @@ fn moment(boot: Boot, uptime: Int) -> Text {
 
 fn ancestry(parents: [Parent]) -> Text {
   parents.map(parent => "{name(parent.name)}[{parent.pid}]").join(" < ")
+}
+
+// A lifetime on one line, with what it was running at these uptimes.
+pub fn summary(boot: Boot, lifetime: Lifetime, uptimes: [Span]) -> Text {
+  var out = "{identity(boot, lifetime)} {activity(lifetime, uptimes)}"
+  out.add(", started {moment(boot, lifetime.started)}")
+
+  parents = boot.ancestors(lifetime, brief_count + 1)
+  if not parents.is_empty() {
+    out.add(", under {ancestry(parents.first_items(brief_count))}")
+  }
+
+  if parents.size > brief_count { out.add(" < ...") }
+  out
+}
+
+// A process can run another program unseen, before its first sample or after its last. So this is
+// only sure of a program that was seen both before and after.
+fn activity(lifetime: Lifetime, uptimes: [Span]) -> Text {
+  var programs = Set<Text>(), is_sure = true
+  for span in uptimes {
+    alive = span.common(lifetime.possible())
+    if alive.is_empty() { continue }
+    for at in lifetime.programs_during(alive) {
+      sighting = lifetime.programs[at]
+      programs.add(program(sighting.program, brief_command_bytes))
+      if not sighting.seen.covers(alive) { is_sure = false }
+    }
+  }
+
+  var shown = copy programs.keys().first_items(brief_count)
+  if programs.size > brief_count { shown.push("{programs.size - brief_count} more") }
+  "{if is_sure { "running" } else { "probably running" }} {shown.join(" or ")}"
 }
 
 // Passes on the lifetimes of each boot, oldest first: all of them if `pids` is empty.

@@ -1,0 +1,95 @@
+import ./entries { Birth, Entry, Exec, Parent, Program }
+import ./fixtures { birth, entry, history_of }
+
+// The clock is set so that the boot was at noon.
+const noon = 1_799_323_200_000
+
+// Number 7 is a shell from 1.5 s, which runs a worker from about 5 s and ends at about 8 s. From
+// 20 s it's a backup.
+fn recording() -> List<Entry> {
+  shell = Birth {
+    ..birth(7, 1500, "sh", alone_from: 502),
+    parent: Parent { pid: 1, started: 0, name: "init" },
+  }
+
+  worker = Exec { pid: 7, program: Program { name: "worker", command: ["./worker", "-q"] } }
+  [
+    entry(500, offset: noon),
+    Entry { ..entry(1600, after: 500, offset: noon), born: [shell] },
+    Entry { ..entry(5500, after: 1600, offset: noon), ran: [worker] },
+    Entry { ..entry(8500, after: 5500, offset: noon), gone: [7] },
+    Entry { ..entry(15_000, after: 8500, offset: noon), released: [7] },
+    Entry { ..entry(20_100, after: 15_000, offset: noon), born: [birth(7, 20_000, "backup")] },
+    entry(30_000, after: 20_100, offset: noon),
+  ]
+}
+
+fn note(line: Str, slack: Duration = 0s, all: [Entry] = recording()) -> Text {
+  recorded = history_of(all).boots
+  now = Moment.from_ms(noon + 60_000)
+  Annotator.new(recorded, zone.Zone.new_utc(), none, slack, now).note(line)
+}
+
+const first_holder = "started 2027-01-07T12:00:01.500Z, under init[1]"
+const backup = "b1/7/20000 probably running backup, started 2027-01-07T12:00:20.000Z"
+
+test "a line gets the program that its process was running then" {
+  expect note("Jan  7 12:00:03 a[7]: x") == "7 identified: b1/7/1500 running sh, {first_holder}"
+  expect note("Jan  7 12:00:06 a[7]: x")
+    == "7 identified: b1/7/1500 running worker \"./worker -q\", {first_holder}"
+}
+
+test "at the edges of a program, the process is sure and the program isn't" {
+  expect note("Jan  7 12:00:01 a[7]: x")
+    == "7 identified: b1/7/1500 probably running sh, {first_holder}"
+  expect note("Jan  7 12:00:05 a[7]: x")
+    == "7 identified: b1/7/1500 probably running sh or worker \"./worker -q\", {first_holder}"
+  expect note("Jan  7 12:00:08 process 7 failed")
+    == "7 identified: b1/7/1500 probably running worker \"./worker -q\", {first_holder}"
+}
+
+test "a line that a gap could hide another holder of has no identity" {
+  expect note("Jan  7 12:00:31 a[7]: x") == "7 uncertain: {backup} | something unrecorded"
+}
+
+test "a coarse timestamp lists its candidates" {
+  expect note("Jan  7 12:00 a[7]: x")
+    == "7 ambiguous: b1/7/1500 probably running sh or worker \"./worker -q\", {first_holder}"
+      + " | {backup} | something unrecorded"
+}
+
+test "slack lets a line come after the event that it tells of" {
+  expect note("Jan  7 12:00:09 process 7 failed") == "7 unknown"
+  expect note("Jan  7 12:00:09 process 7 failed", slack: 1s).starts_with("7 identified: b1/7/1500 ")
+  expect note("Jan  7 12:00:09 process 7 failed", slack: forever).starts_with("7 ambiguous: ")
+}
+
+test "each number on a line gets its own answer" {
+  expect note("Jan  7 12:00:03 init[1]: process 7 is slow")
+    == "1 unknown; 7 identified: b1/7/1500 running sh, {first_holder}"
+}
+
+test "a line with no number or no time says so" {
+  expect note("Jan  7 12:00:03 all is well") == "-"
+  expect note("process 7 failed") == "7 undated"
+  expect note("2027-01-07 12:00:03 EST process 7 failed") == "7 undated"
+}
+
+test "a note is brief about a long command, a deep tree and a changing title" {
+  born = List.filled_by(5, at => {
+    Birth { ..birth(7 + at, 100, "sh"), parent: Parent { pid: 8 + at, started: 100, name: "sh" } }
+  })
+
+  titles = List.filled_by(5, at => {
+    ran = [Exec { pid: 7, program: Program { name: "db", command: ["{at}".repeat(61)] } }]
+    Entry { ..entry(1100 + at * 100, after: 1000 + at * 100, offset: noon), ran }
+  })
+
+  all = [Entry { ..entry(1000, offset: noon), born }]
+    + titles
+    + [entry(3000, after: 1500, offset: noon)]
+  expect note("Jan  7 12:00:01 pid 7", all: all).ends_with(
+    "or db \"{"1".repeat(60)}\"... or 3 more, started 2027-01-07T12:00:00.100Z, "
+      + "under sh[8] < sh[9] < sh[10] < ... | something unrecorded"
+  )
+}
