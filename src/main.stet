@@ -1,9 +1,14 @@
 import cli
 import io
 import sockets
+import system
+import time
+import zone
 import ./counter { Pid }
 import ./history { History }
 import ./history_file
+import ./lines
+import ./notes { Annotator }
 import ./recorder
 import ./wording
 
@@ -12,14 +17,20 @@ data Options { command: Command }
 
 type Command =
   | record(history: cli.File, pids: Roots, Record)  // record these processes and their descendants
-  // list the recorded lifetimes, or those with these numbers
-  | list(history: cli.File, pids: List<Pid>)
+  | annotate(history: cli.File, log: cli.FileOrDash?, Annotate)  // print a log with notes
+  | list(history: cli.File, pids: List<Pid>)  // list all lifetimes, or those with these numbers
 
 type Roots = List<Pid> where it.size > 0
 type Interval = Duration where it >= 1ms, "must be at least 1ms"
+type Slack = Duration where it >= 0s, "can't be negative"
 
 data Record {
   interval: Interval = 200ms,  // how long to wait between samples
+}
+
+data Annotate {
+  slack: Slack = 100ms,  // how far a timestamp may be from the event that it tells of
+  year: time.Year?,      // the year of timestamps that have none
 }
 
 Options is cli.Cli { command as "COMMAND" }
@@ -30,12 +41,24 @@ fn run(command: Command) -> u8 {
       recorder.record(history.path(), roots, options.interval, stop)
       0
     })
+    :annotate(history, log, options) => annotate(history.path(), log?.path(), options)
     :list(history, pids) => {
       recorded = history_file.load(history.path())
       io.with_stdout(add => wording.listing(recorded, pids, add))
       report_damage(recorded)
     }
   }
+}
+
+fn annotate(history: Path, log: Path?, options: Annotate) -> u8 {
+  recorded = history_file.load(history)
+  local = zone.local(system.time_zone())
+  annotator = Annotator.new(recorded.boots, local, options.year, options.slack, Clock.now())
+  io.with_stdout(add => lines.for_each(io.reader_or_stdin(log), line => {
+    add(lines.with_note(line, "# {annotator.note(line)}"))
+  }))
+
+  report_damage(recorded)
 }
 
 fn report_damage(recorded: History) -> u8 {

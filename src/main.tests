@@ -2,21 +2,23 @@
 import server/scenarios {
   CommandResult, HostProcess, main_host, read_file, run_command, start_command, wait, write_file,
 }
+import time
 import unix
 import ./entries { Entry, header }
 
 fn with_machine(scene: fn()) {
-  files: List<(Str, [u8])> = [
-    ("/proc/self/status", "NSpid:\t4242\n"),
-    ("/proc/sys/kernel/pid_max", "32768\n"),
-    ("/proc/sys/kernel/random/boot_id", "aaaaaaaa-1\n"),
-  ]
-
-  scenarios.run(main, autostart: false, files: files, () => {
-    spawn(1, 0, "init")
-    spawn(400, 1, "super")
+  scenarios.run(main, autostart: false, () => {
+    mount_proc("aaaaaaaa-1")
     scene()
   })
+}
+
+fn mount_proc(boot_id: Str) {
+  write_file("/proc/self/status", "NSpid:\t4242\n")
+  write_file("/proc/sys/kernel/pid_max", "32768\n")
+  write_file("/proc/sys/kernel/random/boot_id", "{boot_id}\n")
+  spawn(1, 0, "init")
+  spawn(400, 1, "super")
 }
 
 fn uptime() -> Int {
@@ -166,5 +168,130 @@ test "only a history can be listed" with scenarios {
     expect run_command("list history") == refusal(`"history": no such file or folder`)
     write_file("history", "a line\n")
     expect run_command("list history") == refusal(`"history" isn't a history of processes`)
+  })
+}
+
+// A line about the process, dated to the second by the machine's clock.
+fn line_about(pid: Pid) -> Text {
+  now = main_host().run_function(() => unix.Process.read_clock(:wall)) / 1_000_000
+  "{time.format_ms(Moment.from_ms(now))[..19]}Z process {pid} failed\n"
+}
+
+// The kind of answer that a line gets, and the programs that it names.
+fn answer(line: Str) -> Text {
+  annotated = run_command("annotate history", input: line)
+  expect annotated.exit_code == 0 and annotated.stderr == ""
+  words = annotated.stdout.cut('#').1?.words().list() else panic("there's no note")
+  programs = words.filter_map(word => word.strip_prefix("\"").map(name => copy name))
+  ([copy words[1]] + programs).join(" ")
+}
+
+// Lets the counter go all the way round, and gives the number to a new process.
+fn reuse(pid: Pid, name: Str) {
+  write_file("/proc/loadavg", "0 0 0 1/5 30000\n")
+  wait(3s)
+  write_file("/proc/loadavg", "0 0 0 1/5 {pid - 1}\n")
+  wait(3s)
+  spawn(pid, 400, name)
+}
+
+test "each line about a reused number gets the process that had it then" with scenarios {
+  with_machine(() => {
+    recording = start_recorder()
+    wait(2s)
+    spawn(401, 400, "mailer")
+    wait(2s)
+    first = line_about(401)
+    end(401)
+    wait(2s)
+    reuse(401, "backup")
+    wait(2s)
+    second = line_about(401)
+    wait(2s)
+    stop(recording)
+
+    expect answer(first) == "identified: mailer" and answer(second) == "identified: backup"
+    expect answer(line_about(401)) == "uncertain: backup"
+  })
+}
+
+test "a line from a time that the clock went back over gets both candidates" with scenarios {
+  with_machine(() => {
+    recording = start_recorder()
+    spawn(401, 400, "mailer")
+    wait(4s)
+    line = line_about(401)
+    wait(2s)
+    end(401)
+    reuse(401, "backup")
+    scenarios.move_clock(-10s)
+    wait(10s)
+    stop(recording)
+
+    expect answer(line) == "ambiguous: mailer backup"
+  })
+}
+
+test "a kill or a power cut loses only the last seconds, and recording can go on" with scenarios {
+  with_machine(() => {
+    recording = start_recorder()
+    spawn(401, 400, "mailer")
+    wait(3s)
+    early = line_about(401)
+    wait(9s)
+    late = line_about(401)
+    if each(true, false) { recording.signal(:kill) } else { scenarios.power_loss() }
+    wait(1s)
+    expect answer(early) == "identified: mailer" and answer(late) == "uncertain: mailer"
+
+    mount_proc("bbbbbbbb-2")
+    spawn(401, 400, "backup")
+    again = start_recorder()
+    wait(2s)
+    stop(again)
+    expect answer(early) == "identified: mailer"
+    expect run_command("list history 401").stdout.count("/401/") == 2
+  })
+}
+
+table Piece | bytes: List<u8> {
+  mention   | "2027-03-01T09:00:01Z pid 400".bytes
+  note      | "\t# -".bytes
+  feed      | ['\n']
+  carriage  | ['\r']
+  tab       | ['\t']
+  nul       | [0]
+  not_utf8  | [0xff]
+  byte_mark | [0xef, 0xbb, 0xbf]
+}
+
+test "taking the notes off gives back the log, byte for byte" (pieces: List<Piece>) with scenarios {
+  with_machine(() => {
+    stop(start_recorder())
+    log = pieces.flat_map(piece => piece.bytes)
+    write_file("log", log)
+    annotating = start_command("annotate history log")
+    expect annotating.wait_for_exit(1m) == 0
+
+    var restored = List<u8>(), is_in_note = false
+    output = annotating.stdout_bytes()
+    for at, byte in output {
+      rest_of_line = output[at + 1..].cut('\n').0
+      if byte == '\t' and not rest_of_line.has('\t') { is_in_note = true }
+      if byte is '\r' | '\n' { is_in_note = false }
+      if not is_in_note { restored.push(byte) }
+    }
+
+    expect restored == log
+  })
+}
+
+test "annotate reports a damaged history, and input that it can't read" with scenarios {
+  with_machine(() => {
+    write_file("history", "{header}\ndamaged\n")
+    annotated = run_command("annotate history -", input: "Jan  7 12:00:00 a[7]: x\r\nlast")
+    expect annotated.stdout == "Jan  7 12:00:00 a[7]: x\t# 7 unknown\r\nlast\t# -"
+    expect annotated.exit_code == 1 and annotated.stderr.contains("damaged, first at line 2")
+    expect run_command("annotate history log") == refusal(`"log": no such file or folder`)
   })
 }
