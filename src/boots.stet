@@ -138,11 +138,14 @@ fn Boot.end(edit self, pid: Pid, by: Int) {
   _ = @unended.swap_remove(pid)
 }
 
-// A process that an earlier recording saw has the same start, and so has had its number all along.
+// A process with the same start as before has had its number all along, though a recording ended or
+// a sample missed it. /proc can lose sight of a process for a moment, when one of its threads
+// execs.
 fn Boot.add_birth(edit self, birth: Birth, sampled: Span) {
   edit holders = @lifetimes.get_or_insert(birth.pid, [])
-  is_known = holders.last() is some(last) and last.started == birth.started and last.gone_by is none
-  if not is_known {
+  if edit holders.last() is some(known) and known.started == birth.started {
+    known.gone_by = none
+  } else {
     if edit holders.last() is some(last) {
       last.gone_by = min(last.possible().to, birth.alone_from - 1)
     }

@@ -46,6 +46,16 @@ test "a later recording carries a lifetime on, if it sees the same start" {
   expect edges(boot_of([first(), again])) == [(50, 9000, none, (60, 9000))]
 }
 
+test "a process that one sample missed is still one lifetime" {
+  boot = boot_of([
+    first(),
+    Entry { ..entry(2000, after: 1000), gone: [7] },
+    Entry { ..entry(3000, after: 2000), released: [7], born: [birth(7, 50, "sh")] },
+  ])
+
+  expect edges(boot) == [(50, 3000, none, (60, 3000))]
+}
+
 test "a later recording ends a lifetime whose number is free or has a new holder" {
   expect edges(boot_of([first(), Entry { ..entry(9000), in_use: [1] }]))
     == [(50, 1000, 9002, (60, 1000))]
