@@ -182,8 +182,12 @@ fn answer(line: Str) -> Text {
   annotated = run_command("annotate history", input: line)
   expect annotated.exit_code == 0 and annotated.stderr == ""
   words = annotated.stdout.cut('#').1?.words().list() else panic("there's no note")
-  programs = words.filter_map(word => word.strip_prefix("\"").map(name => copy name))
-  ([copy words[1]] + programs).join(" ")
+  var found = copy words[1]
+  for at, word in words {
+    if word is "running" | "or" { found += " {words[at + 1].trim_suffix(",")}" }
+  }
+
+  found
 }
 
 // Lets the counter go all the way round, and gives the number to a new process.
@@ -293,5 +297,29 @@ test "annotate reports a damaged history, and input that it can't read" with sce
     expect annotated.stdout == "Jan  7 12:00:00 a[7]: x\t# 7 unknown\r\nlast\t# -"
     expect annotated.exit_code == 1 and annotated.stderr.contains("damaged, first at line 2")
     expect run_command("annotate history log") == refusal(`"log": no such file or folder`)
+  })
+}
+
+test "whatever fails under a recorder, no answer is wrong and the next one starts" with scenarios {
+  with_machine(() => {
+    var lines = List<Text>()
+    simulate(() => {
+      recording = start_command("record history 400 --interval 1s")
+      for (pid, name) in [(401, "mailer"), (402, "backup")] {
+        spawn(pid, 400, name)
+        wait(2s)
+        lines.push(line_about(pid))
+        wait(2s)
+        end(pid)
+      }
+
+      recording.signal(:term)
+      _ = recording.wait_for_exit(1m)
+    })
+
+    stop(start_recorder())
+    for (line, name) in [(lines[0], "mailer"), (lines[1], "backup")] {
+      expect ["identified: {name}", "uncertain: {name}", "unknown"].has(answer(line))
+    }
   })
 }
