@@ -118,9 +118,9 @@ fn details(boot: Boot, lifetime: Lifetime) -> Text {
   if not parents.is_empty() { out.add("  under    {ancestry(parents)}\n") }
 
   for sighting in lifetime.programs {
-    (first, last) = (sighting.seen.from, max(sighting.seen.from, sighting.seen.to))
-    out.add("  ran      {program(sighting.program)}, ")
-    out.add("seen from {moment(boot, first)} to {moment(boot, last)}\n")
+    (first, last) = (moment(boot, sighting.seen.from), moment(boot, sighting.seen.to))
+    seen = if sighting.seen.is_empty() { "once, at about {last}" } else { "from {first} to {last}" }
+    out.add("  ran      {program(sighting.program)}, seen {seen}\n")
   }
 
   last_seen = moment(boot, lifetime.last_seen)

@@ -61,3 +61,8 @@ test "ancestry doesn't go through another holder of the parent's number, or roun
   text = listed([Entry { ..entry(1000), born }], [])
   expect text.contains("under    old[7]\n") and text.contains("under    loop[7]\n")
 }
+
+test "a program that only one sample showed has no stretch of time" {
+  text = listed([Entry { ..entry(1000), born: [birth(7, 50, "sh")] }], [])
+  expect text.contains("  ran      sh, seen once, at about 1970-01-01T00:16:41.000Z\n")
+}
