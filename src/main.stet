@@ -51,6 +51,8 @@ fn run(command: Command) -> u8 {
 }
 
 fn annotate(history: Path, log: Path?, options: Annotate) -> u8 {
+  claim never uses files except [files.read]
+
   recorded = history_file.load(history)
   local = zone.local(system.time_zone())
   annotator = Annotator.new(recorded.boots, local, options.year, options.slack, Clock.now())
