@@ -3,11 +3,20 @@
 ## Open questions
 - **What may be assumed about time that nobody watched?** Taken literally, any pause between two
   samples could hide a process or a pair of clock steps, and no line would ever get an identity. So
-  the program takes two things on trust. The kernel gives out process numbers in a cycle, which lets
-  its counter show that a number was not given out between two samples. And between two readings of
-  the wall clock, the clock had one of the two settings that were read.
+  the rules below take these things on trust:
+  - The kernel gives out numbers in a cycle. A number that's chosen by hand (as CRIU does), or a
+    whole lap of failed forks, is only noticed if it leaves a trace in a sample.
+  - The wall clock only had the settings that the history has a reading of. A step that's undone
+    before the next sample is missed, and so is one that's made before a boot's first sample or after
+    its last, or that only a damaged line told of.
+  - The clock didn't go back at a reboot, unless the samples show that it did.
 - **Which logs?** The spec names no format. The program looks for the common ways to write a time
-  and a process number, and says so when a line has a number but no time that it can read.
+  and a process number, and says so when a line has a number but no time that it can read. It takes
+  the log to be from the same machine or container as the history.
+- **Is a thread a process?** Here it isn't. A thread's id is answered as if it were a process's
+  number, which nearly always gives `unknown`.
+- **What names a program?** Its name and command line, as `ps` shows them, though a process can
+  change both. The executable's path isn't recorded, since Stet doesn't read links in /proc.
 
 ## Rules that must always hold
 1. I'm never given one name for a number if another process could have had it then, whether or not
@@ -18,3 +27,30 @@
 4. Processes from different boots are never taken for the same one.
 5. My log comes back byte for byte, and in order.
 6. A crash, a power cut or a damaged history can cost me answers, but doesn't give me wrong ones.
+
+## Other rules
+- A process stays in its tree when its parent ends, until that recording stops. An orphan that no
+  sample saw with its parent is only found if its session's leader is in the tree.
+- A process's parent is the one that it had when it was first seen, which may have adopted it.
+- Any change of name or command line counts as a new program, except losing the command line.
+- A line from before a boot's first sample or after its last gets no identity. One from between two
+  recordings of a boot does, if both saw the process.
+- Before and after a lifetime, its number is known to be unused for about two minutes at most.
+- If the clock went back at a reboot, the old boot may have run on unrecorded. So lines after its last
+  sample get no identity until a boot that began later than that sample. In the same way, a boot
+  whose clock was left far in the future makes the times before its start uncertain, back to the boot
+  before it.
+- Each start of a container counts as a boot. A /proc that hides other users' processes, or belongs
+  to another PID namespace, is refused.
+- The recorder writes at every change and at least every 5 s, or at every sample if those are further
+  apart. A kill loses the time since that write, and a power cut up to about 6 s more.
+- A history has one recorder at a time, and can be read meanwhile. A new one is private to its owner.
+  Nothing in it expires, and histories of one machine can be joined with `cat`, oldest first.
+- A last line that a crash cut short isn't damage. After a damaged line, the processes that were then
+  alive have no recorded end, and those that start later are recorded as usual.
+- The first timestamp on a line is the line's. It covers all that its last digit leaves open, and
+  both of the hours that share a name when summer time ends.
+- A timestamp with no year may be from any year that puts it between the first sample and now. If
+  that's several, `--year` picks one. If it's none, it's from the last year before.
+- A zone's abbreviation, other than UTC or GMT, has to be the local zone's, or the line is `undated`.
+- A note shows 60 bytes of a command line, three programs and three ancestors. `list` shows them all.
