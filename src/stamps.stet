@@ -15,8 +15,6 @@ const months: [Str; 12] = [
   "Jan", "Feb", "Mar", "Apr", "May", "Jun", "Jul", "Aug", "Sep", "Oct", "Nov", "Dec",
 ]
 
-const weekdays: [Str; 7] = ["Mon ", "Tue ", "Wed ", "Thu ", "Fri ", "Sat ", "Sun "]
-
 // Without a list, a zone couldn't be told from a word such as INFO.
 const zone_names: Set<Text> = Set.of(
   """
@@ -70,20 +68,23 @@ fn day_first(take cursor: Cursor) -> Stamp? {
   :dated(Dated { year, month, day, time: clock, zone: cursor.zone() })
 }
 
-// Jan  7 12:00:00, Thu Jan  7 12:00:00 CET 2027
+// Jan  7 12:00:00, Jan  7 12:00:00 CET 2027
 fn month_first(take cursor: Cursor) -> Stamp? {
-  has_weekday = weekdays.any(name => cursor.eat(name))
   month = try cursor.month()
   if not (cursor.eat("  ") or cursor.eat(" ")) { return none }
   day = try cursor.number(1, 2)
   _ = try cursor.one_of(" ")
   clock = try cursor.time_of_day()
-
-  // In syslog's form, what comes next is the name of a host.
-  if not has_weekday { return :dated(Dated { year: none, month, day, time: clock }) }
   zone = cursor.zone()
-  year = if cursor.eat(" ") { cursor.number(4, 4) } else { none }
-  :dated(Dated { year, month, day, time: clock, zone })
+  :dated(Dated { year: trailing_year(cursor), month, day, time: clock, zone })
+}
+
+// This may just be a host's name or the start of the message, so it has to look like a recent year.
+fn trailing_year(take cursor: Cursor) -> Int? {
+  _ = try cursor.one_of(" ")
+  year = try cursor.number(4, 4)
+  goes_on = cursor.line.get(cursor.at) is some(next) and (is_word_byte(next) or next is '-' | '.')
+  if 1970 <= year < 2100 and not goes_on { year } else { none }
 }
 
 // 1799323200.123, but only where a number is sure to be a time.

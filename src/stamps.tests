@@ -22,8 +22,11 @@ test shown {
   "2027-01-07 1:00:01 PM"                    => "2027-1-7 13:00:01.000 +1000 unstated"
   "2027-01-07 12:00:01 AM UTC"               => "2027-1-7 00:00:01.000 +1000 seconds_east(0)"
   `{"pid":7,"t":"2027-01-07T12:00:01Z"}`     => "2027-1-7 12:00:01.000 +1000 seconds_east(0)"
-  "Jan  7 12:00:01 2026 sshd[7]: a"          => "0-1-7 12:00:01.000 +1000 unstated"
-  "<13>Dec 31 23:59:59.9 CET a"              => "0-12-31 23:59:59.900 +100 unstated"
+  "Jan  7 12:00:01 host sshd[7]: a"          => "0-1-7 12:00:01.000 +1000 unstated"
+  "Jan  7 12:00:01 2026-node sshd[7]: a"     => "0-1-7 12:00:01.000 +1000 unstated"
+  "Jan  7 12:00:01 4127 started"             => "0-1-7 12:00:01.000 +1000 unstated"
+  "Jan  7 12:00:01 2026 sshd[7]: a"          => "2026-1-7 12:00:01.000 +1000 unstated"
+  "<13>Dec 31 23:59:59.9 CET a"              => `0-12-31 23:59:59.900 +100 named("CET")`
   "[Thu Jan 07 12:00:01.123456 2027] a"      => "2027-1-7 12:00:01.123 +1 unstated"
   "Thu Jan  7 12:00:01 UTC 2027"             => "2027-1-7 12:00:01.000 +1000 seconds_east(0)"
   "::1 - - [07/Jan/2027:12:00:01 +0100]"     => "2027-1-7 12:00:01.000 +1000 seconds_east(3600)"
