@@ -8,7 +8,7 @@ import ./mentions
 import ./spans { Span }
 import ./stamps
 import ./timeline { Timeline }
-import ./verdicts
+import ./verdicts { Candidate, Verdict }
 import ./wording
 
 pub type Annotator { boots: [Boot], timeline: Timeline, calendar: Calendar, slack: Duration }
@@ -31,6 +31,15 @@ pub fn Annotator.new(
 }
 
 pub fn Annotator.note(self, line: [u8]) -> Text {
+  // A number is only answered for all the times that the line may be from, slack included.
+  claim before Annotator.answer(_, _, times) {
+    stamps.find(line) is some(stamp) and every span in @calendar.spans(stamp) {
+      any wide in times {
+        wide.from == span.from - @slack.ms() and wide.to == span.to + @slack.ms()
+      }
+    }
+  }
+
   pids = mentions.find(line)
   if pids.is_empty() { return "-" }
 
@@ -41,7 +50,32 @@ pub fn Annotator.note(self, line: [u8]) -> Text {
   pids.map(pid => @answer(pid, times)).join("; ")
 }
 
+// The word that README.md gives for each kind of verdict.
+spec fn word_for(verdict: Verdict) -> Str {
+  match verdict.candidates.size {
+    0 => "unknown"
+    1 => if verdict.has_gap { "uncertain" } else { "identified" }
+    else => "ambiguous"
+  }
+}
+
+spec fn Annotator.name_of(self, pid: Pid, one: Candidate) -> Text {
+  wording.identity(@boots[one.boot], @boots[one.boot].holders(pid)[one.holder])
+}
+
 fn Annotator.answer(self, pid: Pid, times: [Span]) -> Text {
+  // The word that's printed is the one for the verdict on all of the times.
+  claim result.starts_with("{pid} {word_for(verdicts.judge(@boots, @timeline, pid, times))}")
+
+  // An identity is followed by that lifetime's name, and every candidate is named.
+  claim if verdicts.judge(@boots, @timeline, pid, times).identity() is some(only) {
+    result.starts_with("{pid} identified: {@name_of(pid, only)} ")
+  }
+
+  claim every one in verdicts.judge(@boots, @timeline, pid, times).candidates {
+    result.contains(@name_of(pid, one))
+  }
+
   verdict = verdicts.judge(@boots, @timeline, pid, times)
   if verdict.candidates.is_empty() { return "{pid} unknown" }
 

@@ -1,5 +1,6 @@
 import ./entries { Birth, Entry, Exec, Parent, Program }
 import ./fixtures { birth, entry, history_of }
+import ./spans { Millis }
 
 // The clock is set so that the boot was at noon.
 const noon = 1_799_323_200_000
@@ -92,4 +93,40 @@ test "a note is brief about a long command, a deep tree and a changing title" {
     "or db \"{"1".repeat(60)}\"... or 3 more, started 2027-01-07T12:00:00.100Z, "
       + "under sh[8] < sh[9] < sh[10] < ... | something unrecorded"
   )
+}
+
+// Number 7 is "first" around `boot` + 5 s, and "second" as long after that as `apart` says.
+fn twice(boot: Str, apart: Millis) -> List<Entry> {
+  offset = (time.parse(boot) else panic("not a time: {boot}")).ms()
+  [
+    Entry { ..entry(1000, offset: offset), born: [birth(7, 500, "first")] },
+    Entry { ..entry(9000, after: 1000, offset: offset), gone: [7], released: [7] },
+    Entry { ..entry(apart, after: 9000, offset: offset), born: [birth(7, apart - 50, "second")] },
+    entry(apart + 9000, after: apart, offset: offset),
+  ]
+}
+
+// The kind of answer that a line gets in Berlin in July 2028, and the programs that it names.
+fn gist(all: [Entry], line: Str, year: time.Year? = none) -> Text {
+  berlin = zone.parse_posix("CET-1CEST,M3.5.0,M10.5.0/3") else panic("not a zone")
+  now = time.parse("2028-07-01T00:00:00Z") else panic("not a time")
+  recorded = history_of(all).boots
+  words = Annotator.new(recorded, berlin, year, 0s, now).note(line).words().map(word => copy word)
+  words.filter(word => word is "first," | "second," | "unrecorded" or word.ends_with(":")).join(" ")
+}
+
+test "a line from the hour that's repeated when summer time ends lists the holder in each" {
+  all = twice("2026-10-25T00:30:00Z", apart: 3_600_000)
+  expect gist(all, "2026-10-25 02:30:05 a[7]: x") == "ambiguous: first, second,"
+  expect gist(all, "2026-10-25 02:30:05 CEST a[7]: x") == "identified: first,"
+  expect gist(all, "2026-10-25 02:30:05 CET a[7]: x") == "identified: second,"
+  expect gist(all[..2], "2026-10-25 02:30:05 a[7]: x") == "uncertain: first, unrecorded"
+}
+
+test "a line with no year lists the holder in each year of the history" {
+  all = twice("2026-12-01T11:00:00Z", apart: 365 * 86_400_000)
+  expect gist(all, "Dec  1 12:00:05 a[7]: x") == "ambiguous: second, first,"
+  expect gist(all, "Dec  1 12:00:05 a[7]: x", year: 2026) == "identified: first,"
+  expect gist(all, "Dec  1 12:00:05 a[7]: x", year: 2027) == "identified: second,"
+  expect gist(all[..2], "Dec  1 12:00:05 a[7]: x") == "uncertain: first, unrecorded"
 }

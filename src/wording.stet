@@ -51,7 +51,7 @@ fn program(running: Program, max_bytes: Int = Int.max_value()) -> Text {
 }
 
 // Names one lifetime, by the start of its boot's id, its number, and the uptime at its start.
-fn identity(boot: Boot, lifetime: Lifetime) -> Text {
+pub fn identity(boot: Boot, lifetime: Lifetime) -> Text {
   "{name(boot.id.id.first_bytes(8))}/{lifetime.pid}/{lifetime.started}"
 }
 
@@ -65,6 +65,8 @@ fn ancestry(parents: [Parent]) -> Text {
 
 // A lifetime on one line, with what it was running at these uptimes.
 pub fn summary(boot: Boot, lifetime: Lifetime, uptimes: [Span]) -> Text {
+  claim result.starts_with("{identity(boot, lifetime)} ")
+
   var out = "{identity(boot, lifetime)} {activity(lifetime, uptimes)}"
   out.add(", started {moment(boot, lifetime.started)}")
 
