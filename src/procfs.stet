@@ -34,6 +34,37 @@ pub fn identify_boot() -> BootId {
 
 // `choose` picks the processes whose programs are wanted.
 pub fn take_sample(choose: fn(Processes) -> Set<Pid>) -> Sample {
+  // The reads nest: uptime, offset, forks, counter, the processes, counter, forks, uptime.
+  claim before read_offset() { uptime called }
+  claim before read_forks() { read_offset called and uptime.calls.size == 1 }
+  claim before read_counter(_) { read_forks.calls.size == 1 }
+  claim before read_processes() { read_counter.calls.size == 1 }
+  claim before read_counter(_) { read_counter never called or read_processes called }
+  claim before read_command(_, _) { uptime.calls.size == 1 }
+
+  // The first and the last of each are what the sample has.
+  claim if succeeds {
+    uptime.calls.size == 2
+      and uptime.calls[0].result == result.taken.from + 1
+      and uptime.calls[1].result == result.taken.to - 1
+  }
+
+  claim if succeeds {
+    read_forks.calls.size == 2
+      and read_forks.calls[0].result == result.counter_before.forks
+      and read_forks.calls[1].result == result.counter_after.forks
+  }
+
+  claim if succeeds {
+    read_counter.calls.size == 2
+      and read_counter.calls[0].result == result.counter_before
+      and read_counter.calls[1].result?.last == result.counter_after.last
+  }
+
+  claim if succeeds {
+    last read_processes returned found and identical(found, result.processes)
+  }
+
   // Both ends are moved out by a millisecond, so that rounding can't put a reading outside them.
   began = uptime() - 1
   offset = read_offset()

@@ -1,4 +1,4 @@
-import system { FakeDisk }
+import system { At, FakeDisk }
 import unix { FakeProcess }
 
 fn stat_line(pid: Pid, name: Str, parent: Int, ticks: Int) -> Text {
@@ -33,6 +33,50 @@ test "a sample has every process, and the programs of the chosen ones" {
   expect sample.programs == Map.of_pairs([(70, Program { name: "sleep", command: ["sleep", "5"] })])
   expect sample.counter_after == Reading { last: 2208, limit: 32768, forks: 2321, tasks: 152 }
   expect sample.taken.has(uptime()) and sample.offset.has(Clock.now().ms() - uptime())
+}
+
+// A machine that starts a task whenever a file is read, so each number is also a count of forks.
+type Busy { forks: Int = 1000, stat_reads: List<Int> = [] }
+
+Busy is Fs {
+  forward begin,
+    write,
+    list,
+    list_with_stat,
+    stat_path,
+    prefetch,
+    mkdir,
+    mkdir_above,
+    rename,
+    remove
+
+  fn read(edit self, at: At, max_bytes: Int) -> Fs.read {
+    @forks += 1
+    :path(path) = at else panic("/proc is read by path")
+    match path.display() {
+      "/proc/stat" => :ok(copy "processes {@forks}\n".bytes)
+      "/proc/loadavg" => :ok(copy "0 0 0 1/1 {@forks}\n".bytes)
+      else => {
+        if path.display().ends_with("/stat") { @stat_reads.push(@forks) }
+        Fs.read(at, max_bytes)
+      }
+    }
+  }
+}
+
+test "on a busy machine, the counter is read around the processes, and the forks around that" {
+  var busy = Busy {}
+  sample = with Fs = edit busy { take_sample(_ => Set()) }
+  (before, after) = (sample.counter_before, sample.counter_after)
+  expect busy.stat_reads.size == 3
+  expect busy.stat_reads.all(last => before.last < last < after.last)
+  expect before.forks < before.last and after.last < after.forks
+}
+
+test "a /proc that can't be understood is refused, and isn't taken for a quiet one" {
+  path = each("/proc/stat", "/proc/loadavg", "/proc/sys/kernel/pid_max", "/proc/70/stat")
+  Fs.files[path] = each("", "0 0 0 x 5", "70 (sleep S 1").bytes
+  expect take_sample(_ => Set()) fails Unusable.garbled(_)
 }
 
 test "a process that can't be read isn't taken to have ended" {
