@@ -3,6 +3,7 @@
 // Linux gives each new process or thread the next free number after the last one that it gave out,
 // and starts again from the bottom at pid_max. So if the counter hasn't passed a number, no new
 // process has had that number, however briefly it lived.
+part proofs/counter
 
 // The kernel doesn't let pid_max be higher than this.
 const highest_limit = 1 << 22
@@ -54,4 +55,23 @@ pub fn sweep(before: Reading, after: Reading) -> Sweep? {
   if steps > most_steps + if has_wrapped { reserved_numbers } else { 0 } { return none }
 
   Sweep { after: before.last, steps, limit }
+}
+
+// What the proofs assume of the kernel between two readings. `from` and `to` are the counter's true
+// places, which count on through every lap, so the number at a place is `place % limit`. Each
+// number that it first comes to is either given to a new task, or kept in use by an older one.
+pub spec fn moved(before: Reading, after: Reading, from: Int, to: Int) -> Bool {
+  opaque
+
+  limit = after.limit
+  0 <= from <= to
+    and from % limit == before.last
+    and to % limit == after.last
+    and any given: List<Int>, kept: List<Int> {
+      given.size <= after.forks - before.forks
+        and kept.size <= 3 * before.tasks
+        and every place in from + 1..=min(to, from + limit) {
+          place % limit < 300 or (given + kept).has(place % limit)
+        }
+    }
 }

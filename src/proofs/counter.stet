@@ -1,0 +1,58 @@
+part of counter
+
+// A lap is always noticed. So a sweep has the counter's true steps, and every number on its way.
+pub proof fn sweep_is_true(before: Reading, after: Reading, from: Int, to: Int) {
+  require moved(before, after, from, to)
+
+  claim if sweep(before, after) is some(swept) {
+    swept.steps == to - from and swept.limit == after.limit
+  }
+
+  claim if sweep(before, after) is some(swept) {
+    every pid: Pid, place: Int {
+      if from < place <= to and place % after.limit == pid { swept.passed(pid) }
+    }
+  }
+
+  limit = after.limit
+  prove every seen: List<Int> {
+    if limit > 300 and every place in from + 1..=from + limit {
+      place % limit < 300 or seen.has(place % limit)
+    } {
+      seen.size >= limit - 300
+    }
+  } by {
+    lap_comes_to_all(from, limit, seen)
+  }
+
+  prove if sweep(before, after) is not none { to - from < limit }
+}
+
+proof fn lap_comes_to_all(from: Int, limit: Int, seen: [Int]) {
+  require from >= 0, limit > 300
+  require every place in from + 1..=from + limit { place % limit < 300 or seen.has(place % limit) }
+
+  claim seen.size >= limit - 300
+
+  prove every number in 300..limit { seen.has(number) } by {
+    place = from + number - from % limit + if number <= from % limit { limit } else { 0 }
+    prove place % limit == number
+  }
+
+  pigeonhole(range_list(300, limit), number => number, seen)
+}
+
+// So that `moved` can't be an assumption that no kernel meets: here the counter goes past the top,
+// gives out two numbers and skips one.
+pub proof fn a_counter_can_wrap() {
+  claim moved(
+    Reading { last: 998, limit: 1000, forks: 7, tasks: 1 },
+    Reading { last: 301, limit: 1000, forks: 9, tasks: 3 },
+    998,
+    1301,
+  )
+
+  given: List<Int> = [999, 301]
+  kept: List<Int> = [300]
+  prove every place in 999..=1301 { place % 1000 < 300 or (given + kept).has(place % 1000) }
+}
