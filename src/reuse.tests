@@ -63,6 +63,17 @@ test "a number is released when the counter passes it, though nobody was seen to
   expect released == [[], [500], []]
 }
 
+test "a number is released if it was given out while either sample was being taken" {
+  var earlier = sample(100, 499, [(500, 10, 1, "a")]), later = sample(200, 500, [])
+  if each(true, false) {
+    earlier.counter_after = later.counter_after
+  } else {
+    later.counter_before = earlier.counter_before
+  }
+
+  expect watch_over([earlier, later]).1 == [[500]]
+}
+
 test "every number is released when a process has one that the counter didn't pass" {
   (_, released) = watch_over([
     sample(100, 400, [(500, 10, 1, "a")]),
