@@ -1,4 +1,5 @@
-// Samples and entries for tests, written in short.
+// Samples, entries and a /proc for tests, written in short.
+import system { FakeDisk }
 import ./counter { Pid, Reading }
 import ./entries { Birth, BootId, Entry, Link, Program }
 import ./history { Builder, History }
@@ -51,4 +52,28 @@ pub fn history_of(all: [Entry]) -> History {
   var builder = Builder.new()
   for one in all { builder.add_line(one.to_line()) }
   builder.finish()
+}
+
+pub fn stat_line(pid: Pid, name: Str, parent: Int, ticks: Int) -> Text {
+  "{pid} ({name}) S {parent} 5 6 0 -1 4194304 100 0 1 0 0 0 0 0 20 0 1 0 {ticks} 3133440 374 0\n"
+}
+
+// Has init and a `sleep 5` with number 70.
+pub fn proc_disk() -> FakeDisk {
+  var disk = FakeDisk.new()
+  for (path, text) in [
+    ("self/status", "Name:\trecorder\nNSpid:\t4242\n"),
+    ("1/stat", stat_line(1, "init", 0, 2)),
+    ("70/stat", stat_line(70, "sleep", 1, 300)),
+    ("70/cmdline", "sleep\05\0"),
+    ("71/cmdline", "ended\0"),
+    ("stat", "cpu 1 2 3\nbtime 5\nprocesses 2321\nprocs_running 1\n"),
+    ("loadavg", "1.14 0.27 0.09 2/152 2208\n"),
+    ("sys/kernel/pid_max", "32768\n"),
+    ("sys/kernel/random/boot_id", "f2199ff5-246b\n"),
+  ] {
+    disk.files["/proc/{path}"] = text.bytes
+  }
+
+  disk
 }

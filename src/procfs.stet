@@ -1,6 +1,7 @@
 // Takes samples from Linux's /proc and clocks.
 import io
 import system
+import tasks
 import unix
 import ./counter { Limit, Pid, Reading }
 import ./entries { BootId, Program, tick }
@@ -85,6 +86,12 @@ pub fn take_sample(choose: fn(Processes) -> Set<Pid>) -> Sample {
   Sample { taken, offset, counter_before, counter_after, processes, programs }
 }
 
+// Returns once a new sample would begin later than this. A history orders its samples by the
+// millisecond in which they began, so two in the same one would look like damage.
+pub fn wait_past(began: Int) {
+  while uptime() - 1 <= began and tasks.sleep(1ms) is :woke {}
+}
+
 // This clock counts the time that the machine is asleep, as a process's start time does.
 fn uptime() -> Int { unix.Process.read_clock(:since_boot) / nanos_per_milli }
 
@@ -108,10 +115,11 @@ fn read_forks() -> Size {
 }
 
 fn read_counter(forks: Size) -> Reading {
-  (tasks, last) = parse_load(io.read("/proc/loadavg")) else fail Unusable.garbled("/proc/loadavg")
+  (task_count, last) =
+    parse_load(io.read("/proc/loadavg")) else fail Unusable.garbled("/proc/loadavg")
   limit = parse_limit(io.read("/proc/sys/kernel/pid_max"))
     else fail Unusable.garbled("/proc/sys/kernel/pid_max")
-  Reading { last, limit, forks, tasks }
+  Reading { last, limit, forks, tasks: task_count }
 }
 
 fn read_processes() -> Processes {
@@ -189,8 +197,8 @@ fn parse_forks(stat: [u8]) -> Size? { Size.of(try (try find_line(stat, "processe
 // Returns the number of tasks and the last process number, from the end of /proc/loadavg.
 fn parse_load(load: [u8]) -> (Size, Int)? {
   [_, _, _, running_and_all, last] = load.words().list() else return none
-  (_, some(tasks)) = running_and_all.cut('/') else return none
-  (try Size.of(try tasks.to_int()), try last.to_int())
+  (_, some(all)) = running_and_all.cut('/') else return none
+  (try Size.of(try all.to_int()), try last.to_int())
 }
 
 fn parse_limit(text: [u8]) -> Limit? { Limit.of(try text.trim().to_int()) }

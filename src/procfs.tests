@@ -1,30 +1,8 @@
-import system { At, FakeDisk }
+import system { At }
 import unix { FakeProcess }
+import ./fixtures { proc_disk, stat_line }
 
-fn stat_line(pid: Pid, name: Str, parent: Int, ticks: Int) -> Text {
-  "{pid} ({name}) S {parent} 5 6 0 -1 4194304 100 0 1 0 0 0 0 0 20 0 1 0 {ticks} 3133440 374 0\n"
-}
-
-fn machine() -> FakeDisk {
-  var disk = FakeDisk.new()
-  for (path, text) in [
-    ("self/status", "Name:\trecorder\nNSpid:\t4242\n"),
-    ("1/stat", stat_line(1, "init", 0, 2)),
-    ("70/stat", stat_line(70, "sleep", 1, 300)),
-    ("70/cmdline", "sleep\05\0"),
-    ("71/cmdline", "ended\0"),
-    ("stat", "cpu 1 2 3\nbtime 5\nprocesses 2321\nprocs_running 1\n"),
-    ("loadavg", "1.14 0.27 0.09 2/152 2208\n"),
-    ("sys/kernel/pid_max", "32768\n"),
-    ("sys/kernel/random/boot_id", "f2199ff5-246b\n"),
-  ] {
-    disk.files["/proc/{path}"] = text.bytes
-  }
-
-  disk
-}
-
-with Fs, Disk, FileInfo, FileControl = machine(), unix.Process = FakeProcess.new()
+with Fs, Disk, FileInfo, FileControl = proc_disk(), unix.Process = FakeProcess.new()
 
 test "a sample has every process, and the programs of the chosen ones" {
   sample = take_sample(_ => Set.of([70]))

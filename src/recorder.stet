@@ -32,6 +32,7 @@ pub fn record(path: Path, roots: [Pid], interval: Duration, stop: sockets.Signal
   while not is_last {
     is_signaled = stop.next(wait: interval) is not none
     is_last = is_signaled or (stop_at is some(time) and Clock.monotonic() >= time)
+    procfs.wait_past(tracker.latest.taken.from)
     sample = procfs.take_sample(processes => tracker.members(processes))
     if tracker.observe(sample, is_last) is some(entry) { history.add(entry) }
     if stop_at is none and not tracker.has_live_processes() { stop_at = Clock.monotonic() + linger }

@@ -14,7 +14,7 @@ const offset_jitter = 2
 
 pub type Tracker {
   boot: BootId,
-  latest: Sample,
+  pub readonly latest: Sample,
   watch: Watch,
   followed: Map<Pid, Program> = Map(),  // the live processes of the trees, and their programs
 
