@@ -1,7 +1,10 @@
 // The lifetimes and clock settings of one boot, rebuilt from its entries. All times are uptimes.
 import ./counter { Pid }
-import ./entries { Birth, BootId, Entry, Parent, Program }
+import ./entries { Birth, BootId, Entry, Exec, Parent, Program }
 import ./spans { Span, end_of_time }
+import ./truth { Holder }
+
+part proofs/boots
 
 // `seen` runs from the first sample that showed the program to the last, and is empty if there was
 // just one. The change to the next program came somewhere between two of these.
@@ -54,6 +57,11 @@ pub type Boot {
 
 pub fn Boot.new(first: Entry) -> Boot {
   claim result.id == first.boot
+  claim result.watched.from == first.sampled.from and result.watched.to == first.sampled.from
+  claim every pid: Pid { result.state_of(pid).comes_from(unrecorded, first, pid) }
+  claim every who: Holder {
+    if unrecorded.is_told_truly(first, first.sampled.from, who) { result.agrees_with(who) }
+  }
 
   uptime = Span { from: min(first.boot.init_started, first.sampled.from), to: end_of_time }
   var boot = Boot {
@@ -80,6 +88,15 @@ pub fn Boot.leads_to(self, entry: Entry) -> Bool {
 pub fn Boot.add(edit self, entry: Entry) {
   proved require entry.boot == @id
   claim @id == old @id
+  claim @watched.from == old @watched.from and @watched.to == entry.sampled.from
+  claim every pid: Pid {
+    @state_of(pid).comes_from((old self).state_for(entry, pid), entry, pid)
+  }
+
+  // A true entry leaves every lifetime true, even if entries before it were lost.
+  claim every who: Holder {
+    if (old self).agrees_with(who) and (old self).is_told_truly(entry, who) { @agrees_with(who) }
+  }
 
   if @leads_to(entry) and entry.follows is some(link) {
     @apply(entry, link.sample)
@@ -91,6 +108,11 @@ pub fn Boot.add(edit self, entry: Entry) {
 
 // Nothing is known of the live processes after the last entry.
 pub fn Boot.end_recording(edit self) {
+  claim every pid: Pid { @state_of(pid) == (old self).state_of(pid).stopped() }
+  claim every who: Holder {
+    if (old self).agrees_with(who) { @agrees_with(who) }
+  }
+
   for pid in @live { newest(edit @lifetimes, pid).see_until(@watched.to) }
   for pid in @alone { newest(edit @lifetimes, pid).alone.to = @watched.to }
   @live.clear()
@@ -100,40 +122,121 @@ pub fn Boot.end_recording(edit self) {
 // `previous` is when the last sample before this entry's began. If entries were lost, this one may
 // speak of processes that aren't live here, and that's passed over.
 fn Boot.apply(edit self, entry: Entry, previous: Int) {
+  claim @id == old @id and @watched.from == old @watched.from and @watched.to == entry.sampled.from
+  claim every pid: Pid {
+    @state_of(pid).comes_from((old self).state_of(pid), entry, pid)
+  }
+
+  claim every who: Holder {
+    if (old self).lifetimes_agree_with(who)
+        and (old self).state_of(who.pid).is_told_truly(entry, previous, who) {
+      @agrees_with(who)
+    }
+  }
+
   @watched.to = entry.sampled.from
   if edit @eras.last() is some(era) and era.offset != entry.offset {
     era.uptime.to = entry.sampled.to
     @eras.push(Era { uptime: Span { from: previous, to: end_of_time }, offset: entry.offset })
   }
 
-  if entry.in_use is some(numbers) {
-    in_use = Set.of(numbers)
-    for pid in @unended.keys() {
-      if not in_use.has(pid) { @end(pid, entry.sampled.to) }
+  if entry.in_use is some(numbers) { @end_all_but(numbers, entry.sampled.to) }
+  @end_gone(entry.gone, previous, entry.sampled.to)
+  @release(entry.released, previous)
+  @add_execs(entry.ran, previous, entry.sampled)
+  @add_births(entry.born, entry.sampled)
+}
+
+fn Boot.end_all_but(edit self, numbers: [Pid], by: Int) {
+  claim every pid: Pid { @state_of(pid) == (old self).state_of(pid) }
+  claim every who: Holder {
+    if @state_of(who.pid).started != who.started or numbers.has(who.pid) or who.held.to <= by {
+      @keeps_true(old self, who)
     }
   }
 
-  for pid in entry.gone {
+  in_use = Set.of(numbers)
+  for pid in @unended.keys() {
+    if not in_use.has(pid) { @end(pid, by) }
+  }
+}
+
+fn Boot.end_gone(edit self, gone: [Pid], last_seen: Int, by: Int) {
+  claim every pid: Pid {
+    was = (old self).state_of(pid)
+    @state_of(pid) == State { ..was, is_live: was.is_live and not gone.has(pid) }
+  }
+
+  claim every who: Holder {
+    was = (old self).state_of(who.pid)
+    if not (was.is_live and was.started == who.started and gone.has(who.pid)) or who.held.to <= by {
+      @keeps_true(old self, who)
+    }
+  }
+
+  for pid in gone {
     if not @live.swap_remove(pid) { continue }
-    newest(edit @lifetimes, pid).see_until(previous)
-    @end(pid, entry.sampled.to)
+    newest(edit @lifetimes, pid).see_until(last_seen)
+    @end(pid, by)
+  }
+}
+
+fn Boot.release(edit self, released: [Pid], alone_until: Int) {
+  claim every pid: Pid {
+    was = (old self).state_of(pid)
+    @state_of(pid) == State { ..was, is_alone: was.is_alone and not released.has(pid) }
   }
 
-  for pid in entry.released {
-    if @alone.swap_remove(pid) { newest(edit @lifetimes, pid).alone.to = previous }
+  claim every who: Holder {
+    if not ((old self).state_of(who.pid).rules_out(who) and released.has(who.pid))
+        or alone_until < who.held.from {
+      @keeps_true(old self, who)
+    }
   }
 
-  for exec in entry.ran {
+  for pid in released {
+    if @alone.swap_remove(pid) { newest(edit @lifetimes, pid).alone.to = alone_until }
+  }
+}
+
+fn Boot.add_execs(edit self, ran: [Exec], previous: Int, sampled: Span) {
+  claim every pid: Pid { @state_of(pid) == (old self).state_of(pid) }
+  claim every who: Holder { @keeps_true(old self, who) }
+
+  for exec in ran {
     if not @live.has(exec.pid) { continue }
     edit lifetime = newest(edit @lifetimes, exec.pid)
     lifetime.see_until(previous)
-    lifetime.add_program(exec.program, entry.sampled)
+    lifetime.add_program(exec.program, sampled)
+  }
+}
+
+fn Boot.add_births(edit self, born: [Birth], sampled: Span) {
+  claim every pid: Pid {
+    if born.any(birth => birth.pid == pid) {
+      any birth in born { birth.pid == pid and @state_of(pid).started == birth.started }
+    } else {
+      @state_of(pid) == (old self).state_of(pid)
+    }
   }
 
-  for birth in entry.born { @add_birth(birth, entry.sampled) }
+  claim every who: Holder {
+    if (old self).state_of(who.pid).are_true_births(born, sampled, who) {
+      @keeps_true(old self, who)
+    }
+  }
+
+  for birth in born { @add_birth(birth, sampled) }
 }
 
 fn Boot.end(edit self, pid: Pid, by: Int) {
+  claim every other: Pid { @state_of(other) == (old self).state_of(other) }
+  claim every who: Holder {
+    if who.pid != pid or @state_of(pid).started != who.started or who.held.to <= by {
+      @keeps_true(old self, who)
+    }
+  }
+
   newest(edit @lifetimes, pid).gone_by = by
   _ = @unended.swap_remove(pid)
 }
@@ -142,6 +245,17 @@ fn Boot.end(edit self, pid: Pid, by: Int) {
 // a sample missed it. /proc can lose sight of a process for a moment, when one of its threads
 // execs.
 fn Boot.add_birth(edit self, birth: Birth, sampled: Span) {
+  claim @state_of(birth.pid).started == birth.started
+  claim every pid: Pid {
+    if pid != birth.pid { @state_of(pid) == (old self).state_of(pid) }
+  }
+
+  claim every who: Holder {
+    if (old self).state_of(who.pid).is_true_birth(birth, sampled, who) {
+      @keeps_true(old self, who)
+    }
+  }
+
   edit holders = @lifetimes.get_or_insert(birth.pid, [])
   if edit holders.last() is some(known) and known.started == birth.started {
     known.gone_by = none

@@ -5,11 +5,12 @@
 import ./counter { Pid }
 import ./entries { tick }
 import ./samples { Sample }
-import ./spans { Span }
+import ./spans { Span, end_of_time }
 
 // `started` is what /proc would say, `held` is the uptimes at which it had its number, and `place`
 // is where the counter was when it gave that out (see `counter.moved`).
 pub data Holder { pid: Pid, started: Int, held: Span, place: Int }
+  where started <= held.from <= held.to <= end_of_time
 
 // Where the counter really was at a sample's two readings.
 pub data Places { before: Int, after: Int }
@@ -49,7 +50,7 @@ pub spec fn is_true_step(
 ) -> Bool {
   is_true_sample(earlier, from, who)
     and is_true_sample(later, to, who)
-    and earlier.taken.from <= later.taken.from
+    and earlier.taken.from < later.taken.from
     and earlier.taken.to <= later.taken.to
     and from.after <= to.before
     and earlier.counter_after.limit == later.counter_after.limit
