@@ -1,9 +1,13 @@
 // Turns one recording's samples into the entries of a history.
+import ./boots { State }
 import ./counter { Pid }
 import ./entries { Birth, BootId, Entry, Exec, Link, Parent, Program }
 import ./reuse { Watch }
 import ./samples { Processes, Sample, find_elder, is_still_there }
 import ./spans { Span }
+import ./truth { Holder, Places, is_true_sample, is_true_step }
+
+part proofs/tracker
 
 // With nothing to tell, an entry is still made this often, in milliseconds. That's the most
 // coverage that's lost if the recorder is killed.
@@ -13,18 +17,32 @@ const heartbeat = 5000
 const offset_jitter = 2
 
 pub type Tracker {
-  boot: BootId,
+  pub readonly boot: BootId,
   pub readonly latest: Sample,
   watch: Watch,
   followed: Map<Pid, Program> = Map(),  // the live processes of the trees, and their programs
 
   // What the last entry said.
-  entry_began: Int,
+  pub readonly entry_began: Int,
   offset: Span,
 }
 
 // Returns the tracker and the recording's first entry.
 pub fn Tracker.start(boot: BootId, take first: Sample) -> (Tracker, Entry) {
+  claim identical(result.0.latest, first)
+    and result.0.has_made(result.1)
+    and result.1.follows is none
+  claim result.0.boot == boot
+
+  // The entry is true, whatever earlier recordings have saved.
+  claim every who: Holder, at: Places, state: State {
+    if is_true_sample(first, at, who)
+        and state == state.stopped()
+        and state.is_past(who, at.before) {
+      result.0.accounts_for(who, at) and result.0.tells_truly(result.1, 0, state, who, at)
+    }
+  }
+
   var tracker = Tracker {
     boot,
     watch: Watch.new(first),
@@ -49,16 +67,31 @@ pub fn Tracker.members(self, processes: Processes) -> Set<Pid> {
 
 // Returns none if the sample isn't worth an entry. The last sample of a recording always is.
 pub fn Tracker.observe(edit self, take sample: Sample, is_last: Bool = false) -> Entry? {
+  claim identical(@latest, sample) and @boot == old @boot
+  claim match result {
+    some(entry) => @has_made(entry)
+      and entry.follows == Link { entry: old @entry_began, sample: old @latest.taken.from }
+    none => @entry_began == old @entry_began
+  }
+
+  // The entry is true. If there's none, all that the last one said is still true.
+  claim every who: Holder, from: Places, to: Places, state: State {
+    if is_true_step(old @latest, from, sample, to, who)
+        and (old self).accounts_for(who, from)
+        and (old self).backs(state, who, from) {
+      @accounts_for(who, to) and match result {
+        some(entry) => @tells_truly(entry, old @latest.taken.from, state, who, to)
+        none => @backs(state, who, to)
+      }
+    }
+  }
+
   earlier = replace(edit @latest, sample)
   has_stepped = @update_offset()
 
   var entry = @new_entry()
   entry.follows = Link { entry: @entry_began, sample: earlier.taken.from }
-  entry.gone = @followed.keys().filter(pid => {
-    not is_still_there(pid, earlier.processes, @latest.processes)
-  })
-
-  for pid in entry.gone { _ = @followed.swap_remove(pid) }
+  entry.gone = remove_ended(edit @followed, earlier.processes, @latest.processes)
   entry.released = @watch.advance(earlier, @latest, entry.gone)
   @note_programs(edit entry)
 
@@ -68,6 +101,22 @@ pub fn Tracker.observe(edit self, take sample: Sample, is_last: Bool = false) ->
 
   @entry_began = entry.sampled.from
   entry
+}
+
+// Returns the ones that it removed.
+fn remove_ended(
+  edit followed: Map<Pid, Program>,
+  earlier: Processes,
+  later: Processes,
+) -> List<Pid> {
+  claim every pid: Pid {
+    result.has(pid) == ((old followed).has(pid) and not is_still_there(pid, earlier, later))
+      and followed.has(pid) == ((old followed).has(pid) and not result.has(pid))
+  }
+
+  gone = followed.keys().filter(pid => not is_still_there(pid, earlier, later))
+  for pid in gone { _ = followed.swap_remove(pid) }
+  gone
 }
 
 fn Tracker.new_entry(self) -> Entry {
@@ -87,6 +136,16 @@ fn Tracker.update_offset(edit self) -> Bool {
 
 // Adds the latest sample's new processes and new programs to the entry.
 fn Tracker.note_programs(edit self, edit entry: Entry) {
+  proved require entry.born.is_empty()
+  claim identical(self, Tracker { ..old self, followed: @followed })
+  claim identical(entry, Entry { ..old entry, ran: entry.ran, born: entry.born })
+  claim every pid, _ in old @followed { @followed.has(pid) }
+  claim every born in entry.born {
+    @followed.has(born.pid)
+      and @latest.processes.get(born.pid)?.started == born.started
+      and born.alone_from == @watch.alone_from(born.pid, born.started)
+  }
+
   for pid, program in @latest.programs {
     if @followed.get(pid) is some(known) {
       if is_same_program(known, program) { continue }

@@ -52,6 +52,11 @@ pub spec fn State.rules_out(self, who: Holder) -> Bool {
   @is_alone and @started is some(started) and started < who.started
 }
 
+// If the newest lifetime is `who`'s, whether it had got its number when the counter was at `place`.
+pub spec fn State.is_past(self, who: Holder, place: Int) -> Bool {
+  if @started == who.started { who.place <= place }
+}
+
 pub spec fn State.comes_from(self, before: State, entry: Entry, pid: Pid) -> Bool {
   if entry.born.any(birth => birth.pid == pid) {
     any birth in entry.born { birth.pid == pid and @started == birth.started }

@@ -1,0 +1,76 @@
+// Puts the recorder's proofs and the reader's together, for any run of samples in one boot.
+// The program never calls this.
+import /src/boots { Boot, State, unrecorded }
+import /src/entries { BootId, Entry }
+import /src/samples { Sample }
+import /src/tracker { Tracker }
+import /src/truth { Holder, Places, is_true_sample, is_true_step }
+
+// A sample, which may be the first of a new recording, and whose entry may never be read.
+pub data Turn { sample: Sample, is_first: Bool, is_last: Bool, is_lost: Bool }
+
+pub spec fn is_true_run(turns: [Turn], places: [Places], who: Holder) -> Bool {
+  places.size == turns.size
+    and (every at, turn in turns { is_true_sample(turn.sample, places[at], who) })
+    and every at in 1..turns.size {
+      is_true_step(turns[at - 1].sample, places[at - 1], turns[at].sample, places[at], who)
+    }
+}
+
+// Returns the boot that's rebuilt from the entries that weren't lost, if there are any.
+pub fn replay(
+  id: BootId,
+  turns: [Turn],
+  places: ProofOnly<List<Places>>,
+  who: ProofOnly<Holder>,
+) -> Boot? {
+  proved require is_true_run(turns, places, who)
+
+  // No lifetime is alone while another process has its number, and none ends before it really did.
+  claim if result is some(boot) { boot.lifetimes_agree_with(who) }
+
+  var tracker: Tracker? = none, boot: Boot? = none
+  for at, turn in turns {
+    invariant if at == 0 {
+      tracker is none and boot is none
+    } else {
+      tracker is some(running)
+        and running.boot == id
+        and identical(running.latest, turns[at - 1].sample)
+        and are_in_step(running, boot, who, places[at - 1])
+    }
+
+    invariant if boot is some(rebuilt) { rebuilt.id == id }
+
+    var made: Entry? = none
+    if not turn.is_first and edit tracker is some(running) {
+      made = running.observe(turn.sample, turn.is_last)
+    } else {
+      (started, first) = Tracker.start(id, turn.sample)
+      (tracker, made) = (started, first)
+    }
+
+    if made is some(entry) and not turn.is_lost {
+      if edit boot is some(rebuilt) { rebuilt.add(entry) } else { boot = Boot.new(entry) }
+    }
+  }
+
+  if edit boot is some(rebuilt) { rebuilt.end_recording() }
+  boot
+}
+
+spec fn are_in_step(tracker: Tracker, boot: Boot?, who: Holder, at: Places) -> Bool {
+  tracker.accounts_for(who, at)
+    and tracker.entry_began <= tracker.latest.taken.from
+    and tracker.backs(state_of(boot, tracker, who), who, at)
+    and if boot is some(rebuilt) {
+      rebuilt.agrees_with(who) and rebuilt.watched.to <= tracker.entry_began
+    }
+}
+
+// Once an entry is lost, the reader takes nothing to go on.
+spec fn state_of(boot: Boot?, tracker: Tracker, who: Holder) -> State {
+  rebuilt = boot else return unrecorded
+  state = rebuilt.state_of(who.pid)
+  if rebuilt.watched.to == tracker.entry_began { state } else { state.stopped() }
+}
