@@ -10,6 +10,10 @@
     before the next sample is missed, and so is one that's made before a boot's first sample or after
     its last, or that only a damaged line told of.
   - The clock didn't go back at a reboot, unless the samples show that it did.
+- **Should a wildly wrong clock be believed?** If a boot is first sampled with its clock an hour fast,
+  the boot before may have run unrecorded through that hour, so lines in it get no identity. The
+  same goes for a clock that's years fast, and then only starting a new history helps. I kept the
+  safe answer, since the spec gives no limit beyond which a clock is plainly wrong.
 - **Which logs?** The spec names no format. The program looks for the common ways to write a time
   and a process number, and says so when a line has a number but no time that it can read. It takes
   the log to be from the same machine or container as the history.
@@ -37,9 +41,10 @@
   recordings of a boot does, if both saw the process.
 - Before and after a lifetime, its number is known to be unused for about two minutes at most.
 - If the clock went back at a reboot, the old boot may have run on unrecorded. So lines after its last
-  sample get no identity until a boot that began later than that sample. In the same way, a boot
-  whose clock was left far in the future makes the times before its start uncertain, back to the boot
-  before it.
+  sample get no identity until a boot that began later than that sample. A boot's start goes by
+  its first or its last clock setting, whichever is later.
+- The times before a boot's start are uncertain, back to the boot before it, even when the clock shows
+  them again after a step back.
 - Each start of a container counts as a boot. A /proc that hides other users' processes, or belongs
   to another PID namespace, is refused.
 - The recorder writes at every change and at least every 5 s, or at every sample if those are further

@@ -14,7 +14,7 @@ const limit = 340
 pub data Line { boot: Int, pid: Pid, started: Int, uptime: Int, wall: Int, setting: Int }
 
 // An entry that reached the history, with the clock setting that it read.
-pub data Saved { entry: Entry, setting: Int }
+pub data Saved { entry: Entry, boot: Int, setting: Int }
 
 pub data Machine {
   rng: random.Rng,
@@ -22,7 +22,7 @@ pub data Machine {
   uptime: Int = 100,
   offset: Int = 1_000_000,
   setting: Int = 0,
-  last_set_back: Int = 0,  // the latest setting that put the clock back
+  set_back: List<Int> = [],  // the settings that put the clock back
   last: Int = lowest,
   forks: Int = 0,
   processes: Processes = Map(),
@@ -91,7 +91,7 @@ fn Machine.write_line(edit self, pid: Pid) {
 
 fn Machine.set_clock(edit self, offset: Int) {
   @setting += 1
-  if offset < @offset { @last_set_back = @setting }
+  if offset < @offset { @set_back.push(@setting) }
   @offset = offset
 }
 
@@ -143,18 +143,27 @@ fn Machine.sample(edit self) {
   }
 
   if entry is some(made) and @rng.below(50) > 0 {
-    @saved.push(Saved { entry: made, setting: @setting })
+    @saved.push(Saved { entry: made, boot: @boot, setting: @setting })
   }
 }
 
 // Returns whether the history has any trace of the clock that dated this line. NOTES.md says what
-// has to be taken on trust: a setting that was never read, or a boot's unrecorded end that the
-// clock later went back over, looks just like no step at all.
+// has to be taken on trust: a setting that was never read, or unrecorded time that the clock went
+// back over before the next boot's first sample, looks just like no step at all.
 pub fn Machine.has_trace_of(self, line: Line) -> Bool {
-  is_after_last_sample = not @saved.any(one => {
-    one.entry.boot.id == "{line.boot}" and one.entry.sampled.from >= line.uptime
-  })
+  (before, after) = (
+    @saved.last_where(one => (one.boot, one.entry.sampled.from) < (line.boot, line.uptime)),
+    @saved.first_where(one => (one.boot, one.entry.sampled.from) >= (line.boot, line.uptime)),
+  )
 
-  @saved.any(one => one.setting == line.setting)
-    and not (is_after_last_sample and @last_set_back > line.setting)
+  if before is some(sample) and sample.boot == line.boot {
+    if after?.boot == line.boot { return @has_read(line.setting) }
+    if line.uptime <= sample.entry.sampled.to and not @has_read(line.setting) { return false }
+  }
+
+  (first, last) = (before?.setting else 0, after?.setting else @setting)
+  not @set_back.any(setting => first < setting <= last)
+    or (after?.boot == line.boot and after?.setting == line.setting)
 }
+
+pub fn Machine.has_read(self, setting: Int) -> Bool { @saved.any(one => one.setting == setting) }

@@ -47,9 +47,11 @@ pub fn Timeline.of(boots: [Boot]) -> Timeline {
 
 fn last_era(boot: Boot) -> Era { boot.eras[boot.eras.size - 1] }
 
-// The wall time at which a boot began, going by its last setting, as clocks are often wrong at
-// first.
-fn latest_start(boot: Boot) -> Int { boot.eras[0].uptime.from + last_era(boot).offset.to }
+// The wall time by which a boot had begun. Clocks are often wrong at first, but the boot before may
+// have been just as wrong, so this goes by the later of its first and last settings.
+fn latest_start(boot: Boot) -> Int {
+  boot.eras[0].uptime.from + max(boot.eras[0].offset.to, last_era(boot).offset.to)
+}
 
 pub fn Stretch.window(self, stamp: Span) -> Window {
   // No instant at which the clock may have shown the stamp is left out.

@@ -70,6 +70,28 @@ test "a boot that starts in 1970 and is then corrected doesn't blur the one befo
   expect place(all, 1500) == ([(1, 1500)], false)  // An unrecorded boot may have shown that too.
 }
 
+// The boot began at 200 s by its first setting, which was then put back by 50 s.
+fn put_back() -> List<Entry> {
+  [
+    entry(1000, offset: 200_000, boot: "b2"),
+    entry(2000, after: 1000, offset: 150_000, boot: "b2"),
+    entry(90_000, after: 2000, offset: 150_000, boot: "b2"),
+  ]
+}
+
+test "a step back to before a boot's start doesn't hide what ran unrecorded then" {
+  expect place(put_back(), 170_000) == ([(0, 20_000)], false)
+  expect place(put_back(), 210_000) == ([(0, 60_000)], true)
+
+  all = recording("b1", 100_000) + put_back()
+  expect place(all, 170_000) == ([(0, 70_000), (1, 20_000)], false)
+  expect place(all, 210_000) == ([(1, 60_000)], true)
+}
+
+test "a step back to before the last boot's end doesn't cost the rest of a boot its answers" {
+  expect place(recording("b1", 190_000) + put_back(), 210_000) == ([(1, 60_000)], true)
+}
+
 test "the period runs from the first sample to now, unless the clock has since been set back" {
   recorded = history_of(recording("b1", 100_000)).boots
   expect period(recorded, 500_000) == Span { from: 101_000, to: 500_000 }

@@ -82,9 +82,13 @@ fn check_against_truth(seed: u32, precision: Int) -> Tally {
     from = line.wall / precision * precision
     verdict = judge(recorded, timeline, line.pid, [Span { from, to: from + precision - 1 }])
     writer = recorded_writer(recorded, line)
-    is_right = (verdict.identity() is none or verdict.identity() == writer)
-      and (writer is none or (writer is some(one) and verdict.candidates.has(one)))
-    expect is_right or not truth.has_trace_of(line)
+    if verdict.identity() is not none and verdict.identity() != writer {
+      expect not truth.has_trace_of(line)
+    }
+
+    if writer is some(one) and not verdict.candidates.has(one) {
+      expect not (truth.has_trace_of(line) and truth.has_read(line.setting))
+    }
 
     if verdict.identity() is not none { tally.identified += 1 }
     if verdict.candidates.size > 1 { tally.ambiguous += 1 }
