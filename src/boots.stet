@@ -54,10 +54,15 @@ pub type Boot {
   alone: Set<Pid> = Set(),
   unended: Set<Pid> = Set(),
 }
+  // The last era runs on from the latest entry.
+  claim @eras.last() is some(era)
+    and era.uptime.from <= @watched.to
+    and era.uptime.to == end_of_time
 
 pub fn Boot.new(first: Entry) -> Boot {
   claim result.id == first.boot
   claim result.watched.from == first.sampled.from and result.watched.to == first.sampled.from
+  claim result.eras.size == 1 and result.eras[0].offset == first.offset
   claim every pid: Pid { result.state_of(pid).comes_from(unrecorded, first, pid) }
   claim every who: Holder {
     if unrecorded.is_told_truly(first, first.sampled.from, who) { result.agrees_with(who) }
@@ -86,12 +91,19 @@ pub fn Boot.leads_to(self, entry: Entry) -> Bool {
 }
 
 pub fn Boot.add(edit self, entry: Entry) {
-  proved require entry.boot == @id
+  proved require @goes_on_with(entry)
   claim @id == old @id
   claim @watched.from == old @watched.from and @watched.to == entry.sampled.from
   claim every pid: Pid {
     @state_of(pid).comes_from((old self).state_for(entry, pid), entry, pid)
   }
+
+  // Between the last sample and this one, the clock may have had the setting of either.
+  claim @has_both_settings(
+    old self,
+    entry,
+    if (old self).leads_to(entry) { entry.follows?.sample else 0 } else { old @watched.to },
+  )
 
   // A true entry leaves every lifetime true, even if entries before it were lost.
   claim every who: Holder {
@@ -122,6 +134,9 @@ pub fn Boot.end_recording(edit self) {
 // `previous` is when the last sample before this entry's began. If entries were lost, this one may
 // speak of processes that aren't live here, and that's passed over.
 fn Boot.apply(edit self, entry: Entry, previous: Int) {
+  proved require @watched.to <= previous <= entry.sampled.from
+  claim @has_both_settings(old self, entry, previous)
+  claim if entry.offset == (old @eras).last()?.offset { @eras == old @eras }
   claim @id == old @id and @watched.from == old @watched.from and @watched.to == entry.sampled.from
   claim every pid: Pid {
     @state_of(pid).comes_from((old self).state_of(pid), entry, pid)

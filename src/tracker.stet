@@ -24,7 +24,7 @@ pub type Tracker {
 
   // What the last entry said.
   pub readonly entry_began: Int,
-  offset: Span,
+  pub readonly offset: Span,
 }
 
 // Returns the tracker and the recording's first entry.
@@ -32,7 +32,7 @@ pub fn Tracker.start(boot: BootId, take first: Sample) -> (Tracker, Entry) {
   claim identical(result.0.latest, first)
     and result.0.has_made(result.1)
     and result.1.follows is none
-  claim result.0.boot == boot
+  claim result.0.boot == boot and result.0.offset.covers(first.offset)
 
   // The entry is true, whatever earlier recordings have saved.
   claim every who: Holder, at: Places, state: State {
@@ -71,8 +71,11 @@ pub fn Tracker.observe(edit self, take sample: Sample, is_last: Bool = false) ->
   claim match result {
     some(entry) => @has_made(entry)
       and entry.follows == Link { entry: old @entry_began, sample: old @latest.taken.from }
-    none => @entry_began == old @entry_began
+    none => @entry_began == old @entry_began and @offset == old @offset
   }
+
+  // So a step in the clock always makes an entry.
+  claim @offset.covers(sample.offset)
 
   // The entry is true. If there's none, all that the last one said is still true.
   claim every who: Holder, from: Places, to: Places, state: State {

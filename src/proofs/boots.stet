@@ -96,3 +96,18 @@ pub spec fn State.is_true_birth(self, birth: Birth, sampled: Span, who: Holder) 
       birth.started == who.started or (sampled.from < who.held.from and @started != who.started)
     }
 }
+
+// Whether the history allows that the clock had this offset at this uptime.
+pub spec fn Boot.may_show(self, uptime: Int, offset: Int) -> Bool {
+  any era in @eras { era.uptime.has(uptime) and era.offset.has(offset) }
+}
+
+// Whether the earlier settings last until the entry's sample ended, and its own begins at `since`.
+pub spec fn Boot.has_both_settings(self, before: Boot, entry: Entry, since: Int) -> Bool {
+  (@eras.last() is some(era) and era.offset == entry.offset and era.uptime.from <= since)
+    and every uptime: Int, offset: Int {
+      if before.may_show(uptime, offset) and uptime <= entry.sampled.to {
+        @may_show(uptime, offset)
+      }
+    }
+}

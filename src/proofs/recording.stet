@@ -3,6 +3,7 @@
 import /src/boots { Boot, State, unrecorded }
 import /src/entries { BootId, Entry }
 import /src/samples { Sample }
+import /src/spans { end_of_time }
 import /src/tracker { Tracker }
 import /src/truth { Holder, Places, is_true_sample, is_true_step }
 
@@ -17,6 +18,19 @@ pub spec fn is_true_run(turns: [Turn], places: [Places], who: Holder) -> Bool {
     }
 }
 
+// An instant at which the clock had the offset that the sample of this turn read.
+pub data Instant { turn: Size, uptime: Int, offset: Int }
+
+// Whether it's anywhere from the start of the sample before to the end of the one after, and no
+// entry had been lost by then.
+pub spec fn is_near_reading(turns: [Turn], instant: Instant) -> Bool {
+  instant.turn < turns.size
+    and turns[instant.turn].sample.offset.has(instant.offset)
+    and turns[max(instant.turn - 1, 0)].sample.taken.from <= instant.uptime <= end_of_time
+    and (if turns.get(instant.turn + 1) is some(next) { instant.uptime <= next.sample.taken.to })
+    and every at in 0..=instant.turn { not turns[at].is_lost }
+}
+
 // Returns the boot that's rebuilt from the entries that weren't lost, if there are any.
 pub fn replay(
   id: BootId,
@@ -28,6 +42,13 @@ pub fn replay(
 
   // No lifetime is alone while another process has its number, and none ends before it really did.
   claim if result is some(boot) { boot.lifetimes_agree_with(who) }
+
+  // A step in the clock may have come at any time between two samples.
+  claim every instant: Instant {
+    if is_near_reading(turns, instant) {
+      result is some(boot) and boot.may_show(instant.uptime, instant.offset)
+    }
+  }
 
   var tracker: Tracker? = none, boot: Boot? = none
   for at, turn in turns {
@@ -41,6 +62,21 @@ pub fn replay(
     }
 
     invariant if boot is some(rebuilt) { rebuilt.id == id }
+
+    invariant if at > 0 and every earlier in 0..at { not turns[earlier].is_lost } {
+      boot is some(rebuilt)
+        and tracker is some(running)
+        and rebuilt.watched.to == running.entry_began
+        and rebuilt.eras.last()?.offset == running.offset
+    }
+
+    invariant every instant: Instant {
+      if is_near_reading(turns, instant) and instant.turn < at {
+        boot is some(rebuilt)
+          and rebuilt.may_show(instant.uptime, instant.offset)
+          and (instant.turn == at - 1 or instant.uptime <= turns[at - 1].sample.taken.to)
+      }
+    }
 
     var made: Entry? = none
     if not turn.is_first and edit tracker is some(running) {

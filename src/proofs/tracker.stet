@@ -1,7 +1,10 @@
 part of tracker
 
 pub spec fn Tracker.has_made(self, entry: Entry) -> Bool {
-  entry.boot == @boot and entry.sampled == @latest.taken and @entry_began == entry.sampled.from
+  entry.boot == @boot
+    and entry.sampled == @latest.taken
+    and @entry_began == entry.sampled.from
+    and entry.offset == @offset
 }
 
 pub spec fn Tracker.accounts_for(self, who: Holder, at: Places) -> Bool {
