@@ -54,6 +54,8 @@ pub type Boot {
   alone: Set<Pid> = Set(),
   unended: Set<Pid> = Set(),
 }
+  claim @watched.is_reading() and every era in @eras { era.offset.is_reading() }
+
   // The last era runs on from the latest entry.
   claim @eras.last() is some(era)
     and era.uptime.from <= @watched.to

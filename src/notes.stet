@@ -21,6 +21,10 @@ pub fn Annotator.new(
   slack: Duration,
   now: Moment,
 ) -> Annotator {
+  claim identical(result.boots, boots)
+    and result.timeline == Timeline.of(boots)
+    and result.slack == slack
+
   period = timeline.period(boots, now.ms())
   Annotator {
     boots,

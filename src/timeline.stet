@@ -2,6 +2,8 @@
 import ./boots { Boot, Era }
 import ./spans { Span, end_of_time }
 
+part proofs/timeline
+
 // An era of the boot that has this place in the history.
 pub data Stretch { boot: Size, uptime: Span, offset: Span }
 
@@ -17,11 +19,48 @@ pub data Timeline {
 }
 
 pub fn Timeline.of(boots: [Boot]) -> Timeline {
+  claim every stretch in result.stretches { stretch.boot < boots.size }
+
+  // No clock setting is left out, up to its boot's last sample.
+  claim every at, boot in boots {
+    every uptime: Int, offset: Int {
+      if boot.may_show(uptime, offset) and uptime <= boot.watched.to {
+        any stretch in result.stretches {
+          stretch.boot == at and stretch.uptime.has(uptime) and stretch.offset.has(offset)
+        }
+      }
+    }
+  }
+
+  // All from one boot's last sample to the next one's first is unwatched, whatever the clock did
+  // later. So is all before the first boot's, and all after the last one's.
+  claim every at in 0..=boots.size, time in -end_of_time..=end_of_time {
+    if (at == 0 or last_sampled(boots[at - 1]) <= time)
+        and (at == boots.size or time <= first_sampled(boots[at])) {
+      result.is_unwatched(time)
+    }
+  }
+
+  // A boot may have run on after its last sample, until one that began later than that.
+  claim every at in 0..boots.size, time in -end_of_time..=end_of_time {
+    if last_sampled(boots[at]) <= time and not result.is_unwatched(time) {
+      any later in boots[at + 1..] { last_sampled(boots[at]) <= latest_start(later) < time }
+    }
+  }
+
   beginning = boots.first().map(first => latest_start(first)) else end_of_time
   var unwatched: List<Span> = [Span { from: -end_of_time, to: beginning }]
   var stretches = List<Stretch>()
 
   for at, boot in boots {
+    invariant every done in 0..at, time in -end_of_time..=end_of_time {
+      if is_beside(boots, done, time) {
+        any span in unwatched { span.has(time) }
+      }
+    }
+
+    invariant unwatched.first() == Span { from: -end_of_time, to: beginning }
+
     earliest = boot.eras[0]
     unwatched.push(Span {
       from: earliest.uptime.from + earliest.offset.from,

@@ -1,0 +1,46 @@
+// What the verdict on a line has to do with the process that really had the number. This starts
+// from what recording.stet proves of each boot. The program never calls it.
+import /src/boots { Boot }
+import /src/counter { Pid }
+import /src/spans { Span }
+import /src/timeline { Timeline }
+import /src/truth { Holder }
+import /src/verdicts { Candidate, Verdict, judge }
+
+// `who` had its number at this uptime of this boot, when the clock had this offset.
+pub data Event { boot: Size, who: Holder, uptime: Int, offset: Int }
+
+// Whether a line about that could have this number and one of these times.
+pub spec fn Event.fits(self, boots: [Boot], pid: Pid, stamps: [Span]) -> Bool {
+  boots.get(@boot) is some(boot)
+    and boot.lifetimes_agree_with(@who)
+    and boot.may_show(@uptime, @offset)
+    and @uptime <= boot.watched.to
+    and @who.pid == pid
+    and @who.held.has(@uptime)
+    and any stamp in stamps { stamp.from <= @uptime + @offset <= stamp.to }
+}
+
+pub fn verdict_on(boots: [Boot], pid: Pid, stamps: [Span], event: ProofOnly<Event>) -> Verdict {
+  proved require event.fits(boots, pid, stamps)
+
+  // The line is never given to another process, whether or not its own was recorded.
+  claim if result.identity() is some(only) {
+    only.boot == event.boot
+      and boots[only.boot].holders(pid)[only.holder].started == event.who.started
+  }
+
+  // If it was, it's a candidate.
+  claim every holder, lifetime in boots[event.boot].holders(pid) {
+    if lifetime.started == event.who.started {
+      result.candidates.has(Candidate { boot: event.boot, holder })
+    }
+  }
+
+  timeline = Timeline.of(boots)
+  prove any stamp in stamps, stretch in timeline.stretches {
+    stretch.boot == event.boot and stretch.shows(stamp, event.uptime, event.offset)
+  }
+
+  judge(boots, timeline, pid, stamps)
+}
