@@ -58,20 +58,29 @@ pub fn sweep(before: Reading, after: Reading) -> Sweep? {
 }
 
 // What the proofs assume of the kernel between two readings. `from` and `to` are the counter's true
-// places, which count on through every lap, so the number at a place is `place % limit`. Each
-// number that it first comes to is either given to a new task, or kept in use by an older one.
+// places, which count on through every lap, so the number at a place is `place % limit`.
 pub spec fn moved(before: Reading, after: Reading, from: Int, to: Int) -> Bool {
   opaque
 
+  any given: List<Int>, kept: List<Int> { moved_past(before, after, from, to, given, kept) }
+}
+
+// Each number that it first comes to is either given to a new task, or kept in use by an older one.
+pub spec fn moved_past(
+  before: Reading,
+  after: Reading,
+  from: Int,
+  to: Int,
+  given: [Int],
+  kept: [Int],
+) -> Bool {
   limit = after.limit
   0 <= from <= to
     and from % limit == before.last
     and to % limit == after.last
-    and any given: List<Int>, kept: List<Int> {
-      given.size <= after.forks - before.forks
-        and kept.size <= 3 * before.tasks
-        and every place in from + 1..=min(to, from + limit) {
-          place % limit < 300 or (given + kept).has(place % limit)
-        }
+    and given.size <= after.forks - before.forks
+    and kept.size <= 3 * before.tasks
+    and every place in from + 1..=min(to, from + limit) {
+      place % limit < 300 or (given + kept).has(place % limit)
     }
 }

@@ -4,8 +4,9 @@ import random
 import ./counter { Pid, Reading }
 import ./entries { BootId, Entry, Program }
 import ./samples { Process, Processes, Sample }
-import ./spans { Span }
+import ./spans { Span, end_of_time }
 import ./tracker { Tracker }
+import ./truth { Holder, Places }
 
 const lowest = 300
 const limit = 340
@@ -16,6 +17,9 @@ pub data Line { boot: Int, pid: Pid, started: Int, uptime: Int, wall: Int, setti
 // An entry that reached the history, with the clock setting that it read.
 pub data Saved { entry: Entry, boot: Int, setting: Int }
 
+// A sample, with where the counter really was, and the numbers in use at its first reading.
+pub data Look { boot: Int, sample: Sample, at: Places, in_use: List<Int> }
+
 pub data Machine {
   rng: random.Rng,
   boot: Int = 0,
@@ -24,11 +28,14 @@ pub data Machine {
   setting: Int = 0,
   set_back: List<Int> = [],  // the settings that put the clock back
   last: Int = lowest,
+  laps: Int = 0,
   forks: Int = 0,
   processes: Processes = Map(),
   tracker: Tracker? = none,
   saved: List<Saved> = [],
   lines: List<Line> = [],
+  looks: List<Look> = [],
+  holders: List<(Int, Holder)> = [],  // every process that there has been, with its boot
 }
 
 pub fn run(seed: u32, steps: Int, has_steady_clock: Bool = false) -> Machine {
@@ -65,12 +72,16 @@ fn Machine.fork(edit self) -> Pid {
   parent = @rng.choice(@processes.keys() + [1]) else panic("there's always 1")
   loop {
     @last = if @last + 1 == limit { lowest } else { @last + 1 }
+    if @last == lowest { @laps += 1 }
     if not @processes.has(@last) { break }
   }
 
   @forks += 1
   @uptime += 1
-  @processes[@last] = Process { started: @uptime / 10 * 10, parent, session: 0, name: "p" }
+  started = @uptime / 10 * 10
+  @processes[@last] = Process { started, parent, session: 0, name: "p" }
+  held = Span { from: @uptime, to: end_of_time }
+  @holders.push((@boot, Holder { pid: @last, started, held, place: @place() }))
   @write_line(@last)
   @last
 }
@@ -78,6 +89,10 @@ fn Machine.fork(edit self) -> Pid {
 fn Machine.exit(edit self, pid: Pid) {
   @write_line(pid)
   _ = @processes.swap_remove(pid)
+  if edit @holders.last_where(((_, who)) => who.pid == pid) is some((_, who)) {
+    who.held.to = @uptime
+  }
+
   for _, edit process in @processes {
     if process.parent == pid { process.parent = 1 }
   }
@@ -104,6 +119,8 @@ fn Machine.reboot(edit self) {
   @tracker = none
 }
 
+fn Machine.place(self) -> Int { @laps * limit + @last }
+
 fn Machine.reading(self) -> Reading {
   Reading { last: @last, limit, forks: @forks, tasks: @processes.size }
 }
@@ -112,7 +129,8 @@ fn Machine.reading(self) -> Reading {
 // now and then an entry is lost.
 fn Machine.sample(edit self) {
   began = @uptime - 1
-  counter_before = @reading()
+  (counter_before, place_before, in_use) =
+    (@reading(), @place(), @processes.map((pid, _) => Int(pid)))
   if @rng.below(10) == 0 { @work() }
   processes = copy @processes
   if @rng.below(10) == 0 { @work() }
@@ -131,6 +149,8 @@ fn Machine.sample(edit self) {
     programs: Map.of(members.keys(), pid => (pid, Program { name: "p" })),
   }
 
+  at = Places { before: place_before, after: @place() }
+  @looks.push(Look { boot: @boot, sample: taken, at, in_use })
   @uptime += 1
 
   var entry: Entry? = none

@@ -50,9 +50,14 @@ pub spec fn is_true_step(
 ) -> Bool {
   is_true_sample(earlier, from, who)
     and is_true_sample(later, to, who)
-    and earlier.taken.from < later.taken.from
+    and are_in_order(earlier, from, later, to)
+    and counter.moved(earlier.counter_before, later.counter_after, from.before, to.after)
+}
+
+// The limit is pid_max, so the proofs don't cover a boot in which that's changed.
+pub spec fn are_in_order(earlier: Sample, from: Places, later: Sample, to: Places) -> Bool {
+  earlier.taken.from < later.taken.from
     and earlier.taken.to <= later.taken.to
     and from.after <= to.before
     and earlier.counter_after.limit == later.counter_after.limit
-    and counter.moved(earlier.counter_before, later.counter_after, from.before, to.after)
 }

@@ -41,18 +41,3 @@ proof fn lap_comes_to_all(from: Int, limit: Int, seen: [Int]) {
 
   pigeonhole(range_list(300, limit), number => number, seen)
 }
-
-// So that `moved` can't be an assumption that no kernel meets: here the counter goes past the top,
-// gives out two numbers and skips one.
-pub proof fn a_counter_can_wrap() {
-  claim moved(
-    Reading { last: 998, limit: 1000, forks: 7, tasks: 1 },
-    Reading { last: 301, limit: 1000, forks: 9, tasks: 3 },
-    998,
-    1301,
-  )
-
-  given: List<Int> = [999, 301]
-  kept: List<Int> = [300]
-  prove every place in 999..=1301 { place % 1000 < 300 or (given + kept).has(place % 1000) }
-}
