@@ -56,6 +56,7 @@
 - The first timestamp on a line is the line's. It covers all that its last digit leaves open, and
   both of the hours that share a name when summer time ends.
 - A timestamp with no year may be from any year that puts it between the first sample and now. If
-  that's several, `--year` picks one. If it's none, it's from the last year before.
+  that's several, `--year` picks one. If it's none, it's from the last year before. It may also be
+  from a time that a sampled clock showed before it was put forward, as in 1970.
 - A zone's abbreviation, other than UTC or GMT, has to be the local zone's, or the line is `undated`.
 - A note shows 60 bytes of a command line, three programs and three ancestors. `list` shows them all.

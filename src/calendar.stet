@@ -6,7 +6,8 @@ import ./stamps { Dated, Stamp }
 
 // What to go by where a timestamp leaves something out. If it has no year and none is given, it
 // may be from any year that puts it within `period`, or else it's from the last year before that.
-pub data Calendar { local: zone.Zone, year: time.Year?, period: Span }
+// It may also be from one of the `earlier` times, which the clock showed while it was behind.
+pub data Calendar { local: zone.Zone, year: time.Year?, period: Span, earlier: List<Span> = [] }
 
 // Leap years can be this far apart.
 const longest_leap_gap = 8
@@ -17,7 +18,7 @@ pub fn Calendar.spans(self, stamp: Stamp) -> List<Span> {
     :since_1970(span) => [span]
     :dated(dated) => match dated.year else @year {
       some(year) => @spans_in(year, dated)
-      none => @spans_in_likely_years(dated)
+      none => @with_earlier_years(@spans_in_likely_years(dated), dated)
     }
   }
 }
@@ -32,6 +33,19 @@ fn Calendar.spans_in_likely_years(self, dated: Dated) -> List<Span> {
     }
 
     found.extend(spans)
+  }
+
+  found
+}
+
+fn Calendar.with_earlier_years(self, take found: List<Span>, dated: Dated) -> List<Span> {
+  for shown in @earlier {
+    // The stamp's zone may be in another year than UTC is.
+    for year in year_of(shown.from) - 1..=year_of(shown.to) + 1 {
+      for span in @spans_in(year, dated) {
+        if span.overlaps(shown) { found.push_unique(span) }
+      }
+    }
   }
 
   found

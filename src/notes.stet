@@ -29,7 +29,12 @@ pub fn Annotator.new(
   Annotator {
     boots,
     timeline: Timeline.of(boots),
-    calendar: Calendar { local, year, period },
+    calendar: Calendar {
+      local,
+      year,
+      period,
+      earlier: timeline.sampled_before(boots, period.from),
+    },
     slack,
   }
 }

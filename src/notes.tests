@@ -130,3 +130,17 @@ test "a line with no year lists the holder in each year of the history" {
   expect gist(all, "Dec  1 12:00:05 a[7]: x", year: 2027) == "identified: second,"
   expect gist(all[..2], "Dec  1 12:00:05 a[7]: x") == "uncertain: first, unrecorded"
 }
+
+test "a line with no year may also be from a year that the clock showed before it was corrected" {
+  right = (time.parse("2027-12-31T23:59:00Z") else panic("not a time")).ms()
+  all = [
+    Entry { ..entry(1000, offset: 0), born: [birth(7, 500, "first")] },
+    Entry { ..entry(9000, after: 1000, offset: 0), gone: [7], released: [7] },
+    Entry { ..entry(20_000, after: 9000, offset: right), born: [birth(7, 19_000, "second")] },
+    entry(90_000, after: 20_000, offset: right),
+  ]
+
+  expect gist(all, "Jan  1 01:00:05 a[7]: x") == "ambiguous: second, first, unrecorded"
+  expect gist(all, "Jan  1 01:00:25 a[7]: x") == "identified: second,"
+  expect gist(all, "Jan  1 01:00:05 a[7]: x", year: 2028) == "identified: second,"
+}

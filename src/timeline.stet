@@ -146,3 +146,23 @@ pub fn period(boots: [Boot], now: Int) -> Span {
 
   found
 }
+
+// The stretches of sampled wall time that begin before `time`, as when a boot starts in 1970. Many
+// boots may do that, so those that overlap are joined.
+pub fn sampled_before(boots: [Boot], time: Int) -> List<Span> {
+  shown = boots.flat_map(boot => boot.eras.map(era => {
+    uptimes = era.uptime.common(boot.watched)
+    Span { from: uptimes.from + era.offset.from, to: uptimes.to + era.offset.to }
+  }))
+
+  var found = List<Span>()
+  for span in shown.filter(one => one.from < time).sorted_by(one => one.from) {
+    if edit found.last() is some(last) and span.from <= last.to {
+      last.to = max(last.to, span.to)
+    } else {
+      found.push(span)
+    }
+  }
+
+  found
+}

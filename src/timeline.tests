@@ -97,3 +97,12 @@ test "the period runs from the first sample to now, unless the clock has since b
   expect period(recorded, 500_000) == Span { from: 101_000, to: 500_000 }
   expect period(recorded, 105_000) == Span { from: 101_000, to: 109_000 }
 }
+
+test "times that boots showed before they were corrected are joined where they overlap" {
+  all = recording("b1", 100_000)
+    + recording("b2", 5000)
+    + recording("b3", 0)
+    + recording("b4", 50_000)
+  expect sampled_before(history_of(all).boots, 101_000)
+    == [Span { from: 1000, to: 14_000 }, Span { from: 51_000, to: 59_000 }]
+}

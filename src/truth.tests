@@ -4,6 +4,7 @@ import ./machine
 
 test "the simulated machine does all that the proofs assume of Linux" (seed: u32) {
   real = machine.run(seed, 150)
+  expect not real.looks.is_empty()
   for at, look in real.looks {
     holders = real.holders.filter(((boot, _)) => boot == look.boot).map(((_, who)) => who)
     claim every who in holders { is_true_sample(look.sample, look.at, who) }
