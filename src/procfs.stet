@@ -66,6 +66,8 @@ pub fn take_sample(choose: fn(Processes) -> Set<Pid>) -> Sample {
     last read_processes returned found and identical(found, result.processes)
   }
 
+  claim if succeeds { last read_offset returned found and found == result.offset }
+
   // Both ends are moved out by a millisecond, so that rounding can't put a reading outside them.
   began = uptime() - 1
   offset = read_offset()
@@ -123,6 +125,11 @@ fn read_counter(forks: Size) -> Reading {
 }
 
 fn read_processes() -> Processes {
+  // No process that was found is left out, whatever kind it is.
+  claim if succeeds {
+    every read_process(pid) returned found { found is none or result.has(pid) }
+  }
+
   var processes = Processes()
   for name in io.list_names("/proc") {
     number = name.to_int() else continue
