@@ -81,3 +81,17 @@ test "around a step, the clock may have had either setting" {
   expect boot.eras.map(era => (era.uptime.from, era.uptime.to, era.offset.from))
     == [(0, 3002, 1_000_000), (2900, end_of_time, 5)]
 }
+
+test "after a lost entry, a program isn't given to the number's last recorded holder" {
+  ran = [Exec { pid: 7, program: Program { name: "cat" } }]
+  boot = boot_of([first(), Entry { ..entry(3000, after: 2000), ran }])
+  expect boot.holders(7)[0].programs.map(one => one.program.name) == ["sh"]
+}
+
+test "an ancestor isn't mistaken for another holder of its number" {
+  under = Parent { pid: 8, started: each(20, 40), name: "unrecorded" }
+  other = Birth { ..birth(8, 30, "other"), parent: Parent { pid: 1, started: 0, name: "init" } }
+  boot =
+    boot_of([Entry { ..entry(1000), born: [other, Birth { ..birth(7, 50, "sh"), parent: under }] }])
+  expect boot.ancestors(boot.holders(7)[0]) == [under]
+}

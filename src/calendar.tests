@@ -38,6 +38,21 @@ test "a stamp with no year is from the time since the history began" {
     == ["2027-12-31T11:00:00.000Z", "2026-12-31T11:00:00.000Z"]
 }
 
+test "a stamp with no year may be from a year that has begun here and not yet in UTC" {
+  expect starts("Jan  1 00:30:00", now: "2026-12-31T23:45:00Z") == ["2026-12-31T23:30:00.000Z"]
+}
+
+test "a stamp with no year may be from the very second in which the history began" {
+  calendar = Calendar {
+    local: zone.Zone.new_utc(),
+    year: none,
+    period: Span { from: ms("2026-12-01T00:00:00.500Z"), to: ms("2027-12-01T00:00:00.500Z") },
+  }
+
+  spans = calendar.spans(stamps.find("Dec  1 00:00:00") else panic("no stamp"))
+  expect spans.map(span => span.from) == [ms("2027-12-01T00:00:00Z"), ms("2026-12-01T00:00:00Z")]
+}
+
 test "a stamp with no year that isn't in that time is from before it" {
   expect starts("Nov 30 12:00:00") == ["2026-11-30T11:00:00.000Z"]
   expect starts("Feb 29 12:00:00") == ["2024-02-29T11:00:00.000Z"]

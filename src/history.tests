@@ -20,6 +20,7 @@ test "a restarted container is another boot" {
 
 test "uptime that goes back is another boot, even with the same id" {
   expect history_of([entry(2000), entry(1000)]).boots.size == 2
+  expect history_of([entry(1000), entry(1000)]).boots.size == 2
   expect history_of([entry(1000), entry(2000)]).boots.size == 1
 }
 

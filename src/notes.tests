@@ -70,6 +70,21 @@ test "each number on a line gets its own answer" {
     == "1 unknown; 7 identified: b1/7/1500 running sh, {first_holder}"
 }
 
+test "no number is left out of a line that has many" {
+  expect note("Jan  7 12:00:03 pid 5 pid 4 pid 3 pid 2")
+    == "5 unknown; 4 unknown; 3 unknown; 2 unknown"
+}
+
+test "a candidate's program goes by its own boot's uptime" {
+  other = [
+    entry(100, offset: noon - 3000, boot: "b2"),
+    entry(9000, after: 100, offset: noon - 3000, boot: "b2"),
+  ]
+  all = if each(true, false) { recording() + other } else { other + recording() }
+  expect note("Jan  7 12:00:03 a[7]: x", all: all)
+    == "7 uncertain: b1/7/1500 running sh, {first_holder} | something unrecorded"
+}
+
 test "a line with no number or no time says so" {
   expect note("Jan  7 12:00:03 all is well") == "-"
   expect note("process 7 failed") == "7 undated"

@@ -96,6 +96,7 @@ test "the period runs from the first sample to now, unless the clock has since b
   recorded = history_of(recording("b1", 100_000)).boots
   expect period(recorded, 500_000) == Span { from: 101_000, to: 500_000 }
   expect period(recorded, 105_000) == Span { from: 101_000, to: 109_000 }
+  expect period(history_of(stepped_to(50_000)).boots, 0).to == 105_002
 }
 
 test "times that boots showed before they were corrected are joined where they overlap" {

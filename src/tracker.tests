@@ -69,3 +69,18 @@ test "a step in the clock makes an entry, and jitter doesn't" {
   next.offset = Span { from: 999_900, to: 999_901 }
   expect tracker.observe(next)?.offset == Span { from: 999_898, to: 999_903 }
 }
+
+test "a reading that was held up doesn't hide a small step after it" {
+  var tracker = started(), next = sample(200, 400, [shell])
+  next.offset = Span { from: 999_950, to: 1_000_050 }
+  expect tracker.observe(next) is not none
+  expect tracker.observe(sample(300, 400, [shell]))?.offset == Span { from: 999_998, to: 1_000_003 }
+}
+
+test "a new name or a new command line is enough to make a new program" {
+  var tracker = started(), next = sample(200, 400, [shell])
+  changed =
+    each(Program { name: "sh", command: ["sh", "job"] }, Program { name: "job", command: ["sh"] })
+  next.programs[350] = changed
+  expect tracker.observe(next)?.ran == [Exec { pid: 350, program: changed }]
+}
