@@ -5,9 +5,12 @@ import server/scenarios {
 import time
 import unix
 import ./entries { Entry, header }
+import ./fixtures { birth, entry }
 
-fn with_machine(scene: fn()) {
-  scenarios.run(main, autostart: false, () => {
+fn with_machine(scene: fn()) { with_machine_in("UTC", scene) }
+
+fn with_machine_in(time_zone: Str, scene: fn()) {
+  scenarios.run(main, autostart: false, settings: ["TZ={time_zone}"], () => {
     mount_proc("aaaaaaaa-1")
     scene()
   })
@@ -178,8 +181,8 @@ fn line_about(pid: Pid) -> Text {
 }
 
 // The kind of answer that a line gets, and the programs that it names.
-fn answer(line: Str) -> Text {
-  annotated = run_command("annotate history", input: line)
+fn answer(line: Str, options: Str = "") -> Text {
+  annotated = run_command("annotate history {options}", input: line)
   expect annotated.exit_code == 0 and annotated.stderr == ""
   words = annotated.stdout.cut('#').1?.words().list() else panic("there's no note")
   var found = copy words[1]
@@ -255,6 +258,41 @@ test "a kill or a power cut loses only the last seconds, and recording can go on
     stop(again)
     expect answer(early) == "identified: mailer"
     expect run_command("list history 401").stdout.count("/401/") == 2
+  })
+}
+
+test "a recording that has ended is safe from a power cut" with scenarios {
+  with_machine(() => {
+    stop(start_recorder())
+    scenarios.power_loss()
+    expect saved_entries().size == 2
+  })
+}
+
+// In Berlin, number 7 is a mailer from 12:00:00.5 on 1 March 2026, and it's gone by 12:00:09.002.
+fn write_old_history() {
+  offset = 1_772_362_800_000
+  all = [
+    Entry { ..entry(1000, offset: offset), born: [birth(7, 500, "mailer")] },
+    Entry { ..entry(9000, after: 1000, offset: offset), gone: [7] },
+    entry(20_000, after: 9000, offset: offset),
+  ]
+
+  write_file("history", "{header}\n" + all.map(one => "{one.to_line()}\n").join(""))
+}
+
+test "annotate goes by TZ, --year and --slack" with scenarios {
+  with_machine_in("CET-1CEST,M3.5.0,M10.5.0/3", () => {
+    write_old_history()
+    expect answer("2026-03-01 12:00:05 pid 7") == "identified: mailer"
+
+    wait(24h)
+    expect answer("Mar  1 12:00:05 pid 7") == "uncertain: mailer"
+    expect answer("Mar  1 12:00:05 pid 7", "--year 2026") == "identified: mailer"
+
+    expect answer("2026-03-01 12:00:09.102 pid 7") == "identified: mailer"
+    expect answer("2026-03-01 12:00:09.103 pid 7") == "unknown"
+    expect answer("2026-03-01 12:00:09.103 pid 7", "--slack 1s") == "identified: mailer"
   })
 }
 
