@@ -1,3 +1,4 @@
+import random
 import ./entries { Entry }
 import ./fixtures { birth, entry, history_of }
 import ./machine
@@ -113,6 +114,24 @@ test "no line is given to another process, and its writer is a candidate if it w
 test "the simulated machine's lines get identities, and some have several candidates" {
   tallies = List.filled_by(30, seed => check_against_truth(u32(seed), 100))
   expect tallies.sum(one => one.identified) > 300 and tallies.sum(one => one.ambiguous) > 30
+}
+
+test "entries that are repeated or out of order give no line to another process" (seed: u32) {
+  truth = machine.run(seed, 150, has_steady_clock: true)
+  var all = truth.saved.map(one => one.entry), rng = random.new(u64(seed))
+  for _ in 0..=rng.below(3) {
+    if all.is_empty() { return }
+    (from, to) = (rng.below(all.size), rng.below(all.size))
+    if rng.below(2) == 0 { all.swap(from, to) } else { all.insert(to, all[from]) }
+  }
+
+  recorded = history_of(all).boots
+  timeline = Timeline.of(recorded)
+  for line in truth.lines {
+    stamp = Span { from: line.wall, to: line.wall }
+    only = judge(recorded, timeline, line.pid, [stamp]).identity() else continue
+    expect recorded[only.boot].holders(line.pid)[only.holder].started == line.started
+  }
 }
 
 test "with a steady clock, a line is identified if its writer was seen before and after" (
