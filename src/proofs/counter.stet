@@ -25,6 +25,7 @@ pub proof fn sweep_is_true(before: Reading, after: Reading, from: Int, to: Int) 
     lap_comes_to_all(from, limit, seen)
   }
 
+  // A lap takes more forks and numbers in use than `sweep` allows.
   prove if sweep(before, after) is not none { to - from < limit }
 }
 
