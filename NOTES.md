@@ -6,10 +6,14 @@
   the rules below take these things on trust:
   - The kernel gives out numbers in a cycle. A number that's chosen by hand (as CRIU does), or a
     whole lap of failed forks, is only noticed if it leaves a trace in a sample.
+  - A sample shows every process that lives through it. /proc can miss one for a moment, when one of
+    its threads execs, and that's only put right if a later sample sees it.
   - The wall clock only had the settings that the history has a reading of. A step that's undone
     before the next sample is missed, and so is one that's made before a boot's first sample or after
     its last, or that only a damaged line told of.
-  - The clock didn't go back at a reboot, unless the samples show that it did.
+  - The clock didn't go back at a reboot, unless the samples show that it did. If they do, but the
+    new boot's last setting puts its start after the old one's last sample, that setting is taken to
+    be a correction, and the old boot to have ended by then.
 - **Should a wildly wrong clock be believed?** If a boot is first sampled with its clock an hour fast,
   the boot before may have run unrecorded through that hour, so lines in it get no identity. The
   same goes for a clock that's years fast, and then only starting a new history helps. I kept the
