@@ -159,3 +159,7 @@ test "a line with no year may also be from a year that the clock showed before i
   expect gist(all, "Jan  1 01:00:25 a[7]: x") == "identified: second,"
   expect gist(all, "Jan  1 01:00:05 a[7]: x", year: 2028) == "identified: second,"
 }
+
+test "a line whose own time can't be read isn't dated by a time in its message" {
+  expect note("I0107 12:00:25.123456 pid 7 has a lease from 2027-01-07 12:00:03") == "7 undated"
+}
