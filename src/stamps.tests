@@ -1,3 +1,5 @@
+import zone
+
 // The stamp's date, its earliest time, how many milliseconds it covers, and its zone.
 fn shown(line: Str) -> Text {
   match find(line) {
@@ -62,4 +64,37 @@ test "a time that's written to any precision is inside its stamp" (ms: u32, plac
   some(:dated(dated)) = find("{text}Z") else panic("no stamp in {text}")
   expect dated.time.has(instant % 86_400_000)
     and dated.day == time.date(Moment.from_ms(instant)).day
+}
+
+// Ways to write a time, of which only some can be read.
+table AnyForm | pattern: Str {
+  iso         | "%Y-%m-%dT%H:%M:%SZ"
+  syslog      | "%b %e %H:%M:%S"
+  glog        | "I%m%d %H:%M:%S.000000"
+  american    | "%m/%d/%Y %H:%M:%S"
+  german      | "[%d.%m.%Y %H:%M]"
+  java        | "%b %d, %Y %l:%M:%S %p"
+  packed      | "%Y%m%dT%H:%M:%S"
+  no_date     | "time=%H:%M:%S"
+}
+
+test "a time in the message never changes a line's timestamp" (
+  own: AnyForm,
+  other: AnyForm,
+  seconds: (u32, u32),
+) {
+  start = zone.format(own.pattern, Moment.from_seconds(seconds.0))
+  quoted = zone.format(other.pattern, Moment.from_seconds(seconds.1))
+  expect find("{start} web a[7]: due {quoted}") == find(start)
+}
+
+test "an address or a place in a file doesn't hide the timestamp after it" {
+  start = each(
+    "10.0.0.11:22 ",
+    "12:34:56::1 ",
+    "2001:db8:1:12:34:56:7:8 ",
+    "00:16:35:01:02:03 ",
+    "app.log:12:",
+  )
+  expect shown("{start}07/Jan/2027:12:00:01") == "2027-1-7 12:00:01.000 +1000 unstated"
 }
