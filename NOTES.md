@@ -58,7 +58,8 @@
 - A last line that a crash cut short isn't damage. After a damaged line, the processes that were then
   alive have no recorded end, and those that start later are recorded as usual.
 - The first timestamp on a line is the line's. It covers all that its last digit leaves open, and
-  both of the hours that share a name when summer time ends.
+  both of the hours that share a name when summer time ends. If a time of day that can't be read
+  comes before it, the line is `undated`.
 - A timestamp with no year may be from any year that puts it between the first sample and now. If
   that's several, `--year` picks one. If it's none, it's from the last year before. It may also be
   from a time that a sampled clock showed before it was put forward, as in 1970.

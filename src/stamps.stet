@@ -25,7 +25,8 @@ const zone_names: Set<Text> = Set.of(
     .map(word => copy word)
 )
 
-// Returns the first one, which is taken to say when the line was written.
+// Returns the first one, which is taken to say when the line was written. If that's in a form that
+// can't be read, a later one is only part of the message, so this returns none.
 pub fn find(line: [u8]) -> Stamp? {
   for at, byte in line {
     if not is_word_byte(byte) or (at > 0 and is_word_byte(line[at - 1])) { continue }
@@ -36,10 +37,22 @@ pub fn find(line: [u8]) -> Stamp? {
       month_first(start)
     }
 
-    if found is not none { return found }
+    if found is not none {
+      return if has_time_of_day(line[..at]) { none } else { found }
+    }
   }
 
   none
+}
+
+const address_bytes = ascii_set("0123456789abcdefABCDEF.:")
+
+// Parts of a network address can look like one, as in 10.0.0.11:22 or 00:16:35:01:02:03.
+fn has_time_of_day(text: [u8]) -> Bool {
+  text.split_where(byte => not address_bytes.has(byte)).any(run => {
+    var cursor = Cursor { line: run, at: 0 }
+    cursor.time_of_day() is not none and not run.contains("::") and run.count(b => b == ':') < 5
+  })
 }
 
 fn is_word_byte(byte: u8) -> Bool { byte.is_digit() or byte.is_letter() }
