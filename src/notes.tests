@@ -163,3 +163,9 @@ test "a line with no year may also be from a year that the clock showed before i
 test "a line whose own time can't be read isn't dated by a time in its message" {
   expect note("I0107 12:00:25.123456 pid 7 has a lease from 2027-01-07 12:00:03") == "7 undated"
 }
+
+test "a host's name isn't taken for a half of the day or a zone" {
+  all = twice("2026-12-01T01:00:00Z", apart: 12 * 3_600_000)
+  expect gist(all, "Dec  1 02:00:05 {each("pm-db", "pm1", "Z440")} a[7]: x", year: 2026)
+    == "identified: first,"
+}
