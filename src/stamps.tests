@@ -98,3 +98,54 @@ test "an address or a place in a file doesn't hide the timestamp after it" {
   )
   expect shown("{start}07/Jan/2027:12:00:01") == "2027-1-7 12:00:01.000 +1000 unstated"
 }
+
+// Names that begin like a part of a timestamp.
+table Head   | text: Str {
+  am         | "am"
+  pm         | "pm"
+  capital_pm | "PM"
+  zulu       | "Z"
+  utc        | "utc"
+  west       | "WEST"
+  year       | "2026"
+}
+
+table Tail   | text: Str {
+  digit      | "1"
+  letter     | "x"
+  dash       | "-db"
+  numbered   | "-01"
+  underscore | "_a"
+  domain     | ".example"
+}
+
+test "the host's name never changes a syslog line's time" (seconds: u32, head: Head, tail: Tail) {
+  start = zone.format("%b %e %H:%M:%S", Moment.from_seconds(seconds))
+  expect find("{start} {head.text}{tail.text} a[7]: x") == find(start)
+}
+
+test "in other forms, such a name can only leave the time unclear" (
+  seconds: u32,
+  head: Head,
+  tail: Tail,
+) {
+  start = zone.format(each("%Y-%m-%d %H:%M:%S", "%d %b %Y %H:%M:%S"), Moment.from_seconds(seconds))
+  found = shown("{start} {head.text}{tail.text} a[7]: x")
+  is_joined = not (tail is :digit | :letter)
+  expect found == match head {
+    :am | :pm | :capital_pm | :zulu if is_joined => "unclear"
+    :west if is_joined => shown("{start} WEST")
+    else => shown(start)
+  }
+}
+
+test "a signed amount in the message isn't a zone" (amount: u8) {
+  start = "2027-01-07 12:00:01{each("", " UTC")}"
+  number = "{each("+", "-")}{amount % 15}"
+  expect shown("{start} {number}{each("ms", ".5 dB", "%")}") == shown(start)
+  if amount % 15 < 10 { expect shown("{start} {number} jobs") == "unclear" }
+}
+
+test "a name that begins with ten digits isn't a time" {
+  expect shown("1234567890ab 2027-01-07 12:00:01") == shown("2027-01-07 12:00:01")
+}
