@@ -12,9 +12,10 @@ pub data Calendar { local: zone.Zone, year: time.Year?, period: Span, earlier: L
 // Leap years can be this far apart.
 const longest_leap_gap = 8
 
-// Returns nothing if there's no such time, or if its zone's name isn't the local one's.
+// Returns nothing if the stamp is unclear, there's no such time, or its zone isn't the local one.
 pub fn Calendar.spans(self, stamp: Stamp) -> List<Span> {
   match stamp {
+    :unclear => []
     :since_1970(span) => [span]
     :dated(dated) => match dated.year else @year {
       some(year) => @spans_in(year, dated)

@@ -9,7 +9,8 @@ pub type Zone = unstated | seconds_east(Int) | named(Text)
 // open.
 pub data Dated { year: Int?, month: Int, day: Int, time: Span, zone: Zone = :unstated }
 
-pub type Stamp = dated(Dated) | since_1970(Span)
+// It's `unclear` if what stands beside it may or may not be a part of it.
+pub type Stamp = dated(Dated) | since_1970(Span) | unclear
 
 const months: [Str; 12] = [
   "Jan", "Feb", "Mar", "Apr", "May", "Jun", "Jul", "Aug", "Sep", "Oct", "Nov", "Dec",
@@ -65,8 +66,7 @@ fn year_first(take cursor: Cursor) -> Stamp? {
   _ = try cursor.one_of("-/")
   day = try cursor.number(2, 2)
   _ = try cursor.one_of("T ")
-  clock = try cursor.time_of_day()
-  :dated(Dated { year, month, day, time: clock, zone: cursor.zone() })
+  cursor.with_suffixes(Dated { year, month, day, time: try cursor.time_of_day() })
 }
 
 // 07/Jan/2027:12:00:00 +0100, 7 Jan 2027 12:00:00
@@ -77,8 +77,7 @@ fn day_first(take cursor: Cursor) -> Stamp? {
   _ = try cursor.one_of("-/ ")
   year = try cursor.number(4, 4)
   _ = try cursor.one_of(": ")
-  clock = try cursor.time_of_day()
-  :dated(Dated { year, month, day, time: clock, zone: cursor.zone() })
+  cursor.with_suffixes(Dated { year, month, day, time: try cursor.time_of_day() })
 }
 
 // Jan  7 12:00:00, Jan  7 12:00:00 CET 2027
@@ -87,16 +86,20 @@ fn month_first(take cursor: Cursor) -> Stamp? {
   if not (cursor.eat("  ") or cursor.eat(" ")) { return none }
   day = try cursor.number(1, 2)
   _ = try cursor.one_of(" ")
-  clock = try cursor.time_of_day()
-  zone = cursor.zone()
-  :dated(Dated { year: trailing_year(cursor), month, day, time: clock, zone })
+  bare = Dated { year: none, month, day, time: try cursor.time_of_day() }
+
+  // In syslog's lines, the host's name comes next.
+  if cursor.start_of_name() is some(word) and word is not ("UTC" | "GMT") { return :dated(bare) }
+
+  :dated(dated) = cursor.with_suffixes(bare) else return :unclear
+  :dated(Dated { ..dated, year: trailing_year(cursor) })
 }
 
 // This may just be a host's name or the start of the message, so it has to look like a recent year.
 fn trailing_year(take cursor: Cursor) -> Int? {
   _ = try cursor.one_of(" ")
   year = try cursor.number(4, 4)
-  goes_on = cursor.line.get(cursor.at) is some(next) and (is_word_byte(next) or next is '-' | '.')
+  goes_on = cursor.is_at(letters) or cursor.is_at_joint()
   if 1970 <= year < 2100 and not goes_on { year } else { none }
 }
 
@@ -104,7 +107,9 @@ fn trailing_year(take cursor: Cursor) -> Int? {
 fn seconds_since_1970(take cursor: Cursor) -> Stamp? {
   before = cursor.line[..cursor.at]
   if not (before.is_empty() or before == "[".bytes or before.ends_with("audit(")) { return none }
-  :since_1970(cursor.within_second(try cursor.number(10, 10)))
+  second = try cursor.number(10, 10)
+  if cursor.is_at(letters) { return none }
+  :since_1970(cursor.within_second(second))
 }
 
 type Cursor { line: [u8], at: Size }
@@ -125,6 +130,13 @@ fn Cursor.one_of(edit self, choices: Str) -> u8? {
 const digits = ascii_set("0123456789")
 const letters = ascii_set_where(c => c.is_letter())
 
+fn Cursor.is_at(self, set: AsciiSet) -> Bool { @line.get(@at) is some(byte) and set.has(byte) }
+
+// Returns whether more is joined on to what was just read, as in pm-db or 10.5.
+fn Cursor.is_at_joint(self) -> Bool {
+  @line[@at..] is ['-' | '_' | '.', next, ..] and is_word_byte(next)
+}
+
 // Reads a whole run of digits, if there are this many.
 fn Cursor.number(edit self, fewest: Size, most: Size) -> Int? {
   end = @line.skip(@at, digits)
@@ -141,9 +153,17 @@ fn Cursor.word(edit self, is_wanted: fn(Str) -> Bool) -> Text? {
   start = if @line.get(@at) == ' ' { @at + 1 } else { @at }
   end = @line.skip(start, letters)
   word = try @line[start..end].utf8()
-  if not is_wanted(word) { return none }
+  if not is_wanted(word) or @line.get(end) is some('0'..='9') { return none }
   @at = end
   word
+}
+
+// Returns the word after a space, if more is joined on to it.
+fn Cursor.start_of_name(self) -> Text? {
+  if @line.get(@at) != ' ' { return none }
+  var ahead = copy self
+  word = try ahead.word(word => not word.is_empty())
+  if ahead.is_at_joint() { word } else { none }
 }
 
 fn Cursor.time_of_day(edit self) -> Span? {
@@ -154,16 +174,27 @@ fn Cursor.time_of_day(edit self) -> Span? {
   _ = try time.TimeOfDay.of(hour, minute, second else 0)
 
   start = hour * 3600 + minute * 60
-  span = match second {
+  match second {
     some(seconds) => @within_second(start + seconds)
     none => Span { from: start * 1000, to: start * 1000 + 59_999 }
   }
-
-  half = @word(word => word is "AM" | "PM" | "am" | "pm") else return span
-  if hour > 12 { return span }
-  shift = (hour % 12 - hour + if half is "PM" | "pm" { 12 } else { 0 }) * 3_600_000
-  Span { from: span.from + shift, to: span.to + shift }
 }
+
+// Reads the half of the day and the zone, which may follow a time of day.
+fn Cursor.with_suffixes(edit self, take dated: Dated) -> Stamp {
+  if @start_of_name() is some(word) and (is_half_of_day(word) or word == "Z") { return :unclear }
+
+  hour = dated.time.from / 3_600_000
+  if @word(is_half_of_day) is some(half) and hour <= 12 {
+    shift = (hour % 12 - hour + if half is "PM" | "pm" { 12 } else { 0 }) * 3_600_000
+    dated.time = Span { from: dated.time.from + shift, to: dated.time.to + shift }
+  }
+
+  dated.zone = @zone() else return :unclear
+  :dated(dated)
+}
+
+fn is_half_of_day(word: Str) -> Bool { word is "AM" | "PM" | "am" | "pm" }
 
 // Reads the fraction of a second, if there's one.
 fn Cursor.within_second(edit self, second: Int) -> Span {
@@ -185,12 +216,17 @@ fn Cursor.within_second(edit self, second: Int) -> Span {
   Span { from, to: from + width - 1 }
 }
 
-fn Cursor.zone(edit self) -> Zone {
-  if @word(word => word is "Z" | "UTC" | "GMT") is not none {
-    return :seconds_east(@utc_offset() else 0)
+// Returns none before a number such as -5, which is as likely to be an amount as an offset.
+fn Cursor.zone(edit self) -> Zone? {
+  is_utc = @word(word => word is "Z" | "UTC" | "GMT") is not none
+  start = @at
+  if @utc_offset() is some(seconds) {
+    is_one_digit = @line[start..@at].trim().size == 2
+    if is_one_digit and not (is_utc and @line[start] != ' ') { return none }
+    return :seconds_east(seconds)
   }
 
-  if @utc_offset() is some(seconds) { return :seconds_east(seconds) }
+  if is_utc { return :seconds_east(0) }
   if @word(word => zone_names.has(word)) is some(name) { :named(name) } else { :unstated }
 }
 
@@ -206,6 +242,8 @@ fn Cursor.utc_offset(edit self) -> Int? {
 
   (hours, minutes) = (hours_and_minutes / 100, hours_and_minutes % 100)
   if hours > 14 or minutes is not (0 | 30 | 45) { return none }
+  is_amount = ahead.is_at(letters) or ahead.line[ahead.at..] is ['%', ..] | ['.', '0'..='9', ..]
+  if is_amount { return none }
   @at = ahead.at
   sign * (hours * 3600 + minutes * 60)
 }

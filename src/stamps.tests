@@ -4,6 +4,7 @@ import zone
 fn shown(line: Str) -> Text {
   match find(line) {
     none => "none"
+    some(:unclear) => "unclear"
     some(:since_1970(span)) => "{span.from} +{span.to - span.from + 1}"
     some(:dated(Dated { year, month, day, time: span, zone })) => {
       clock = time.format_ms(Moment.from_ms(span.from))[11..23]
