@@ -169,3 +169,13 @@ test "a host's name isn't taken for a half of the day or a zone" {
   expect gist(all, "Dec  1 02:00:05 {each("pm-db", "pm1", "Z440")} a[7]: x", year: 2026)
     == "identified: first,"
 }
+
+test "a zone after the year isn't ignored" {
+  all = twice("2026-12-01T01:00:00Z", apart: 6 * 3_600_000)
+  expect gist(all, "Tue Dec 1 02:00:05 2026 -0500 a[7]: x") == "identified: second,"
+}
+
+test "a year before the month isn't ignored" {
+  all = twice("2026-12-01T11:00:00Z", apart: 3_600_000)
+  expect gist(all, "2025 Dec  1 12:00:05 a[7]: x") == ""
+}
