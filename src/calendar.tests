@@ -1,3 +1,5 @@
+import tzdata
+
 fn ms(text: Str) -> Int { (time.parse(text) else panic("not a time: {text}")).ms() }
 
 // Reads a line in Berlin, with a history that began in December 2026.
@@ -65,4 +67,66 @@ test "a year that's given is only for stamps that have none" {
 
 test "the first and last years can be read" {
   expect starts("9999-12-31 23:59:59").size == 1 and starts("0000-01-02 00:00:00").size == 1
+}
+
+// Ways to write a time with its year, where ZONE stands for the zone.
+table Form      | pattern: Str {
+  iso           | "%Y-%m-%d %H:%M:%S ZONE"
+  twelve_hours  | "%Y-%m-%d %I:%M:%S %p ZONE"
+  small_letters | "%Y-%m-%dt%I:%M:%S %P ZONE"
+  narrow_space  | "%Y/%m/%d %I:%M:%S\u{202f}%p ZONE"
+  php           | "[%d-%b-%Y %H:%M:%S ZONE]"
+  date          | "%a %b %e %H:%M:%S ZONE %Y"
+  git           | "%a %b %e %H:%M:%S %Y ZONE"
+  year_first    | "%Y %b %e %H:%M:%S ZONE"
+}
+
+// A zone, and a way to write it.
+table Written    | place: Str                   | pattern: Str {
+  offset         | "America/New_York"           | "%z"
+  with_colon     | "Asia/Kolkata"               | "%:z"
+  after_gmt      | "Asia/Tokyo"                 | "GMT%z"
+  utc            | "UTC"                        | "UTC"
+  small_utc      | "UTC"                        | "utc"
+  small_z        | "UTC"                        | "z"
+  in_parentheses | "UTC"                        | "(UTC)"
+  in_brackets    | "UTC"                        | "[UTC]"
+  local_name     | "Europe/Berlin"              | "%Z"
+  city           | "America/New_York"           | "America/New_York"
+  province       | "America/Argentina/La_Rioja" | "America/Argentina/La_Rioja"
+  etc            | "Etc/GMT+5"                  | "Etc/GMT+5"
+}
+
+// Writes a line at some second in 2007 to 2075, and returns it with that second.
+fn written_at(seconds: u32, place: Str, pattern: Str) -> (Text, Text) {
+  moment = Moment.from_seconds(1_170_000_000 + Int(seconds) / 2)
+  writer = tzdata.load(place) else panic("not a zone")
+  ("{writer.format(pattern, moment)} a[7]: x", time.format(moment))
+}
+
+test "a line that states its year and zone is dated to the second that it was written" (
+  seconds: u32,
+) {
+  for form in Form.all {
+    for written in Written.all {
+      pattern = form.pattern.replace("ZONE", written.pattern)
+      (line, truth) = written_at(seconds, written.place, pattern)
+      found = starts(line)
+
+      // A place's name doesn't say which of the two hours is meant when summer time ends.
+      expect found == [truth]
+        or (written is :city | :province and found.size == 2 and found.has(truth))
+    }
+  }
+}
+
+test "a half of the day may be written with full stops" (seconds: u32) {
+  (line, truth) = written_at(seconds, "UTC", "%Y-%m-%d %I:%M:%S %P UTC")
+  expect starts(line.replace("am", "a.m.").replace("pm", "p.m.")) == [truth]
+}
+
+test "a line whose year or zone can't be made out is given no time" (seconds: u32) {
+  pattern = each("%d %b %y %H:%M", "%d-%b-%y %H:%M:%S", "%a %b %d %H:%M:%S BRT %Y", "%F %T ChST")
+  (line, _) = written_at(seconds, "UTC", pattern)
+  expect stamps.find(line) is none or starts(line).is_empty()
 }
