@@ -64,6 +64,10 @@
   that's several, `--year` picks one. If it's none, it's from the last year before. It may also be
   from a time that a sampled clock showed before it was put forward, as in 1970.
 - A zone's abbreviation, other than UTC or GMT, has to be the local zone's, or the line is `undated`.
+  One that the tz database doesn't have, such as BRT, is only noticed before a year. Elsewhere it
+  passes for a word of the message.
+- A zone such as `Europe/Berlin` on a line goes by a copy of the tz database that's built in.
+- A line with a two-digit year, as in `07 Jan 27 12:00`, is `undated`.
 - A line is also `undated` if what follows its time may or may not be a part of it, like `-5` or
   `pm-db`. After a time in syslog's form, such a name is the host's.
 - A note shows 60 bytes of a command line, three programs and three ancestors. `list` shows them all.

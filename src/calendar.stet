@@ -1,5 +1,6 @@
 // Works out which wall times a timestamp may stand for.
 import time
+import tzdata
 import zone
 import ./spans { Span }
 import ./stamps { Dated, Stamp }
@@ -59,8 +60,12 @@ fn Calendar.spans_in(self, year: Int, dated: Dated) -> List<Span> {
   clock = time.TimeOfDay.from_ms_since_midnight(dated.time.from)
   starts: List<Int> = match dated.zone {
     :seconds_east(seconds) => [date.at(clock).ms() - seconds * 1000]
-    :unstated => @moments(date, clock).map(moment => moment.ms())
-    :named(name) => @moments(date, clock).filter_map(moment => {
+    :unstated => moments(@local, date, clock).map(moment => moment.ms())
+    :place(name) => {
+      stated = tzdata.load(name) else panic("a stamp only has a place that's in the database")
+      moments(stated, date, clock).map(moment => moment.ms())
+    }
+    :named(name) => moments(@local, date, clock).filter_map(moment => {
       if @local.offset_at(moment).name == name { moment.ms() } else { none }
     })
   }
@@ -69,8 +74,8 @@ fn Calendar.spans_in(self, year: Int, dated: Dated) -> List<Span> {
 }
 
 // A local time comes twice when summer time ends, and not at all when it begins.
-fn Calendar.moments(self, date: time.Date, clock: time.TimeOfDay) -> List<Moment> {
-  match @local.to_moment(zone.LocalTime { date, time: clock }) {
+fn moments(local: zone.Zone, date: time.Date, clock: time.TimeOfDay) -> List<Moment> {
+  match local.to_moment(zone.LocalTime { date, time: clock }) {
     :unique(moment) => [moment]
     :ambiguous(earlier, later) => [earlier, later]
     :skipped(_, _) => []

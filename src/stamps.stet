@@ -1,9 +1,11 @@
 // Finds the timestamp in a line of a log.
 import time
+import tzdata
 import ./spans { Span }
 
 // `named` is an abbreviation such as CET, which can mean different things in different places.
-pub type Zone = unstated | seconds_east(Int) | named(Text)
+// `place` is a name in the tz database, such as Europe/Berlin.
+pub type Zone = unstated | seconds_east(Int) | named(Text) | place(Text)
 
 // `time` is in milliseconds since midnight, and has all that the timestamp's last digit leaves
 // open.
@@ -19,12 +21,15 @@ const months: [Str; 12] = [
 // Without a list, a zone couldn't be told from a word such as INFO.
 const zone_names: Set<Text> = Set.of(
   """
-    ACDT ACST ADT AEDT AEST AKDT AKST AST AWST BST CAT CDT CEST CET CST EAT EDT EEST EET EST HDT HKT
-    HST IDT IST JST KST MDT MEST MET MSK MST NDT NST NZDT NZST PDT PKT PST SAST SGT SST WAT WEST WET
-    WIB WIT WITA
+    ACDT ACST ADT AEDT AEST AKDT AKST AST AWST BST CAT CDT CEST CET ChST CST EAT EDT EEST EET EST HDT
+    HKT HST IDT IST JST KST MDT MEST MET MSK MST NDT NST NZDT NZST PDT PKT PST SAST SGT SST WAT WEST
+    WET WIB WIT WITA
     """.words()
     .map(word => copy word)
 )
+
+const places: Set<Text> = Set.of(tzdata.names().filter(name => name.has('/')))
+const place_bytes = ascii_set_where(c => is_word_byte(c) or c is '/' | '_' | '-' | '+')
 
 // Returns the first one, which is taken to say when the line was written. If that's in a form that
 // can't be read, a later one is only part of the message, so this returns none.
@@ -33,7 +38,10 @@ pub fn find(line: [u8]) -> Stamp? {
     if not is_word_byte(byte) or (at > 0 and is_word_byte(line[at - 1])) { continue }
     start = Cursor { line, at }
     found = if byte.is_digit() {
-      year_first(start) else day_first(start) else seconds_since_1970(start)
+      year_first(start)
+        else year_and_month(start)
+        else day_first(start)
+        else seconds_since_1970(start)
     } else {
       month_first(start)
     }
@@ -65,8 +73,16 @@ fn year_first(take cursor: Cursor) -> Stamp? {
   month = try cursor.number(2, 2)
   _ = try cursor.one_of("-/")
   day = try cursor.number(2, 2)
-  _ = try cursor.one_of("T ")
+  _ = try cursor.one_of("Tt ")
   cursor.with_suffixes(Dated { year, month, day, time: try cursor.time_of_day() })
+}
+
+// 2027 Jan  7 12:00:00
+fn year_and_month(take cursor: Cursor) -> Stamp? {
+  year = try cursor.recent_year()
+  _ = try cursor.one_of(" ")
+  :dated(dated) = (try month_first(cursor)) else return :unclear
+  :dated(Dated { ..dated, year })
 }
 
 // 07/Jan/2027:12:00:00 +0100, 7 Jan 2027 12:00:00
@@ -75,12 +91,15 @@ fn day_first(take cursor: Cursor) -> Stamp? {
   _ = try cursor.one_of("-/ ")
   month = try cursor.month()
   _ = try cursor.one_of("-/ ")
-  year = try cursor.number(4, 4)
+  year = try cursor.number(2, 4)
   _ = try cursor.one_of(": ")
-  cursor.with_suffixes(Dated { year, month, day, time: try cursor.time_of_day() })
+  bare = Dated { year, month, day, time: try cursor.time_of_day() }
+
+  // In 07 Jan 27 12:00, either number could be the day.
+  if year < 1000 { :unclear } else { cursor.with_suffixes(bare) }
 }
 
-// Jan  7 12:00:00, Jan  7 12:00:00 CET 2027
+// Jan  7 12:00:00, Jan  7 12:00:00 CET 2027, Jan 7 12:00:00 2027 +0100
 fn month_first(take cursor: Cursor) -> Stamp? {
   month = try cursor.month()
   if not (cursor.eat("  ") or cursor.eat(" ")) { return none }
@@ -92,15 +111,19 @@ fn month_first(take cursor: Cursor) -> Stamp? {
   if cursor.start_of_name() is some(word) and word is not ("UTC" | "GMT") { return :dated(bare) }
 
   :dated(dated) = cursor.with_suffixes(bare) else return :unclear
-  :dated(Dated { ..dated, year: trailing_year(cursor) })
-}
 
-// This may just be a host's name or the start of the message, so it has to look like a recent year.
-fn trailing_year(take cursor: Cursor) -> Int? {
-  _ = try cursor.one_of(" ")
-  year = try cursor.number(4, 4)
-  goes_on = cursor.is_at(letters) or cursor.is_at_joint()
-  if 1970 <= year < 2100 and not goes_on { year } else { none }
+  // Between a time and its year, any word in capitals is a zone.
+  other_zone = cursor.word(word => word.size >= 3 and word == word.upper_ascii())
+  year = cursor.trailing_year() else return :dated(dated)
+  zone: Zone = if dated.zone is not :unstated {
+    dated.zone
+  } else if other_zone is some(name) {
+    :named(name)
+  } else {
+    cursor.zone() else return :unclear
+  }
+
+  :dated(Dated { ..dated, year, zone })
 }
 
 // 1799323200.123, but only where a number is sure to be a time.
@@ -146,6 +169,18 @@ fn Cursor.number(edit self, fewest: Size, most: Size) -> Int? {
   value
 }
 
+// Where a number may also be a host's name or a part of the message, it has to look like this.
+fn Cursor.recent_year(edit self) -> Int? {
+  year = try @number(4, 4)
+  if 1970 <= year < 2100 { year } else { none }
+}
+
+fn Cursor.trailing_year(edit self) -> Int? {
+  _ = try @one_of(" ")
+  year = try @recent_year()
+  if @is_at(letters) or @is_at_joint() { none } else { year }
+}
+
 fn Cursor.month(edit self) -> Int? { 1 + try months.find_where(name => @eat(name)) }
 
 // Reads the word after a space, if it's one that `is_wanted`.
@@ -182,11 +217,11 @@ fn Cursor.time_of_day(edit self) -> Span? {
 
 // Reads the half of the day and the zone, which may follow a time of day.
 fn Cursor.with_suffixes(edit self, take dated: Dated) -> Stamp {
-  if @start_of_name() is some(word) and (is_half_of_day(word) or word == "Z") { return :unclear }
+  if @start_of_name() is some("AM" | "PM" | "am" | "pm") { return :unclear }
 
   hour = dated.time.from / 3_600_000
-  if @word(is_half_of_day) is some(half) and hour <= 12 {
-    shift = (hour % 12 - hour + if half is "PM" | "pm" { 12 } else { 0 }) * 3_600_000
+  if @half_of_day() is some(first_hour) and hour <= 12 {
+    shift = (first_hour + hour % 12 - hour) * 3_600_000
     dated.time = Span { from: dated.time.from + shift, to: dated.time.to + shift }
   }
 
@@ -194,7 +229,14 @@ fn Cursor.with_suffixes(edit self, take dated: Dated) -> Stamp {
   :dated(dated)
 }
 
-fn is_half_of_day(word: Str) -> Bool { word is "AM" | "PM" | "am" | "pm" }
+// Returns the hour at which it begins. Java and JavaScript put a narrow space before it.
+fn Cursor.half_of_day(edit self) -> Int? {
+  _ = @eat("\u{202f}")
+  if @eat(" a.m.") { return 0 }
+  if @eat(" p.m.") { return 12 }
+  half = try @word(word => word is "AM" | "PM" | "am" | "pm")
+  if half is "PM" | "pm" { 12 } else { 0 }
+}
 
 // Reads the fraction of a second, if there's one.
 fn Cursor.within_second(edit self, second: Int) -> Span {
@@ -216,9 +258,13 @@ fn Cursor.within_second(edit self, second: Int) -> Span {
   Span { from, to: from + width - 1 }
 }
 
-// Returns none before a number such as -5, which is as likely to be an amount as an offset.
+// Returns none before something like -5 or Z-db, which is as likely to be a part of the message.
 fn Cursor.zone(edit self) -> Zone? {
-  is_utc = @word(word => word is "Z" | "UTC" | "GMT") is not none
+  if @start_of_name() is some("Z" | "z" | "utc") { return none }
+  if @place() is some(name) { return :place(name) }
+  if @eat(" (UTC)") or @eat(" [UTC]") { return :seconds_east(0) }
+
+  is_utc = @word(word => word is "Z" | "z" | "UTC" | "utc" | "GMT") is not none
   start = @at
   if @utc_offset() is some(seconds) {
     is_one_digit = @line[start..@at].trim().size == 2
@@ -228,6 +274,15 @@ fn Cursor.zone(edit self) -> Zone? {
 
   if is_utc { return :seconds_east(0) }
   if @word(word => zone_names.has(word)) is some(name) { :named(name) } else { :unstated }
+}
+
+fn Cursor.place(edit self) -> Text? {
+  if @line.get(@at) != ' ' { return none }
+  end = @line.skip(@at + 1, place_bytes)
+  name = try @line[@at + 1..end].utf8()
+  if not places.has(name) { return none }
+  @at = end
+  name
 }
 
 // +01:00, -0500, +01. Where what follows can't be a zone, this reads nothing.

@@ -134,7 +134,7 @@ test "in other forms, such a name can only leave the time unclear" (
   found = shown("{start} {head.text}{tail.text} a[7]: x")
   is_joined = not (tail is :digit | :letter)
   expect found == match head {
-    :am | :pm | :capital_pm | :zulu if is_joined => "unclear"
+    :am | :pm | :capital_pm | :zulu | :utc if is_joined => "unclear"
     :west if is_joined => shown("{start} WEST")
     else => shown(start)
   }
