@@ -179,3 +179,7 @@ test "a year before the month isn't ignored" {
   all = twice("2026-12-01T11:00:00Z", apart: 3_600_000)
   expect gist(all, "2025 Dec  1 12:00:05 a[7]: x") == ""
 }
+
+test "a number in brackets is found at the end of a line" {
+  expect note("Jan  7 12:00:03 started worker[7]\n").starts_with("7 identified: ")
+}
