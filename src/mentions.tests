@@ -29,3 +29,19 @@ test "these aren't process numbers" {
     )
   ).is_empty()
 }
+
+table Piece | text: Str {
+  number    | "4127"
+  bracketed | "[12]"
+  label     | "pid"
+  word      | "a"
+  space     | " "
+  colon     | ":"
+  stop      | "."
+  hash      | "#"
+}
+
+test "a line has the same numbers however it ends" (pieces: List<Piece>) {
+  line = pieces.map(piece => piece.text).join("")
+  expect find(line + each("\n", "\r\n", " \n", "\t\n")) == find(line)
+}
