@@ -27,7 +27,9 @@ fn is_process_number(before: [u8], after: [u8]) -> Bool {
 
 // sshd[4127]: or [4127] LOG
 fn is_in_brackets(before: [u8], after: [u8]) -> Bool {
-  before.ends_with("[") and after.starts_with("]") and (after.get(1) is none | some(':' | ' '))
+  before.ends_with("[")
+    and after.starts_with("]")
+    and (after.get(1) is none | some(':' | ' ' | '\t' | '\r' | '\n'))
 }
 
 // nginx's [error] 4127#4127:
