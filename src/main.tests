@@ -4,6 +4,7 @@ import server/scenarios {
 }
 import time
 import unix
+import zone
 import ./entries { Entry, header }
 import ./fixtures { birth, entry }
 
@@ -359,5 +360,33 @@ test "whatever fails under a recorder, no answer is wrong and the next one start
     for (line, name) in [(lines[0], "mailer"), (lines[1], "backup")] {
       expect ["identified: {name}", "uncertain: {name}", "unknown"].has(answer(line))
     }
+  })
+}
+
+// Number 7 has been a mailer for the 400 days until now.
+fn write_year_long_history() {
+  now = main_host().run_function(() => Clock.now()).ms()
+  offset = now - 400 * 86_400_000
+  all = [
+    Entry { ..entry(1000, offset: offset), born: [birth(7, 500, "mailer")] },
+    entry(now - offset, after: 1000, offset: offset),
+  ]
+
+  write_file("history", "{header}\n" + all.map(one => "{one.to_line()}\n").join(""))
+}
+
+fn syslog_line() -> Text {
+  zone.format("%b %e %T web a[7]: x\n", main_host().run_function(() => Clock.now()))
+}
+
+test "a line that's piped in as it's written isn't taken for last year's" with scenarios {
+  with_machine(() => {
+    write_year_long_history()
+    annotating = start_command("annotate history")
+    wait(10s)
+    annotating.type_text(syslog_line())
+    annotating.close_input()
+    expect annotating.wait_for_exit(1s) == 0
+    expect annotating.stdout().contains("\t# 7 uncertain: ")
   })
 }
