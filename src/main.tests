@@ -390,3 +390,22 @@ test "a line that's piped in as it's written isn't taken for last year's" with s
     expect annotating.stdout().contains("\t# 7 uncertain: ")
   })
 }
+
+test "lines get the same notes as they're written and afterwards" (pauses: [u16; 3])
+    with scenarios {
+  with_machine(() => {
+    write_year_long_history()
+    annotating = start_command("annotate history")
+    var log = ""
+    for seconds in pauses {
+      wait(Duration.from_seconds(seconds))
+      line = syslog_line()
+      annotating.type_text(line)
+      log += line
+    }
+
+    annotating.close_input()
+    expect annotating.wait_for_exit(1s) == 0
+    expect annotating.stdout() == run_command("annotate history", input: log).stdout
+  })
+}
