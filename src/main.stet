@@ -55,8 +55,9 @@ fn annotate(history: Path, log: Path?, options: Annotate) -> u8 {
 
   recorded = history_file.load(history)
   local = zone.local(system.time_zone())
-  annotator = Annotator.new(recorded.boots, local, options.year, options.slack, Clock.now())
+  var annotator = Annotator.new(recorded.boots, local, options.year, options.slack, Clock.now())
   io.with_stdout(add => lines.for_each(io.reader_or_stdin(log), line => {
+    annotator.catch_up(Clock.now())
     add(lines.with_note(line, "# {annotator.note(line)}"))
   }))
 

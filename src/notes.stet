@@ -39,6 +39,11 @@ pub fn Annotator.new(
   }
 }
 
+// A line that comes through a pipe may have been written since this was made.
+pub fn Annotator.catch_up(edit self, now: Moment) {
+  @calendar.period.to = max(@calendar.period.to, now.ms())
+}
+
 pub fn Annotator.note(self, line: [u8]) -> Text {
   // A number is only answered for all the times that the line may be from, slack included.
   claim before Annotator.answer(_, _, times) {
