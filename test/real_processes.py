@@ -172,8 +172,24 @@ def test_processes_that_end_while_they_are_read():
     check(recording.listing(), f"under    sh[{storm.pid}]")
 
 
+def test_script_that_records_itself():
+    script = '"$0" record own $$ & echo $!; read line'
+    shell = subprocess.Popen(["sh", "-c", script, PROGRAM], stdin=subprocess.PIPE, stdout=subprocess.PIPE)
+    recorder = int(shell.stdout.readline())
+    wait_until(lambda: os.path.exists("own") and run("list", "own"), "the first sample")
+    try:
+        # The recorder has the shell's output open until it stops.
+        shell.communicate(timeout=30)
+    except subprocess.TimeoutExpired:
+        os.kill(recorder, signal.SIGTERM)
+        raise AssertionError("it should stop by itself")
+
+    check(run("list", "own", str(shell.pid)).decode(), "ended    between")
+
+
 test_programs_and_ancestry()
 test_hostile_name()
 test_line_at_the_end_of_a_life()
 test_reused_number()
 test_processes_that_end_while_they_are_read()
+test_script_that_records_itself()
