@@ -409,3 +409,25 @@ test "lines get the same notes as they're written and afterwards" (pauses: [u16;
     expect annotating.stdout() == run_command("annotate history", input: log).stdout
   })
 }
+
+test "wherever the recorder is, it runs for just as long as another process in its trees" (
+  parents: [u8; 2],
+  order: [u8; 3],
+  is_root: Bool,
+) with scenarios {
+  with_machine(() => {
+    own = 4_000_000  // A scene gives its first process this number.
+    spawn(401, 400, "worker")
+    spawn(402, 400 + Int(parents[0]) % 2, "worker")
+    spawn(own, [1, 400, 401, 402][Int(parents[1]) % 4], "recorder")
+    recording = start_recorder(if is_root { "400 {own}" } else { "400" })
+    expect scenarios.process_with_pid(own) == recording
+
+    for pid in [400, 401, 402].sorted_by(pid => order[pid - 400]) {
+      expect recording.wait_for_exit(3s) is none
+      end(pid)
+    }
+
+    expect recording.wait_for_exit(3s) == 0
+  })
+}
