@@ -39,6 +39,8 @@
 ## Other rules
 - A process stays in its tree when its parent ends, until that recording stops. An orphan that no
   sample saw with its parent is only found if its session's leader is in the tree.
+- A recorder doesn't wait for itself or for a zombie, though a zombie's lifetime lasts until it's
+  reaped. It does wait for a `sudo` in the tree that's running it, so that needs a signal.
 - A process's parent is the one that it had when it was first seen, which may have adopted it.
 - Any change of name or command line counts as a new program, except losing the command line.
 - A line from before a boot's first sample or after its last gets no identity. One from between two

@@ -40,6 +40,11 @@ fn spawn(pid: Pid, parent: Int, name: Str) {
 
 fn end(pid: Pid) { scenarios.remove_file("/proc/{pid}/stat") }
 
+fn make_zombie(pid: Pid) {
+  stat = read_file("/proc/{pid}/stat") else panic("there's no such process")
+  write_file("/proc/{pid}/stat", stat.replace(") S ", ") Z "))
+}
+
 // Returns once the recorder has taken its first sample.
 fn start_recorder(arguments: Str = "400") -> HostProcess {
   process = start_command("record history {arguments}")
@@ -414,6 +419,7 @@ test "wherever the recorder is, it runs for just as long as another process in i
   parents: [u8; 2],
   order: [u8; 3],
   is_root: Bool,
+  is_reaped: [Bool; 3],
 ) with scenarios {
   with_machine(() => {
     own = 4_000_000  // A scene gives its first process this number.
@@ -425,7 +431,7 @@ test "wherever the recorder is, it runs for just as long as another process in i
 
     for pid in [400, 401, 402].sorted_by(pid => order[pid - 400]) {
       expect recording.wait_for_exit(3s) is none
-      end(pid)
+      if is_reaped[pid - 400] { end(pid) } else { make_zombie(pid) }
     }
 
     expect recording.wait_for_exit(3s) == 0

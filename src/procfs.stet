@@ -176,11 +176,13 @@ fn parse_stat(stat: [u8]) -> Process? {
   (name, some(rest)) = from_name.cut_last(')') else return none
   fields = rest.words().list()
   ticks = try (try fields.get(19)).to_int()
+  threads = try (try fields.get(17)).to_int()
   Process {
     started: try Millis.of(try ticks.checked_mul(tick)),
     parent: try (try fields.get(1)).to_int(),
     session: try (try fields.get(3)).to_int(),
     name: system.decode_file_name(name),
+    is_zombie: fields[0] == "Z".bytes and threads <= 1,  // The state is only its first thread's.
   }
 }
 

@@ -152,6 +152,12 @@ test "a process can't forge its parent or its start by its name" {
     == Process { started: 30, parent: 1, session: 6, name }
 }
 
+test "a process whose first thread has ended isn't a zombie while it has another" {
+  stat = stat_line(7, "a", 1, 3).replace(") S ", ") Z ")
+  expect parse_stat(stat)?.is_zombie == true
+  expect parse_stat(stat.replace(" 20 0 1 0 ", " 20 0 2 0 "))?.is_zombie == false
+}
+
 test parse_command {
   ""                  => []
   "a\0\0b c\0"        => ["a", "", "b c"]

@@ -1,5 +1,6 @@
 // The loop that samples process trees and saves what it finds.
 import sockets
+import unix
 import ./counter { Pid }
 import ./history_file { Writer }
 import ./procfs
@@ -16,7 +17,8 @@ pub NoSuchProcess is Shown {
   fn text(self) -> LogLine { "there's no process {@pid}" }
 }
 
-// Returns once every process in the trees has ended, or at a signal.
+// Returns at a signal, or once every process in the trees has ended. The recorder may be in one of
+// them, and doesn't wait for itself.
 pub fn record(path: Path, roots: [Pid], interval: Duration, stop: sockets.SignalQueue) {
   boot = procfs.identify_boot()
   var history = Writer.open(path)
@@ -28,6 +30,7 @@ pub fn record(path: Path, roots: [Pid], interval: Duration, stop: sockets.Signal
   var (tracker, first_entry) = Tracker.start(boot, first)
   history.add(first_entry)
 
+  own = unix.Process.pid()
   var stop_at: MonotonicTime? = none, is_last = false
   while not is_last {
     is_signaled = stop.next(wait: interval) is not none
@@ -35,7 +38,9 @@ pub fn record(path: Path, roots: [Pid], interval: Duration, stop: sockets.Signal
     procfs.wait_past(tracker.latest.taken.from)
     sample = procfs.take_sample(processes => tracker.members(processes))
     if tracker.observe(sample, is_last) is some(entry) { history.add(entry) }
-    if stop_at is none and not tracker.has_live_processes() { stop_at = Clock.monotonic() + linger }
+    if stop_at is none and not tracker.has_live_processes(own) {
+      stop_at = Clock.monotonic() + linger
+    }
   }
 
   history.sync()

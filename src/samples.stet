@@ -3,8 +3,9 @@ import ./counter { Pid, Reading }
 import ./entries { Program }
 import ./spans { Millis, Span }
 
-// `parent` and `session` are 0 if they're outside this machine's or container's numbering.
-pub data Process { started: Millis, parent: Int, session: Int, name: Text }
+// `parent` and `session` are 0 if they're outside this machine's or container's numbering. A
+// zombie has ended, but keeps its number until its parent waits for it.
+pub data Process { started: Millis, parent: Int, session: Int, name: Text, is_zombie: Bool = false }
 
 pub type Processes = Map<Pid, Process>
 

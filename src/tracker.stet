@@ -57,7 +57,12 @@ pub fn Tracker.start(boot: BootId, take first: Sample) -> (Tracker, Entry) {
   (tracker, entry)
 }
 
-pub fn Tracker.has_live_processes(self) -> Bool { not @followed.is_empty() }
+// Returns whether the trees have a process that hasn't ended, besides the recorder's `own`.
+pub fn Tracker.has_live_processes(self, own: Int? = none) -> Bool {
+  @latest.processes.any(
+    (pid, process) => @followed.has(pid) and pid != own and not process.is_zombie
+  )
+}
 
 // Returns the processes that the trees have now. One stays in its tree when its parent ends.
 pub fn Tracker.members(self, processes: Processes) -> Set<Pid> {

@@ -184,7 +184,8 @@ def test_script_that_records_itself():
         os.kill(recorder, signal.SIGTERM)
         raise AssertionError("it should stop by itself")
 
-    check(run("list", "own", str(shell.pid)).decode(), "ended    between")
+    # The shell wasn't reaped until then, so it still had its number.
+    check(run("list", "own", str(shell.pid)).decode(), "ran      sh ", "no end recorded")
 
 
 test_programs_and_ancestry()
