@@ -1,16 +1,15 @@
 #!/usr/bin/env python3
 """Annotates a long log against a long history. An argument sets how many lifetimes and lines."""
-import json
 import os
 import subprocess
 import sys
 import time
-import zlib
+
+from histories import BOOT, birth, entry, save
 
 PROGRAM = os.environ["PROGRAM"]
 COUNT = int(sys.argv[1]) if len(sys.argv) > 1 else 200_000
 NUMBERS = 30_000
-BOOT = 1_799_000_000_000
 
 
 def pid_of(job):
@@ -21,32 +20,23 @@ def start_of(job):
     return 10_000 + job * 2000
 
 
-def entry(job):
+def entry_for(job):
     """Each job starts just before a sample, and is gone at the next entry, two seconds later."""
     at = start_of(job) + 50
-    fields = {
-        "boot": {"id": "aaaaaaaa", "init_started": 0},
-        "sampled": {"from": at, "to": at + 5},
-        "offset": {"from": BOOT - 2, "to": BOOT + 3},
-        "born": [{
-            "pid": pid_of(job),
-            "started": start_of(job),
-            "alone_from": start_of(job) - 1000,
-            "parent": {"pid": 500, "started": 100, "name": "scheduler"},
-            "program": {"name": "job", "command": ["job", str(job)]},
-        }],
-    }
-    if job > 0:
-        fields["follows"] = {"entry": at - 2000, "sample": at - 200}
-        fields["gone"] = fields["released"] = [pid_of(job - 1)]
+    born = [birth(
+        pid_of(job),
+        start_of(job),
+        alone_from=start_of(job) - 1000,
+        parent={"pid": 500, "started": 100, "name": "scheduler"},
+        program={"name": "job", "command": ["job", str(job)]},
+    )]
+    if job == 0:
+        return entry(at, born=born)
 
-    body = json.dumps(fields, separators=(",", ":")).encode()
-    return b"%08x %s\n" % (zlib.crc32(body), body)
+    return entry(at, after=at - 2000, born=born, gone=[pid_of(job - 1)], released=[pid_of(job - 1)])
 
 
-with open("history", "wb") as file:
-    file.write(b"who-had-that-number history 1\n")
-    file.writelines(entry(job) for job in range(COUNT + 1))
+save("history", map(entry_for, range(COUNT + 1)))
 
 lines = []
 for job in reversed(range(COUNT)):
