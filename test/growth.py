@@ -16,6 +16,19 @@ def clock_steps(n):
     return {"at": n * MINUTE, "after": n * MINUTE - MINUTE // 2, "offset": BOOT + 20 * (n % 2)}
 
 
+def reboots(n):
+    return {"at": 1000, "offset": BOOT + n * MINUTE, "boot": f"{n:08}"}
+
+
+def recordings(n):
+    return {"at": n * MINUTE, "in_use": [7]}
+
+
+def programs(n):
+    ran = [{"pid": 7, "program": {"name": f"job{n}", "command": []}}]
+    return {"at": n * MINUTE, "after": n * MINUTE - MINUTE // 2, "ran": ran}
+
+
 def history(kind, minutes):
     """Number 7 starts in the middle minute. Each minute has a second entry halfway through it."""
     for n in range(1, minutes):
@@ -44,7 +57,7 @@ def cost_of_lines(kind, minutes):
 
 
 is_slow = False
-for kind in [clock_steps]:
+for kind in [clock_steps, reboots, recordings, programs]:
     short, long = cost_of_lines(kind, 4), cost_of_lines(kind, 20_000)
     print(f"{kind.__name__}: {long:.2f} s, against {short:.2f} s with a short history")
     is_slow = is_slow or long > 15 * short + 0.5
