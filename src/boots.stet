@@ -327,6 +327,7 @@ pub fn Boot.ancestors(self, lifetime: Lifetime, limit: Int = Int.max_value()) ->
 
 // What the wall clock most likely showed. This is only for people to read.
 pub fn Boot.wall_time(self, uptime: Int) -> Int {
-  era = @eras.first_where(one => uptime < one.uptime.to) else panic("the last era has no end")
+  // The last era has no end.
+  era = @eras[@eras.partition_point(one => one.uptime.to <= uptime)]
   uptime + (era.offset.from + era.offset.to) / 2
 }

@@ -12,6 +12,7 @@ import ./verdicts { Candidate, Verdict }
 import ./wording
 
 pub type Annotator { boots: [Boot], timeline: Timeline, calendar: Calendar, slack: Duration }
+  claim every stretch in @timeline.stretches { stretch.boot < @boots.size }
 
 // `slack` is how far a line's timestamp may be from the event that it tells of.
 pub fn Annotator.new(

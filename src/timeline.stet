@@ -1,5 +1,6 @@
 // Finds every boot and uptime at which the wall clock may have shown a given time.
 import ./boots { Boot, Era }
+import ./span_index { SpanIndex }
 import ./spans { Span, end_of_time }
 
 part proofs/timeline
@@ -10,13 +11,16 @@ pub data Stretch { boot: Size, uptime: Span, offset: Span }
 // Some uptimes of one boot, at which a line may have been written.
 pub data Window { boot: Size, uptime: Span }
 
-pub data Timeline {
-  stretches: List<Stretch>,
+pub type Timeline {
+  pub readonly stretches: List<Stretch>,
+  shown: SpanIndex,  // the wall times of each stretch
 
   // The wall times of what came before a boot's first sample or after its last. Nobody read the
   // clock then, and there may have been whole boots that weren't recorded.
-  unwatched: List<Span>,
+  pub readonly unwatched: SpanIndex,
 }
+  claim @shown.spans.size == @stretches.size
+    and every at, stretch in @stretches { stretch.is_within(@shown.spans[at]) }
 
 pub fn Timeline.of(boots: [Boot]) -> Timeline {
   claim every stretch in result.stretches { stretch.boot < boots.size }
@@ -81,7 +85,8 @@ pub fn Timeline.of(boots: [Boot]) -> Timeline {
     }
   }
 
-  Timeline { stretches, unwatched }
+  shown = SpanIndex.of(stretches.map(stretch => stretch.wall_times()))
+  Timeline { stretches, shown, unwatched: SpanIndex.of(unwatched) }
 }
 
 fn last_era(boot: Boot) -> Era { boot.eras[boot.eras.size - 1] }
@@ -90,6 +95,10 @@ fn last_era(boot: Boot) -> Era { boot.eras[boot.eras.size - 1] }
 // have been just as wrong, so this goes by the later of its first and last settings.
 fn latest_start(boot: Boot) -> Int {
   boot.eras[0].uptime.from + max(boot.eras[0].offset.to, last_era(boot).offset.to)
+}
+
+fn Stretch.wall_times(self) -> Span {
+  Span { from: @uptime.from + @offset.from, to: @uptime.to + @offset.to }
 }
 
 pub fn Stretch.window(self, stamp: Span) -> Window {
@@ -120,18 +129,51 @@ pub fn Timeline.windows(self, stamps: [Span]) -> List<Window> {
   }
 
   var found = List<Window>()
-  for stamp in stamps {
-    for stretch in @stretches {
-      window = stretch.window(stamp)
-      if not window.uptime.is_empty() { found.push(window) }
+  for done, stamp in stamps {
+    invariant every earlier in stamps[..done], stretch in @stretches, uptime: Int, offset: Int {
+      if stretch.shows(earlier, uptime, offset) {
+        any window in found { window.boot == stretch.boot and window.uptime.has(uptime) }
+      }
     }
+
+    @add_windows(stamp, edit found)
   }
 
   found
 }
 
+fn Timeline.add_windows(self, stamp: Span, edit found: List<Window>) {
+  claim every window in found { (old found).has(window) or not window.uptime.is_empty() }
+  claim every window in old found { found.has(window) }
+  claim every stretch in @stretches, uptime: Int, offset: Int {
+    if stretch.shows(stamp, uptime, offset) {
+      any window in found { window.boot == stretch.boot and window.uptime.has(uptime) }
+    }
+  }
+
+  near = @stretches_near(stamp)
+  for done, stretch in near {
+    invariant every earlier in near[..done], uptime: Int, offset: Int {
+      if earlier.shows(stamp, uptime, offset) {
+        any window in found { window.boot == earlier.boot and window.uptime.has(uptime) }
+      }
+    }
+
+    window = stretch.window(stamp)
+    if not window.uptime.is_empty() { found.push(window) }
+  }
+}
+
+fn Timeline.stretches_near(self, stamp: Span) -> List<Stretch> {
+  claim every stretch in @stretches, uptime: Int, offset: Int {
+    if stretch.shows(stamp, uptime, offset) { result.has(stretch) }
+  }
+
+  @shown.overlapping(stamp).map(at => @stretches[at])
+}
+
 pub fn Timeline.is_watched(self, stamps: [Span]) -> Bool {
-  stamps.all(stamp => not @unwatched.any(span => span.overlaps(stamp)))
+  stamps.all(stamp => @unwatched.overlapping(stamp).is_empty())
 }
 
 // The wall times from the first sample until now, or until the latest that a sampled clock showed.

@@ -16,7 +16,7 @@ pub fn Verdict.identity(self) -> Candidate? {
 
 // `stamps` are the wall times that the line's timestamp may stand for.
 pub fn judge(boots: [Boot], timeline: Timeline, pid: Pid, stamps: [Span]) -> Verdict {
-  require timeline.stretches.all(stretch => stretch.boot < boots.size)
+  proved require every stretch in timeline.stretches { stretch.boot < boots.size }
 
   // An identity is only given if, whenever the clock may have shown the stamp, it was being
   // watched, it was in that lifetime's boot, and no other process can have had the number.
@@ -29,7 +29,7 @@ pub fn judge(boots: [Boot], timeline: Timeline, pid: Pid, stamps: [Span]) -> Ver
   }
 
   claim if result.identity() is not none {
-    every stamp in stamps, span in timeline.unwatched, time: Int {
+    every stamp in stamps, span in timeline.unwatched.spans, time: Int {
       not (stamp.has(time) and span.has(time))
     }
   }

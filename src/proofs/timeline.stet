@@ -1,7 +1,11 @@
 part of timeline
 
 pub spec fn Timeline.is_unwatched(self, time: Int) -> Bool {
-  any span in @unwatched { span.has(time) }
+  any span in @unwatched.spans { span.has(time) }
+}
+
+spec fn Stretch.is_within(self, wall: Span) -> Bool {
+  wall.from <= @uptime.from + @offset.from and @uptime.to + @offset.to <= wall.to
 }
 
 // The latest that the clock may have shown at a boot's first sample, and the earliest at its last.
