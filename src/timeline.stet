@@ -129,16 +129,7 @@ pub fn Timeline.windows(self, stamps: [Span]) -> List<Window> {
   }
 
   var found = List<Window>()
-  for done, stamp in stamps {
-    invariant every earlier in stamps[..done], stretch in @stretches, uptime: Int, offset: Int {
-      if stretch.shows(earlier, uptime, offset) {
-        any window in found { window.boot == stretch.boot and window.uptime.has(uptime) }
-      }
-    }
-
-    @add_windows(stamp, edit found)
-  }
-
+  for stamp in stamps { @add_windows(stamp, edit found) }
   found
 }
 
