@@ -116,7 +116,7 @@ test "the simulated machine's lines get identities, and some have several candid
   expect tallies.sum(one => one.identified) > 300 and tallies.sum(one => one.ambiguous) > 30
 }
 
-test "entries that are repeated or out of order give no line to another process" (seed: u32) {
+test "entries that are repeated or out of order neither misname a writer nor hide one" (seed: u32) {
   truth = machine.run(seed, 150, has_steady_clock: true)
   var all = truth.saved.map(one => one.entry), rng = random.new(u64(seed))
   for _ in 0..=rng.below(3) {
@@ -129,8 +129,11 @@ test "entries that are repeated or out of order give no line to another process"
   timeline = Timeline.of(recorded)
   for line in truth.lines {
     stamp = Span { from: line.wall, to: line.wall }
-    only = judge(recorded, timeline, line.pid, [stamp]).identity() else continue
-    expect recorded[only.boot].holders(line.pid)[only.holder].started == line.started
+    verdict = judge(recorded, timeline, line.pid, [stamp])
+    starts = verdict.candidates.map(one => recorded[one.boot].holders(line.pid)[one.holder].started)
+    is_recorded =
+      recorded.any(boot => boot.holders(line.pid).any(one => one.started == line.started))
+    expect starts.has(line.started) or (verdict.identity() is none and not is_recorded)
   }
 }
 
