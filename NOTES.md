@@ -57,8 +57,9 @@
   apart. A kill loses the time since that write, and a power cut up to about 6 s more.
 - A history has one recorder at a time, and can be read meanwhile. A new one is private to its owner.
   Nothing in it expires, and histories of one machine can be joined with `cat`, oldest first.
-- A last line that a crash cut short isn't damage. After a damaged line, the processes that were then
-  alive have no recorded end, and those that start later are recorded as usual.
+- A last line that a crash cut short isn't damage, but one that a power cut left a hole in is. After
+  a damaged line, the processes that were then alive have no recorded end, and those that start later
+  are recorded as usual.
 - The first timestamp on a line is the line's. It covers all that its last digit leaves open, and
   both of the hours that share a name when summer time ends. If a time of day that can't be read
   comes before it, the line is `undated`.

@@ -187,9 +187,14 @@ fn line_about(pid: Pid) -> Text {
 }
 
 // The kind of answer that a line gets, and the programs that it names.
-fn answer(line: Str, options: Str = "") -> Text {
+fn answer(line: Str, options: Str = "", is_damaged: Bool = false) -> Text {
   annotated = run_command("annotate history {options}", input: line)
-  expect annotated.exit_code == 0 and annotated.stderr == ""
+  if is_damaged {
+    expect annotated.exit_code == 1 and annotated.stderr.contains("the history is damaged")
+  } else {
+    expect annotated.exit_code == 0 and annotated.stderr == ""
+  }
+
   words = annotated.stdout.cut('#').1?.words().list() else panic("there's no note")
   var found = copy words[1]
   for at, word in words {
@@ -264,6 +269,22 @@ test "a kill or a power cut loses only the last seconds, and recording can go on
     stop(again)
     expect answer(early) == "identified: mailer"
     expect run_command("list history 401").stdout.count("/401/") == 2
+  })
+}
+
+test "a line that a power cut tore is reported, and the earlier ones still answer" with scenarios {
+  with_machine(() => {
+    recording = start_recorder()
+    wait(3s)
+    line = line_about(400)
+    wait(3s)
+    stop(recording)
+    var torn = scenarios.read_file_bytes("history") else panic("there's no history")
+    torn[torn.size - 10] = 0
+    write_file("history", torn)
+
+    stop(start_recorder())
+    expect answer(line, is_damaged: true) == "identified: super"
   })
 }
 
@@ -362,8 +383,13 @@ test "whatever fails under a recorder, no answer is wrong and the next one start
     })
 
     stop(start_recorder())
+
+    // A power cut can leave zeros in a line and still keep its line break.
+    is_torn = scenarios.read_file_bytes("history")?.has(0) == true
     for (line, name) in [(lines[0], "mailer"), (lines[1], "backup")] {
-      expect ["identified: {name}", "uncertain: {name}", "unknown"].has(answer(line))
+      expect ["identified: {name}", "uncertain: {name}", "unknown"].has(
+        answer(line, is_damaged: is_torn)
+      )
     }
   })
 }
