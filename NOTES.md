@@ -5,28 +5,41 @@
   samples could hide a process or a pair of clock steps, and no line would ever get an identity. So
   the rules below take these things on trust:
   - The kernel gives out numbers in a cycle. A number that's chosen by hand (as CRIU does), or a
-    whole lap of failed forks, is only noticed if it leaves a trace in a sample.
-  - A sample shows every process that lives through it. /proc can miss one for a moment, when one of
-    its threads execs, and that's only put right if a later sample sees it.
+    whole lap of failed forks, is only noticed if it leaves a trace in a sample. On a real machine,
+    each can give a brief process's line to the one that had the number just before. Not trusting
+    the counter would stop that, but most lines about a start or an end would then be `uncertain`.
+  - A sample shows every process that lives through it. /proc may miss one for a moment, when one of
+    its threads execs. A later sample puts that right, unless it was a root or an orphan, which then
+    leaves the recording.
   - The wall clock only had the settings that the history has a reading of. A step that's undone
     before the next sample is missed, and so is one that's made before a boot's first sample or after
-    its last, or that only a damaged line told of.
+    its last, or that only a damaged line told of. Lines from then can get a wrong identity. The
+    alternative is to give none at all from a history that has any gap or damage.
   - The clock didn't go back at a reboot, unless the samples show that it did. If they do, but the
     new boot's last setting puts its start after the old one's last sample, that setting is taken to
     be a correction, and the old boot to have ended by then.
-- **Should a wildly wrong clock be believed?** If a boot is first sampled with its clock an hour fast,
-  the boot before may have run unrecorded through that hour, so lines in it get no identity. The
-  same goes for a clock that's years fast, and then only starting a new history helps. I kept the
-  safe answer, since the spec gives no limit beyond which a clock is plainly wrong.
+- **Should a wildly wrong clock be believed?** Any time that an unrecorded boot may have shown gets no
+  identity. That's safe, but it can cost a lot, even for lines that once had one. The alternative is a
+  limit beyond which a clock is plainly wrong, and the spec gives none.
+  - A boot that's first sampled with its clock a year fast gets no identities for a year.
+  - A boot that's only sampled with its clock in 1970 costs all the boots before it theirs.
+  - A clock that's put forward three days, as when a paused virtual machine resumes, costs the boot's
+    first three days theirs.
 - **Which logs?** The spec names no format. The program looks for the common ways to write a time
   and a process number, and says so when a line has a number but no time that it can read. It takes
-  the log to be from the same machine or container as the history.
+  the log to be from the same machine or container as the history. A date in the message passes for
+  the line's if no time of day comes before it, as in dmesg's lines or JSON that has its time last.
+  An option that names the log's format would end that guessing.
 - **Is a thread a process?** Here it isn't. A thread's id is answered as if it were a process's
-  number, which nearly always gives `unknown`.
+  number, which nearly always gives `unknown`. But if a process gets the id just after the thread
+  ends, a coarse line about the thread is given to that process. Ruling that out would mean listing
+  every process's threads in each sample.
 - **What names a program?** Its name and command line, as `ps` shows them, though a process can
   change both. The executable's path isn't recorded, since Stet doesn't read links in /proc.
 
 ## Rules that must always hold
+These hold as far as what's taken on trust above does.
+
 1. I'm never given one name for a number if another process could have had it then, whether or not
    that process was recorded.
 2. When exactly one recorded lifetime fits, and nothing could hide another, I'm given its name.
@@ -51,21 +64,22 @@
   its first or its last clock setting, whichever is later.
 - The times before a boot's start are uncertain, back to the boot before it, even when the clock shows
   them again after a step back.
-- Each start of a container counts as a boot. A /proc that hides other users' processes, or belongs
-  to another PID namespace, is refused.
+- Each start of a container counts as a boot. A /proc that hides process 1, as `hidepid` does from
+  other users, or that belongs to another PID namespace, is refused.
 - The recorder writes at every change and at least every 5 s, or at every sample if those are further
   apart. A kill loses the time since that write, and a power cut up to about 6 s more.
 - A history has one recorder at a time, and can be read meanwhile. A new one is private to its owner.
-  Nothing in it expires, and histories of one machine can be joined with `cat`, oldest first.
+  Nothing in it expires, and histories of one machine can be joined with `cat`, oldest first. If two
+  were recorded at the same time, that boot's lines then get no identity.
 - A last line that a crash cut short isn't damage, but one that a power cut left a hole in is. After
   a damaged line, the processes that were then alive have no recorded end, and those that start later
   are recorded as usual.
 - The first timestamp on a line is the line's. It covers all that its last digit leaves open, and
   both of the hours that share a name when summer time ends. If a time of day that can't be read
   comes before it, the line is `undated`.
-- A timestamp with no year may be from any year that puts it between the first sample and now. If
-  that's several, `--year` picks one. If it's none, it's from the last year before. It may also be
-  from a time that a sampled clock showed before it was put forward, as in 1970.
+- A timestamp with no year may be from any year that puts it between the first sample and when
+  it's read. If that's several, `--year` picks one. If it's none, it's from the last year before. It
+  may also be from a time that a sampled clock showed before it was put forward, as in 1970.
 - A zone's abbreviation, other than UTC or GMT, has to be the local zone's, or the line is `undated`.
   One that the tz database doesn't have, such as BRT, is only noticed before a year. Elsewhere it
   passes for a word of the message.
