@@ -183,3 +183,55 @@ test "a year before the month isn't ignored" {
 test "a number in brackets is found at the end of a line" {
   expect note("Jan  7 12:00:03 started worker[7]\n").starts_with("7 identified: ")
 }
+
+const hour = 3_600_000
+
+fn ms(text: Str) -> Int { (time.parse(text) else panic("not a time: {text}")).ms() }
+
+// The boot was at 09:00 on 5 January. Number 7 is a backup until 10:00, and a mailer from 11:00
+// until the recording ends at 13:00.
+fn backup_then_mailer() -> List<Entry> {
+  offset = ms("2027-01-05T09:00:00Z")
+  [
+    Entry { ..entry(5000, offset: offset), born: [birth(7, 1000, "backup")] },
+    Entry { ..entry(hour, after: 5000, offset: offset), gone: [7], released: [7] },
+    Entry { ..entry(2 * hour, after: hour, offset: offset), born: [birth(7, 7_199_900, "mailer")] },
+    entry(4 * hour, after: 2 * hour, offset: offset),
+  ]
+}
+
+const as_backup = "7 identified: b1/7/1000 running backup, started 2027-01-05T09:00:01.000Z"
+const as_mailer = "7 identified: b1/7/7199900 running mailer, started 2027-01-05T10:59:59.900Z"
+
+// In these lines, EARLY is a time of the backup's, and NOON is one of the mailer's.
+fn dated_note(line: Str) -> Text {
+  note(
+    line.replace("EARLY", "2027-01-05T09:30:00Z").replace("NOON", "2027-01-05T12:00:00Z"),
+    all: backup_then_mailer(),
+  )
+}
+
+test "a line of JSON is dated by its member for the time" {
+  line = each(
+    `{"msg":"no snapshot since EARLY","pid":7,"time":"NOON"}`,
+    `{"job":{"time":"EARLY"},"pid":7, "@timestamp": "2027-01-05T13:00:00.250+01:00"}`,
+    `{"msg":"got \"time\":\"EARLY\"","pid":7,"ts":"NOON","more":"cut sh`,
+  )
+
+  expect dated_note(line) == as_mailer
+  expect dated_note(`{"time":"EARLY","pid":7,"msg":"next at NOON"}`) == as_backup
+  expect dated_note(`{"time":"noon","pid":7,"due":"EARLY"}`) == "7 undated"
+}
+
+test "a line of JSON with no such member is dated by a string that's just a timestamp" {
+  expect dated_note(`{"msg":"since EARLY","pid":7}`) == "7 undated"
+  expect dated_note(`{"msg":"since EARLY","pid":7,"t":{"$date":"2027-01-05T12:00:00.000+00:00"}}`)
+    == as_mailer
+}
+
+test "a line that begins with an uptime is undated" {
+  expect dated_note("[10800.123456] mailer[7]: lease from EARLY has run out") == "7 undated"
+  expect dated_note("[   12.345678] process 7 holds a lease until NOON") == "7 undated"
+  expect dated_note("[1799150400.123456] mailer[7]: lease from EARLY has run out") == as_mailer
+  expect dated_note("[7] NOON lease from EARLY has run out") == as_mailer
+}
