@@ -1,3 +1,4 @@
+import json
 import zone
 
 // The stamp's date, its earliest time, how many milliseconds it covers, and its zone.
@@ -149,4 +150,67 @@ test "a signed amount in the message isn't a zone" (amount: u8) {
 
 test "a name that begins with ten digits isn't a time" {
   expect shown("1234567890ab 2027-01-07 12:00:01") == shown("2027-01-07 12:00:01")
+}
+
+// A message is made of dates, and of what could pass for the structure around it.
+type Piece = date(AnyForm, u32) | mark(Mark)
+
+table Mark  | text: Str {
+  space     | " "
+  quote     | `"`
+  backslash | `\`
+  opening   | `{[`
+  closing   | `]}`
+  comma     | ","
+  time_name | "time"
+  member    | `","ts":"`
+}
+
+fn message_of(pieces: [Piece]) -> Text {
+  pieces
+    .map(piece => match piece {
+      :date(form, seconds) => zone.format(form.pattern, Moment.from_seconds(seconds))
+      :mark(mark) => copy mark.text
+    })
+    .join("")
+}
+
+// Where a line of JSON may have a message.
+table Field | pattern: Str {
+  plain     | `"msg":TEXT`
+  near_name | `"times" : TEXT`
+  nested    | `"job":{"time":TEXT,"n":{}}`
+  listed    | `"ts2":[1,"ts",TEXT,{"ts":TEXT}]`
+  as_name   | `"by":{TEXT:null}`
+}
+
+fn members_of(fields: [(Field, List<Piece>)]) -> Text {
+  fields
+    .map(((field, pieces)) => {
+      "{field.pattern.replace("TEXT", json.quote(message_of(pieces)))}, "
+    })
+    .join("")
+}
+
+test "a line of JSON has the time that its own member gives, whatever else it holds" (
+  own: AnyForm,
+  seconds: u32,
+  before: List<(Field, List<Piece>)>,
+  after: List<(Field, List<Piece>)>,
+  kept: u8,
+) {
+  written = zone.format(own.pattern, Moment.from_seconds(seconds))
+  name = each("time", "timestamp", "@timestamp", "ts")
+  start = "\{\"pid\":7,{members_of(before)}\"{name}\":\"{written}\""
+  rest = ",{members_of(after)}\"time\":\"2027-01-05T09:30:00Z\"}\n"
+  expect find(start + rest) == find(written)
+  expect find(start + rest.first_bytes(min(kept, rest.size))) == find(written)
+}
+
+test "no message gives a time to a line that begins with an uptime" (
+  uptime: u32,
+  pieces: List<Piece>,
+) {
+  seconds = "{uptime % 1_000_000_000}".pad_start(each(0, 5, 12))
+  expect find("[{seconds}.{each("5", "123456")}] {message_of(pieces)}") is none
 }
