@@ -27,9 +27,8 @@
     first three days theirs.
 - **Which logs?** The spec names no format. The program looks for the common ways to write a time
   and a process number, and says so when a line has a number but no time that it can read. It takes
-  the log to be from the same machine or container as the history. A date in the message passes for
-  the line's if no time of day comes before it, as in dmesg's lines or JSON that has its time last.
-  An option that names the log's format would end that guessing.
+  the log to be from the same machine or container as the history. README.md says where a date in
+  the message can pass for the line's. An option that names the log's format would end that guessing.
 - **Is a thread a process?** Here it isn't. A thread's id is answered as if it were a process's
   number, which nearly always gives `unknown`. But if a process gets the id just after the thread
   ends, a coarse line about the thread is given to that process. Ruling that out would mean listing
@@ -48,6 +47,8 @@ These hold as far as what's taken on trust above does.
 4. Processes from different boots are never taken for the same one.
 5. My log comes back byte for byte, and in order.
 6. A crash, a power cut or a damaged history can cost me answers, but doesn't give me wrong ones.
+7. No date in the message of a dmesg line, or of a JSON line with a top-level `time`, `timestamp`,
+   `@timestamp` or `ts`, changes the line's answer.
 
 ## Other rules
 - A process stays in its tree when its parent ends, until that recording stops. An orphan that no
@@ -74,9 +75,12 @@ These hold as far as what's taken on trust above does.
 - A last line that a crash cut short isn't damage, but one that a power cut left a hole in is. After
   a damaged line, the processes that were then alive have no recorded end, and those that start later
   are recorded as usual.
-- The first timestamp on a line is the line's. It covers all that its last digit leaves open, and
-  both of the hours that share a name when summer time ends. If a time of day that can't be read
-  comes before it, the line is `undated`.
+- A timestamp covers all that its last digit leaves open, and both of the hours that share a name when
+  summer time ends.
+- Outside JSON, a line is `undated` if a time of day that can't be read comes before its timestamp.
+- In JSON, a string that's just a timestamp may have escapes, and begin with a weekday such as `Thu`.
+  Ten digits are only seconds since 1970 in a string under one of the four names for the time.
+- An uptime in brackets is any spaces, one to nine digits, a point and a fraction.
 - A timestamp with no year may be from any year that puts it between the first sample and when
   it's read. If that's several, `--year` picks one. If it's none, it's from the last year before. It
   may also be from a time that a sampled clock showed before it was put forward, as in 1970.

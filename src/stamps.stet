@@ -1,6 +1,7 @@
 // Finds the timestamp in a line of a log.
 import time
 import tzdata
+import ./json_strings { Strings }
 import ./spans { Span }
 
 // `named` is an abbreviation such as CET, which can mean different things in different places.
@@ -18,6 +19,8 @@ const months: [Str; 12] = [
   "Jan", "Feb", "Mar", "Apr", "May", "Jun", "Jul", "Aug", "Sep", "Oct", "Nov", "Dec",
 ]
 
+const weekdays: [Str; 7] = ["Mon", "Tue", "Wed", "Thu", "Fri", "Sat", "Sun"]
+
 // Without a list, a zone couldn't be told from a word such as INFO.
 const zone_names: Set<Text> = Set.of(
   """
@@ -31,27 +34,89 @@ const zone_names: Set<Text> = Set.of(
 const places: Set<Text> = Set.of(tzdata.names().filter(name => name.has('/')))
 const place_bytes = ascii_set_where(c => is_word_byte(c) or c is '/' | '_' | '-' | '+')
 
-// Returns the first one, which is taken to say when the line was written. If that's in a form that
-// can't be read, a later one is only part of the message, so this returns none.
+// Returns the one that says when the line was written.
 pub fn find(line: [u8]) -> Stamp? {
+  if Strings.of(line) is some(strings) { return in_json(strings) }
+  if uptime(Cursor { line, at: 0 }) is not none { return none }
+  first_in_text(line)
+}
+
+const time_members: [Str; 4] = ["time", "timestamp", "@timestamp", "ts"]
+
+fn in_json(take strings: Strings) -> Stamp? {
+  var first: Stamp? = none
+  while strings.next() is some(found) {
+    match found {
+      :top_level_name(name) => {
+        if name.parse_with(text => time_members.find_where(one => one.bytes == text)) is not none {
+          return (try strings.string_after_name()).parse_with(just_a_stamp)
+        }
+      }
+      // Under any other name, ten digits are as likely to be an id.
+      :value(value) => if first is none and value.parse_with(just_a_stamp) is some(stamp) {
+        if stamp is :since_1970(_) { continue }
+        if not may_have_time_member(strings.rest) { return stamp }
+        first = stamp
+      }
+    }
+  }
+
+  first
+}
+
+const time_member_endings: List<Text> = time_members.map(name => "{name}\"")
+
+// This is much quicker than going through the strings. A name may be written with \u escapes.
+fn may_have_time_member(text: [u8]) -> Bool {
+  text.contains(`\u`) or time_member_endings.any(ending => text.contains(ending))
+}
+
+// Returns none if the text has anything else in it.
+fn just_a_stamp(text: [u8]) -> Stamp? {
+  var cursor = Cursor { line: text, at: 0 }
+  cursor.skip_weekday()
+  stamp = try cursor.stamp()
+  if cursor.at == text.size { stamp } else { none }
+}
+
+// Returns the whole seconds of dmesg's [   12.345678], which doesn't say which boot it's from.
+fn uptime(take cursor: Cursor) -> Int? {
+  _ = try cursor.one_of("[")
+  cursor.at = cursor.line.skip(cursor.at, " ")
+  seconds = try cursor.number(1, 9)
+  if not (cursor.eat(".") and cursor.is_at(digits)) { return none }
+  cursor.at = cursor.line.skip(cursor.at, digits)
+  if cursor.eat("]") { seconds } else { none }
+}
+
+// If the first time on the line is in a form that can't be read, a later one is only part of the
+// message, so this returns none.
+fn first_in_text(line: [u8]) -> Stamp? {
   for at, byte in line {
     if not is_word_byte(byte) or (at > 0 and is_word_byte(line[at - 1])) { continue }
-    start = Cursor { line, at }
-    found = if byte.is_digit() {
-      year_first(start)
-        else year_and_month(start)
-        else day_first(start)
-        else seconds_since_1970(start)
-    } else {
-      month_first(start)
-    }
-
-    if found is not none {
+    var cursor = Cursor { line, at }
+    if cursor.stamp() is some(found) {
       return if has_time_of_day(line[..at]) { none } else { found }
     }
   }
 
   none
+}
+
+// Reads a timestamp in any form. Each form that fails leaves the cursor wherever it got to.
+fn Cursor.stamp(edit self) -> Stamp? {
+  if not @is_at(digits) { return month_first(edit self) }
+
+  start = @at
+  year_first(edit self)
+    else year_and_month(edit @back_to(start))
+    else day_first(edit @back_to(start))
+    else seconds_since_1970(edit @back_to(start))
+}
+
+fn Cursor.back_to(edit self, at: Size) -> edit Cursor {
+  @at = at
+  self
 }
 
 const address_bytes = ascii_set("0123456789abcdefABCDEF.:")
@@ -67,7 +132,7 @@ fn has_time_of_day(text: [u8]) -> Bool {
 fn is_word_byte(byte: u8) -> Bool { byte.is_digit() or byte.is_letter() }
 
 // 2027-01-07T12:00:00.123+01:00, 2027/01/07 12:00
-fn year_first(take cursor: Cursor) -> Stamp? {
+fn year_first(edit cursor: Cursor) -> Stamp? {
   year = try cursor.number(4, 4)
   _ = try cursor.one_of("-/")
   month = try cursor.number(2, 2)
@@ -78,15 +143,15 @@ fn year_first(take cursor: Cursor) -> Stamp? {
 }
 
 // 2027 Jan  7 12:00:00
-fn year_and_month(take cursor: Cursor) -> Stamp? {
+fn year_and_month(edit cursor: Cursor) -> Stamp? {
   year = try cursor.recent_year()
   _ = try cursor.one_of(" ")
-  :dated(dated) = (try month_first(cursor)) else return :unclear
+  :dated(dated) = (try month_first(edit cursor)) else return :unclear
   :dated(Dated { ..dated, year })
 }
 
 // 07/Jan/2027:12:00:00 +0100, 7 Jan 2027 12:00:00
-fn day_first(take cursor: Cursor) -> Stamp? {
+fn day_first(edit cursor: Cursor) -> Stamp? {
   day = try cursor.number(1, 2)
   _ = try cursor.one_of("-/ ")
   month = try cursor.month()
@@ -100,7 +165,7 @@ fn day_first(take cursor: Cursor) -> Stamp? {
 }
 
 // Jan  7 12:00:00, Jan  7 12:00:00 CET 2027, Jan 7 12:00:00 2027 +0100
-fn month_first(take cursor: Cursor) -> Stamp? {
+fn month_first(edit cursor: Cursor) -> Stamp? {
   month = try cursor.month()
   if not (cursor.eat("  ") or cursor.eat(" ")) { return none }
   day = try cursor.number(1, 2)
@@ -113,8 +178,10 @@ fn month_first(take cursor: Cursor) -> Stamp? {
   :dated(dated) = cursor.with_suffixes(bare) else return :unclear
 
   // Between a time and its year, any word in capitals is a zone.
-  other_zone = cursor.word(word => word.size >= 3 and word == word.upper_ascii())
-  year = cursor.trailing_year() else return :dated(dated)
+  var ahead = copy cursor
+  other_zone = ahead.word(word => word.size >= 3 and word == word.upper_ascii())
+  year = ahead.trailing_year() else return :dated(dated)
+  cursor.at = ahead.at
   zone: Zone = if dated.zone is not :unstated {
     dated.zone
   } else if other_zone is some(name) {
@@ -127,7 +194,7 @@ fn month_first(take cursor: Cursor) -> Stamp? {
 }
 
 // 1799323200.123, but only where a number is sure to be a time.
-fn seconds_since_1970(take cursor: Cursor) -> Stamp? {
+fn seconds_since_1970(edit cursor: Cursor) -> Stamp? {
   before = cursor.line[..cursor.at]
   if not (before.is_empty() or before == "[".bytes or before.ends_with("audit(")) { return none }
   second = try cursor.number(10, 10)
@@ -182,6 +249,13 @@ fn Cursor.trailing_year(edit self) -> Int? {
 }
 
 fn Cursor.month(edit self) -> Int? { 1 + try months.find_where(name => @eat(name)) }
+
+fn Cursor.skip_weekday(edit self) {
+  var ahead = copy self
+  if weekdays.any(name => ahead.eat(name)) and (ahead.eat(" ") or ahead.eat(", ")) {
+    @at = ahead.at
+  }
+}
 
 // Reads the word after a space, if it's one that `is_wanted`.
 fn Cursor.word(edit self, is_wanted: fn(Str) -> Bool) -> Text? {

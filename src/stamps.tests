@@ -214,3 +214,59 @@ test "no message gives a time to a line that begins with an uptime" (
   seconds = "{uptime % 1_000_000_000}".pad_start(each(0, 5, 12))
   expect find("[{seconds}.{each("5", "123456")}] {message_of(pieces)}") is none
 }
+
+test "a string in JSON is a timestamp in any form that's read" {
+  written = each(
+    "2027/01/07 12:00",
+    "2027-01-07 1:00:01,123 PM +01:00",
+    "2027 Jan  7 12:00:01",
+    "Jan  7 12:00:01",
+    "Thu Jan  7 12:00:01 CET 2027",
+    "Thu Jan 7 12:00:01 2027 -0500",
+    "Thu, 07 Jan 2027 12:00:01 GMT",
+    "07/Jan/2027:12:00:01 Europe/Berlin",
+    "07 Jan 27 12:00",
+  )
+
+  // PHP escapes its slashes, and .NET its plus signs.
+  escaped = each(written, written.replace("/", `\/`).replace("+", `\u002B`))
+  line = each(`{"time" : "IT"}`, `{"a":"EARLY","t\u0073":"IT"}`, `{"a":[1,{"b":"IT"}],"c":"EARLY"`)
+  expect find(written) is not none
+  expect find(line.replace("IT", escaped).replace("EARLY", "2027-01-05 09:30")) == find(written)
+}
+
+test "a string that has more than a timestamp doesn't date a line of JSON" {
+  written = each("2027-01-07 12:00:01", "Jan  7 12:00:01")
+  text = each("{written} FAILED", "{written} 4127", "{written} ", "at {written}", "Sun{written}")
+  expect shown(`{"NAME":"IT"}`.replace("NAME", each("time", "msg")).replace("IT", text)) == "none"
+}
+
+test "these lines of JSON have no timestamp" {
+  line = each(
+    `{"a":"IT","time":1799323200}`,
+    `{"a":"IT","time":null,"ts":"IT"}`,
+    `{"a":"IT","time":["IT"]}`,
+    `{"a":"IT","time":"IT`,
+    `{"a":"IT","time"`,
+    `{"IT":1,"a":{"IT":2},"b":[{"IT"`,
+    `{"a":1} {"time":"IT"}`,
+    `{"a":"\`,
+  )
+
+  expect shown(line.replace("IT", "2027-01-07T12:00:01Z")) == "none"
+}
+
+test "in JSON, ten digits are only a time in the member for it" {
+  expect shown(`{"ts":"1799323200.5"}`) == "1799323200500 +100"
+  expect shown(`{"id":"1799323200","t":"2027-01-07 12:00"}`) == shown("2027-01-07 12:00")
+}
+
+test "bytes that aren't UTF-8 don't hide the time in a line of JSON" {
+  expect find(concat([`{"a":"\n`, [0xff], `","ts":"2027-01-07 12:00"}`]))
+    == find("2027-01-07 12:00")
+}
+
+test "what isn't quite an uptime doesn't hide the timestamp after it" {
+  start = each("[12]", "[12.]", "[.5]", "[1.5s]", "[10.0.0.1]", "1.5", "a [1.5]")
+  expect shown("{start} 2027-01-07 12:00") == shown("2027-01-07 12:00")
+}

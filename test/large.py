@@ -45,6 +45,7 @@ for job in reversed(range(COUNT)):
 
 # Long lines that a careless search would take quadratic time over.
 long_lines = [piece * 1_000_000 for piece in [b"1 ", b"pid=5 ", b"a1", b"[", b"\xff", b"Jan "]]
+long_lines += [b'{"pid":5,"a":' + piece * 1_000_000 for piece in [b"[", b'"\\"",', b'{"b":', b"\\"]]
 with open("log", "wb") as file:
     file.write(b"\n".join(lines + long_lines))
 
