@@ -235,3 +235,62 @@ test "a line that begins with an uptime is undated" {
   expect dated_note("[1799150400.123456] mailer[7]: lease from EARLY has run out") == as_mailer
   expect dated_note("[7] NOON lease from EARLY has run out") == as_mailer
 }
+
+const day = 24 * hour
+
+// A boot in which number 7 is `name` throughout. Each sample has an uptime, and the time at which
+// the clock then said that the boot began.
+fn run_of(boot: Str, name: Str, samples: [(Int, Int)]) -> List<Entry> {
+  List.filled_by(samples.size, at => {
+    (uptime, offset) = samples[at]
+    if at == 0 {
+      Entry { ..entry(uptime, offset: offset, boot: boot), born: [birth(7, 1000, name)] }
+    } else {
+      entry(uptime, after: samples[at - 1].0, offset: offset, boot: boot)
+    }
+  })
+}
+
+const new_year = ms("2027-01-01T09:00:00Z")
+const web = "b2/7/1000 running web, started 2027-01-01T09:00:01.000Z"
+
+fn the_day_before() -> List<Entry> {
+  run_of("b1", "old", [(5000, new_year - day), (4 * hour, new_year - day)])
+}
+
+test "a pause of three days doesn't take away the identities of the lines before it" {
+  paused = run_of("b2", "web", [
+    (5000, new_year),
+    (605_000, new_year),
+    (4 * hour, new_year),
+    (4 * hour + 200, new_year + 3 * day),
+    (8 * hour, new_year + 3 * day),
+  ])
+
+  all = each(paused, the_day_before() + paused)
+  expect note("2027-01-01T12:00:00Z pid 7", all: all) == "7 identified: {web}"
+  expect note("2027-01-02T12:00:00Z pid 7", all: all) == "7 unknown"
+  expect note("2027-01-04T15:00:00Z pid 7", all: all) == "7 identified: {web}"
+  expect note("2026-12-31T12:00:00Z pid 7", all: the_day_before() + paused)
+    == "7 identified: b1/7/1000 running old, started 2026-12-31T09:00:01.000Z"
+}
+
+test "a step in a boot's first ten minutes is a correction" {
+  later = new_year + 3 * day
+  all = run_of("b2", "web", [
+    (5000, new_year),
+    (300_000, later),
+    (605_000, later),
+    (4 * hour, later),
+  ])
+  expect note("2027-01-01T09:02:00Z pid 7", all: all) == "7 uncertain: {web} | something unrecorded"
+  expect note("2027-01-04T12:00:00Z pid 7", all: all) == "7 identified: {web}"
+}
+
+test "so is a later one, if the clock had settled on a time before the last boot's end" {
+  slow = new_year - 2 * day
+  all = the_day_before()
+    + run_of("b2", "web", [(5000, slow), (605_000, slow), (hour, new_year), (4 * hour, new_year)])
+  expect note("2027-01-01T12:00:00Z pid 7", all: all)
+    == "7 identified: b2/7/1000 running web, started 2026-12-30T09:00:01.000Z"
+}
