@@ -294,3 +294,73 @@ test "so is a later one, if the clock had settled on a time before the last boot
   expect note("2027-01-01T12:00:00Z pid 7", all: all)
     == "7 identified: b2/7/1000 running web, started 2026-12-30T09:00:01.000Z"
 }
+
+const minute = 60_000
+
+// A boot that comes some minutes after the last one's end, and is sampled for three hours. Its
+// clock may be wrong for its first minute, and it may be paused for some minutes after its second
+// hour.
+data Plan { down: u16, wrong_at_first: Wrong?, paused: u16 }
+
+type Wrong = in_1970 | slow(u16)
+
+// Returns each boot's entries, from New Year's Day on. Four boots can't reach the next one, after
+// which a line with no year could be from either.
+fn boots_of(plans: [Plan]) -> List<List<Entry>> {
+  var all = List<List<Entry>>(), start = new_year
+  for at, plan in plans.first_items(4) {
+    start += (Int(plan.down) / 2 + 1) * minute
+    first = match plan.wrong_at_first {
+      none => start
+      some(:in_1970) => 0
+      some(:slow(by)) => start - Int(by) * 1000
+    }
+
+    resumed = start + Int(plan.paused) * minute
+    all.push(run_of("b{at}", "job{at}", [
+      (5000, first),
+      (minute, start),
+      (605_000, start),
+      (2 * hour, start),
+      (2 * hour + 200, resumed),
+      (3 * hour, resumed),
+    ]))
+
+    start = resumed + 3 * hour
+  }
+
+  all
+}
+
+// Some wall times on each side of each sample.
+fn times_around(all: [Entry]) -> List<Int> {
+  all.flat_map(one => [-hour, -2000, 2000, hour].map(by => one.sampled.from + one.offset.from + by))
+}
+
+// The notes on lines from these times, both with a year and without.
+fn notes_at(times: [Int], all: [Entry], slack: Duration = 100ms) -> List<Text> {
+  recorded = history_of(all).boots
+  annotator = Annotator.new(recorded, zone.Zone.new_utc(), none, slack, Moment.from_ms(noon))
+  times.flat_map(wall => ["%FT%TZ", "%b %e %T"].map(form => {
+    annotator.note("{zone.format(form, Moment.from_ms(wall))} pid 7")
+  }))
+}
+
+test "a pause after the clock has settled changes no answer for a line from before it" (
+  earlier: List<Plan>,
+  plan: Plan,
+  later: List<Plan>,
+) {
+  // A later boot that began slow could show the same times again.
+  (before, after) =
+    (earlier.first_items(2), later.filter(one => one.wrong_at_first is not some(:slow(_))))
+  paused = boots_of(before + [plan] + after)
+  unpaused = boots_of(before + [Plan { ..plan, paused: 0 }] + after)
+
+  last_sample = paused[before.size][3]
+  pause = last_sample.sampled.from + last_sample.offset.from
+  times = times_around(paused.join([])).filter(wall => new_year <= wall < pause - 1000)
+  expect notes_at(times, paused.join([])) == notes_at(times, unpaused.join([]))
+  expect notes_at([pause - hour], paused.join([]))
+    .all(one => one.starts_with("7 identified: b{before.size}/"))
+}
