@@ -23,8 +23,6 @@
   limit beyond which a clock is plainly wrong, and the spec gives none.
   - A boot that's first sampled with its clock a year fast gets no identities for a year.
   - A boot that's only sampled with its clock in 1970 costs all the boots before it theirs.
-  - A clock that's put forward three days, as when a paused virtual machine resumes, costs the boot's
-    first three days theirs.
 - **Which logs?** The spec names no format. The program looks for the common ways to write a time
   and a process number, and says so when a line has a number but no time that it can read. It takes
   the log to be from the same machine or container as the history. README.md says where a date in
@@ -49,6 +47,8 @@ These hold as far as what's taken on trust above does.
 6. A crash, a power cut or a damaged history can cost me answers, but doesn't give me wrong ones.
 7. No date in the message of a dmesg line, or of a JSON line with a top-level `time`, `timestamp`,
    `@timestamp` or `ts`, changes the line's answer.
+8. Pausing a machine whose clock had settled doesn't cost me the identities of lines from before the
+   pause.
 
 ## Other rules
 - A process stays in its tree when its parent ends, until that recording stops. An orphan that no
@@ -61,8 +61,11 @@ These hold as far as what's taken on trust above does.
   recordings of a boot does, if both saw the process.
 - Before and after a lifetime, its number is known to be unused for about two minutes at most.
 - If the clock went back at a reboot, the old boot may have run on unrecorded. So lines after its last
-  sample get no identity until a boot that began later than that sample. A boot's start goes by
-  its first or its last clock setting, whichever is later.
+  sample get no identity until a boot that began later than that sample.
+- A boot's settled setting is the first reading of its clock that's recorded ten minutes or more, in
+  uptime, after its first sample. The boot's start goes by the later of its first and its settled
+  setting, if that puts it in 2020 or later, and after the last sample of the boot before, if there is
+  one. Otherwise it goes by the later of its first and its last setting.
 - The times before a boot's start are uncertain, back to the boot before it, even when the clock shows
   them again after a step back.
 - Each start of a container counts as a boot. A /proc that hides process 1, as `hidepid` does from

@@ -42,11 +42,15 @@ pub fn Lifetime.programs_during(self, uptimes: Span) -> List<Size> {
 // between two samples, so each era overlaps the next.
 pub data Era { uptime: Span, offset: Span }
 
+// How long after a boot's first sample a wrong clock is taken to have been corrected.
+const settling_time = 600_000
+
 pub type Boot {
   pub readonly id: BootId,
   pub readonly lifetimes: Map<Pid, List<Lifetime>> = Map(),  // each number's, oldest first
   pub readonly eras: List<Era>,
   pub readonly watched: Span,  // from the beginning of the first entry's sample to the last one's
+  pub readonly settled: Span? = none,  // the first offset that was read after `settling_time`
 
   // These are about each number's newest lifetime. The first two run on with every entry, so their
   // ends are only filled in when they stop.
@@ -118,6 +122,8 @@ pub fn Boot.add(edit self, entry: Entry) {
     @end_recording()
     @apply(entry, @watched.to)
   }
+
+  if @settled is none and @watched.to - @watched.from >= settling_time { @settled = entry.offset }
 }
 
 // Nothing is known of the live processes after the last entry.

@@ -95,3 +95,13 @@ test "an ancestor isn't mistaken for another holder of its number" {
     boot_of([Entry { ..entry(1000), born: [other, Birth { ..birth(7, 50, "sh"), parent: under }] }])
   expect boot.ancestors(boot.holders(7)[0]) == [under]
 }
+
+test "the settled setting is the first that's read ten minutes or more after the first sample" {
+  early = [first(), entry(600_999, after: 1000, offset: 5)]
+  expect boot_of(early).settled is none
+
+  // It may be from a later recording.
+  settling = entry(601_000, after: each(600_999, none), offset: each(5, 6))
+  expect boot_of(early + [settling, entry(700_000, after: 601_000, offset: 7)]).settled
+    == settling.offset
+}

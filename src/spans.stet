@@ -13,6 +13,9 @@ pub type Millis = Int where -clock_range <= it <= clock_range
 // Later than any time that a clock or a log can show.
 pub const end_of_time = 1 << 60
 
+// The start of 2020. A clock that shows an earlier time is *unset*.
+pub const earliest_set_time = 1_577_836_800_000
+
 // Both ends are included. It's empty if `from` is above `to`.
 pub data Span { from: Int, to: Int }
 

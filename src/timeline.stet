@@ -1,7 +1,7 @@
 // Finds every boot and uptime at which the wall clock may have shown a given time.
 import ./boots { Boot, Era }
 import ./span_index { SpanIndex }
-import ./spans { Span, end_of_time }
+import ./spans { Span, earliest_set_time, end_of_time }
 
 part proofs/timeline
 
@@ -48,11 +48,14 @@ pub fn Timeline.of(boots: [Boot]) -> Timeline {
   // A boot may have run on after its last sample, until one that began later than that.
   claim every at in 0..boots.size, time in -end_of_time..=end_of_time {
     if last_sampled(boots[at]) <= time and not result.is_unwatched(time) {
-      any later in boots[at + 1..] { last_sampled(boots[at]) <= latest_start(later) < time }
+      any later in at + 1..boots.size {
+        last_sampled(boots[at]) <= latest_start(boots, later) < time
+      }
     }
   }
 
-  beginning = boots.first().map(first => latest_start(first)) else end_of_time
+  starts = List.filled_by(boots.size, at => latest_start(boots, at))
+  beginning = starts.first() else end_of_time
   var unwatched: List<Span> = [Span { from: -end_of_time, to: beginning }]
   var stretches = List<Stretch>()
 
@@ -75,8 +78,7 @@ pub fn Timeline.of(boots: [Boot]) -> Timeline {
     // how long it went on after its last sample.
     offset = last_era(boot).offset
     last_seen = boot.watched.to + offset.from
-    next = boots[at + 1..].first_where(later => latest_start(later) >= last_seen)
-    over_by = next.map(later => latest_start(later)) else end_of_time
+    over_by = starts[at + 1..].first_where(start => start >= last_seen) else end_of_time
     unwatched.push(Span { from: last_seen, to: over_by })
 
     for era in boot.eras {
@@ -92,9 +94,22 @@ pub fn Timeline.of(boots: [Boot]) -> Timeline {
 fn last_era(boot: Boot) -> Era { boot.eras[boot.eras.size - 1] }
 
 // The wall time by which a boot had begun. Clocks are often wrong at first, but the boot before may
-// have been just as wrong, so this goes by the later of its first and last settings.
-fn latest_start(boot: Boot) -> Int {
-  boot.eras[0].uptime.from + max(boot.eras[0].offset.to, last_era(boot).offset.to)
+// have been just as wrong, so this goes by the later of its first setting and its corrected one.
+fn latest_start(boots: [Boot], at: Size) -> Int {
+  boot = boots[at]
+
+  // Once the clock has settled on a time that can be right, a step is a pause and not a correction.
+  if boot.settled is some(offset) {
+    start = start_by(boot, offset)
+    is_in_order = at == 0 or start > boots[at - 1].watched.to + last_era(boots[at - 1]).offset.from
+    if start >= earliest_set_time and is_in_order { return start }
+  }
+
+  start_by(boot, last_era(boot).offset)
+}
+
+fn start_by(boot: Boot, corrected: Span) -> Int {
+  boot.eras[0].uptime.from + max(boot.eras[0].offset.to, corrected.to)
 }
 
 fn Stretch.wall_times(self) -> Span {

@@ -107,3 +107,29 @@ test "times that boots showed before they were corrected are joined where they o
   expect sampled_before(history_of(all).boots, 101_000)
     == [Span { from: 1000, to: 14_000 }, Span { from: 51_000, to: 59_000 }]
 }
+
+// Its clock has these settings at its first sample, ten minutes later, and after an hour.
+fn settling(first: Int, settled: Int, last: Int) -> List<Entry> {
+  [
+    entry(1000, offset: first, boot: "b2"),
+    entry(601_000, after: 1000, offset: settled, boot: "b2"),
+    entry(3_600_000, after: 601_000, offset: last, boot: "b2"),
+  ]
+}
+
+fn last_start(all: [Entry]) -> Int {
+  recorded = history_of(all).boots
+  latest_start(recorded, recorded.size - 1)
+}
+
+test "a boot's start goes by the later of its first and settled settings, if that can be right" {
+  (set, late) = (1_577_836_800_000, 1_800_000_000_000)
+  expect last_start(settling(0, set, late)) == set
+  expect last_start(settling(set + 5, set, late)) == set + 5
+  expect last_start(settling(0, set - 1, late)) == late
+  expect last_start(settling(0, late, set)) == late
+
+  // The boot before was last sampled 9 s after its start.
+  expect last_start(recording("b1", set) + settling(0, set + 9001, late)) == set + 9001
+  expect last_start(recording("b1", set) + settling(0, set + 9000, late)) == late
+}

@@ -20,10 +20,11 @@ spec fn is_beside(boots: [Boot], at: Int, time: Int) -> Bool {
   boot = boots.get(at) else return false
   earliest_start = boot.eras[0].uptime.from + boot.eras[0].offset.from
   is_before = time <= first_sampled(boot) and (at == 0 or time >= earliest_start)
-  is_over = any later in boots[at + 1..] { last_sampled(boot) <= latest_start(later) < time }
+  is_over = any later in at + 1..boots.size {
+    last_sampled(boot) <= latest_start(boots, later) < time
+  }
+
   is_before
     or (last_sampled(boot) <= time and not is_over)
-    or (last_sampled(boot) <= time
-      and boots.get(at + 1) is some(next)
-      and time <= latest_start(next))
+    or (last_sampled(boot) <= time and at + 1 < boots.size and time <= latest_start(boots, at + 1))
 }
