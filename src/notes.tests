@@ -364,3 +364,25 @@ test "a pause after the clock has settled changes no answer for a line from befo
   expect notes_at([pause - hour], paused.join([]))
     .all(one => one.starts_with("7 identified: b{before.size}/"))
 }
+
+// After the backup and the mailer, a boot that's recorded for half a minute in 1970, and then one
+// at 09:00 on 6 January.
+fn with_flat_battery() -> List<Entry> {
+  next_day = ms("2027-01-06T09:00:00Z")
+  backup_then_mailer()
+    + run_of("b2", "early", [(5000, 0), (30_000, 0)])
+    + run_of("b3", "web", [(5000, next_day), (4 * hour, next_day)])
+}
+
+test "a boot in 1970 doesn't take away the identities of the boots before it" {
+  all = with_flat_battery()
+  expect note("2027-01-05T09:30:00Z pid 7", all: all) == as_backup
+  expect note(each("2027-01-05T12:00:00Z pid 7", "Jan  5 12:00:00 a[7]: x"), all: all) == as_mailer
+  expect note("2027-01-05T20:00:00Z pid 7", all: all)
+    == "7 uncertain: b1/7/7199900 probably running mailer, started 2027-01-05T10:59:59.900Z"
+      + " | something unrecorded"
+  expect note("2027-01-06T12:00:00Z pid 7", all: all)
+    == "7 identified: b3/7/1000 running web, started 2027-01-06T09:00:01.000Z"
+  expect note("1970-01-01T00:00:20Z pid 7", all: all)
+    == "7 uncertain: b2/7/1000 running early, started 1970-01-01T00:00:01.000Z | something unrecorded"
+}
