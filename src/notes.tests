@@ -386,3 +386,45 @@ test "a boot in 1970 doesn't take away the identities of the boots before it" {
   expect note("1970-01-01T00:00:20Z pid 7", all: all)
     == "7 uncertain: b2/7/1000 running early, started 1970-01-01T00:00:01.000Z | something unrecorded"
 }
+
+// A boot that's only sampled with an unset clock, which may step once. It comes before the boot
+// that has this place, or after them all.
+data Unset { place: u8, began: Before2020, stepped_to: Before2020?, is_long: Bool }
+
+table Before2020 | offset: Int {
+  epoch          | 0
+  in_2000        | ms("2000-01-01T00:00:00Z")
+  end_of_2019    | ms("2019-12-31T23:00:00Z")
+}
+
+fn with_unset(boots: [List<Entry>], unset: [Unset]) -> List<Entry> {
+  var all = copy boots
+  for at, one in unset {
+    last = (if one.is_long { 59 * minute } else { 30_000 }, (one.stepped_to else one.began).offset)
+    extra = run_of("u{at}", "early", [(5000, one.began.offset), last])
+    all.insert(Int(one.place) % (all.size + 1), extra)
+  }
+
+  all.join([])
+}
+
+test "a boot with an unset clock changes no answer for a line from 2020 or later" (
+  plans: List<Plan>,
+  unset: List<Unset>,
+) {
+  boots = boots_of(plans)
+
+  // These are all from 2027. With no year, none of them could be from a sample before 2020.
+  times = times_around(boots.join([])).filter(wall => wall >= new_year - 8 * hour) + [noon]
+  slack = each(0s, 100ms, 100_000h)
+  expect notes_at(times, with_unset(boots, unset), slack) == notes_at(times, boots.join([]), slack)
+}
+
+test "nor does it for a line from the first second of 2020, whose slack reaches into 2019" (
+  unset: List<Unset>,
+) {
+  eve = ms("2019-12-31T23:00:00Z")
+  all = with_unset([run_of("b1", "web", [(5000, eve), (2 * hour, eve)])], unset)
+  expect note("2020-01-01T00:00:00Z pid 7", slack: 2m, all: all)
+    == "7 identified: b1/7/1000 running web, started 2019-12-31T23:00:01.000Z"
+}
