@@ -22,7 +22,6 @@
   identity. That's safe, but it can cost a lot, even for lines that once had one. The alternative is a
   limit beyond which a clock is plainly wrong, and the spec gives none.
   - A boot that's first sampled with its clock a year fast gets no identities for a year.
-  - A boot that's only sampled with its clock in 1970 costs all the boots before it theirs.
 - **Which logs?** The spec names no format. The program looks for the common ways to write a time
   and a process number, and says so when a line has a number but no time that it can read. It takes
   the log to be from the same machine or container as the history. README.md says where a date in
@@ -49,6 +48,7 @@ These hold as far as what's taken on trust above does.
    `@timestamp` or `ts`, changes the line's answer.
 8. Pausing a machine whose clock had settled doesn't cost me the identities of lines from before the
    pause.
+9. A boot that was only sampled with an unset clock changes no answer for a line from 2020 or later.
 
 ## Other rules
 - A process stays in its tree when its parent ends, until that recording stops. An orphan that no
@@ -65,7 +65,11 @@ These hold as far as what's taken on trust above does.
 - A boot's settled setting is the first reading of its clock that's recorded ten minutes or more, in
   uptime, after its first sample. The boot's start goes by the later of its first and its settled
   setting, if that puts it in 2020 or later, and after the last sample of the boot before, if there is
-  one. Otherwise it goes by the later of its first and its last setting.
+  one. Otherwise, and for lines from before 2020, it goes by the later of its first and its last
+  setting.
+- A clock that shows a time before 2020 is unset. A line from 2020 or later is answered as if the boots
+  that were only sampled with an unset clock weren't in the history, however far its slack reaches.
+  For an earlier line, and for `list`, every boot counts.
 - The times before a boot's start are uncertain, back to the boot before it, even when the clock shows
   them again after a step back.
 - Each start of a container counts as a boot. A /proc that hides process 1, as `hidepid` does from
@@ -84,9 +88,11 @@ These hold as far as what's taken on trust above does.
 - In JSON, a string that's just a timestamp may have escapes, and begin with a weekday such as `Thu`.
   Ten digits are only seconds since 1970 in a string under one of the four names for the time.
 - An uptime in brackets is any spaces, one to nine digits, a point and a fraction.
-- A timestamp with no year may be from any year that puts it between the first sample and when
-  it's read. If that's several, `--year` picks one. If it's none, it's from the last year before. It
-  may also be from a time that a sampled clock showed before it was put forward, as in 1970.
+- A timestamp with no year may be from any year since 2020 that puts it between the first sample and
+  when it's read. If it's none, it's from the last year before, unless that's before 2020. It may also
+  be from an earlier time that a clock showed between its boot's first and last samples, as in 1970,
+  and then the candidates of both times are listed. `--year` picks one year, which may be any. With
+  no year that fits, the line is `undated`.
 - A zone's abbreviation, other than UTC or GMT, has to be the local zone's, or the line is `undated`.
   One that the tz database doesn't have, such as BRT, is only noticed before a year. Elsewhere it
   passes for a word of the message.

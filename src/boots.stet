@@ -1,7 +1,7 @@
 // The lifetimes and clock settings of one boot, rebuilt from its entries. All times are uptimes.
 import ./counter { Pid }
 import ./entries { Birth, BootId, Entry, Exec, Parent, Program }
-import ./spans { Span, end_of_time }
+import ./spans { Span, earliest_set_time, end_of_time }
 import ./truth { Holder }
 
 part proofs/boots
@@ -329,6 +329,17 @@ pub fn Boot.ancestors(self, lifetime: Lifetime, limit: Int = Int.max_value()) ->
   }
 
   found
+}
+
+// Returns whether the clock may have been set at any of the boot's samples.
+pub fn Boot.has_set_clock(self) -> Bool {
+  // Each era begins at the last sample that had the setting before it.
+  for at, era in @eras {
+    last_sample = @eras.get(at + 1)?.uptime.from else @watched.to
+    if last_sample + era.offset.to >= earliest_set_time { return true }
+  }
+
+  false
 }
 
 // What the wall clock most likely showed. This is only for people to read.

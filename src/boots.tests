@@ -105,3 +105,13 @@ test "the settled setting is the first that's read ten minutes or more after the
   expect boot_of(early + [settling, entry(700_000, after: 601_000, offset: 7)]).settled
     == settling.offset
 }
+
+test "a boot has a set clock if any of its samples showed 2020 or later" {
+  set = 1_577_836_800_000
+  expect boot_of([entry(1000, offset: set - 1000)]).has_set_clock()
+  expect not boot_of([entry(1000, offset: set - 1001)]).has_set_clock()
+  expect boot_of([first(), entry(2000, offset: set), entry(3000)]).has_set_clock()
+
+  // The first setting would have reached 2020, but no sample saw it do so.
+  expect not boot_of([entry(1000, offset: set - 2000), entry(9000)]).has_set_clock()
+}

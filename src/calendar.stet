@@ -2,13 +2,33 @@
 import time
 import tzdata
 import zone
-import ./spans { Span }
+import ./span_index { SpanIndex }
+import ./spans { Span, earliest_set_time }
 import ./stamps { Dated, Stamp }
 
 // What to go by where a timestamp leaves something out. If it has no year and none is given, it
-// may be from any year that puts it within `period`, or else it's from the last year before that.
-// It may also be from one of the `earlier` times, which the clock showed while it was behind.
-pub data Calendar { local: zone.Zone, year: time.Year?, period: Span, earlier: List<Span> = [] }
+// may be from any year since 2020 that puts it within `period`, or else it's from the last such
+// year before that. It may also be from one of the `earlier` times, which the clock showed while it
+// was behind or unset.
+pub data Calendar {
+  local: zone.Zone,
+  year: time.Year?,
+  period: Span,
+  earlier: Sampled = Sampled.of([]),
+}
+
+// Some stretches of wall time, and the years that they may be in.
+pub type Sampled { times: SpanIndex, years: List<Int> }
+
+pub fn Sampled.of(take times: List<Span>) -> Sampled {
+  var years = Set<Int>()
+  for span in times {
+    // A stamp's zone may be in another year than UTC is.
+    for year in year_of(span.from) - 1..=year_of(span.to) + 1 { years.add(year) }
+  }
+
+  Sampled { times: SpanIndex.of(times), years: years.keys() }
+}
 
 // Leap years can be this far apart.
 const longest_leap_gap = 8
@@ -30,6 +50,7 @@ fn Calendar.spans_in_likely_years(self, dated: Dated) -> List<Span> {
   for year in reverse year_of(@period.from) - longest_leap_gap..=year_of(@period.to) + 1 {
     spans = @spans_in(year, dated)
     if spans.all(span => span.from > @period.to) { continue }
+    if spans.all(span => span.to < earliest_set_time) { break }
     if spans.all(span => span.to < @period.from) {
       return if found.is_empty() { spans } else { found }
     }
@@ -41,12 +62,9 @@ fn Calendar.spans_in_likely_years(self, dated: Dated) -> List<Span> {
 }
 
 fn Calendar.with_earlier_years(self, take found: List<Span>, dated: Dated) -> List<Span> {
-  for shown in @earlier {
-    // The stamp's zone may be in another year than UTC is.
-    for year in year_of(shown.from) - 1..=year_of(shown.to) + 1 {
-      for span in @spans_in(year, dated) {
-        if span.overlaps(shown) { found.push_unique(span) }
-      }
+  for year in @earlier.years {
+    for span in @spans_in(year, dated) {
+      if not @earlier.times.overlapping(span).is_empty() { found.push_unique(span) }
     }
   }
 

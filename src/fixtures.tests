@@ -38,6 +38,16 @@ pub fn entry(
   }
 }
 
+pub const in_2027 = 1_799_000_000_000
+
+// The same entries, from a clock that's set this much later.
+pub fn shifted(all: [Entry], by: Int) -> List<Entry> {
+  all.map(one => Entry {
+    ..one,
+    offset: Span { from: one.offset.from + by, to: one.offset.to + by },
+  })
+}
+
 pub fn birth(pid: Pid, started: Millis, name: Str, alone_from: Millis? = none) -> Birth {
   Birth {
     pid,

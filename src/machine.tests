@@ -24,7 +24,7 @@ pub data Machine {
   rng: random.Rng,
   boot: Int = 0,
   uptime: Int = 100,
-  offset: Int = 1_000_000,
+  offset: Int,
   setting: Int = 0,
   set_back: List<Int> = [],  // the settings that put the clock back
   last: Int = lowest,
@@ -38,8 +38,13 @@ pub data Machine {
   holders: List<(Int, Holder)> = [],  // every process that there has been, with its boot
 }
 
-pub fn run(seed: u32, steps: Int, has_steady_clock: Bool = false) -> Machine {
-  var machine = Machine { rng: random.new(u64(seed)) }
+pub fn run(
+  seed: u32,
+  steps: Int,
+  has_steady_clock: Bool = false,
+  offset: Int = 1_000_000,
+) -> Machine {
+  var machine = Machine { rng: random.new(u64(seed)), offset }
   for _ in 0..steps {
     match machine.rng.below(100) {
       0..=2 if has_steady_clock => {}

@@ -2,17 +2,17 @@
 import time
 import zone
 import ./boots { Boot }
-import ./calendar { Calendar }
+import ./calendar { Calendar, Sampled }
 import ./counter { Pid }
 import ./mentions
-import ./spans { Span }
+import ./spans { Span, earliest_set_time }
 import ./stamps
 import ./timeline { Timeline }
 import ./verdicts { Candidate, Verdict }
 import ./wording
 
 pub type Annotator { boots: [Boot], timeline: Timeline, calendar: Calendar, slack: Duration }
-  claim every stretch in @timeline.stretches { stretch.boot < @boots.size }
+  claim @timeline.is_of(@boots)
 
 // `slack` is how far a line's timestamp may be from the event that it tells of.
 pub fn Annotator.new(
@@ -34,7 +34,7 @@ pub fn Annotator.new(
       local,
       year,
       period,
-      earlier: timeline.sampled_before(boots, period.from),
+      earlier: Sampled.of(timeline.sampled_before(boots, max(period.from, earliest_set_time))),
     },
     slack,
   }

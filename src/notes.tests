@@ -428,3 +428,25 @@ test "nor does it for a line from the first second of 2020, whose slack reaches 
   expect note("2020-01-01T00:00:00Z pid 7", slack: 2m, all: all)
     == "7 identified: b1/7/1000 running web, started 2019-12-31T23:00:01.000Z"
 }
+
+test "a line with no year is only from before 2020 if a boot was sampled then, or --year says so" {
+  all = with_flat_battery()
+  early = "b2/7/1000 running early, started 1970-01-01T00:00:01.000Z"
+  expect note("Jan  1 00:00:20 a[7]: x", all: all) == "7 uncertain: {early} | something unrecorded"
+  expect note("Jan  1 00:00:40 a[7]: x", all: all) == "7 unknown"
+  expect gist(all, "Jan  1 01:00:40 a[7]: x", year: 1970) == "uncertain: unrecorded"
+
+  // Nor is it from the last year before the history, if that's 2019.
+  recorded = history_of(run_of("b1", "web", [(5000, ms("2020-01-05T00:00:00Z"))])).boots
+  now = Moment.from_ms(ms("2020-01-06T00:00:00Z"))
+  annotator = Annotator.new(recorded, zone.Zone.new_utc(), none, 0s, now)
+  expect annotator.note("Jan  1 00:00:00 a[7]: x") == "7 unknown"
+  expect annotator.note("Dec 31 23:59:59 a[7]: x") == "7 undated"
+}
+
+test "a line with no year isn't from 2020 just because an unset clock could have run on into it" {
+  // Nothing was sampled between these two recordings.
+  all = run_of("b0", "early", [(5000, ms("2019-12-31T23:00:00Z"))])
+    + run_of("b0", "early", [(9 * day, 100 * day)])
+  expect note("Jan  5 12:00:00 a[7]: x", all: all + backup_then_mailer()) == as_mailer
+}

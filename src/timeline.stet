@@ -11,7 +11,78 @@ pub data Stretch { boot: Size, uptime: Span, offset: Span }
 // Some uptimes of one boot, at which a line may have been written.
 pub data Window { boot: Size, uptime: Span }
 
-pub type Timeline {
+// A boot whose clock was never set may have run at any time. It's taken to have written no line
+// from 2020 or later, so those lines get a view of the history that leaves it out.
+pub type Timeline { pub readonly before_2020: View, pub readonly since_2020: View }
+
+pub fn Timeline.of(boots: [Boot]) -> Timeline {
+  claim result.is_of(boots)
+  claim result.before_2020 == View.of(boots, all_starts(boots))
+  claim result.since_2020 == View.of(boots, set_starts(boots))
+
+  // A boot whose clock was never set has no part in the later view.
+  claim every stretch in result.since_2020.stretches { boots[stretch.boot].has_set_clock() }
+
+  Timeline {
+    before_2020: View.of(boots, all_starts(boots)),
+    since_2020: View.of(boots, set_starts(boots)),
+  }
+}
+
+// This goes by the stamp's middle, which slack doesn't move.
+pub fn is_before_2020(stamp: Span) -> Bool { stamp.from + stamp.to < 2 * earliest_set_time }
+
+pub fn Timeline.view(self, stamp: Span) -> read View {
+  if is_before_2020(stamp) { @before_2020 } else { @since_2020 }
+}
+
+// A boot's place in the history, and the wall time by which it had begun.
+data Start { boot: Size, latest: Int }
+
+fn all_starts(boots: [Boot]) -> List<Start> {
+  claim are_starts(result, boots)
+  claim result.size == boots.size and every at, start in result { start.boot == at }
+
+  List.filled_by(boots.size, at => Start { boot: at, latest: start_by_last_setting(boots[at]) })
+}
+
+fn set_starts(boots: [Boot]) -> List<Start> {
+  claim are_starts(result, boots)
+  claim every at, boot in boots {
+    boot.has_set_clock() == any start in result { start.boot == at }
+  }
+
+  var starts = List<Start>()
+  for at, boot in boots {
+    if not boot.has_set_clock() { continue }
+    ended = starts.last().map(before => last_seen(boots[before.boot]))
+    starts.push(Start {
+      boot: at,
+      latest: settled_start(boot, ended) else start_by_last_setting(boot),
+    })
+  }
+
+  starts
+}
+
+// Once the clock has settled on a time that can be right, a step is a pause and not a correction.
+// `ended` is the time of the last sample of the boot before.
+fn settled_start(boot: Boot, ended: Int?) -> Int? {
+  start = start_by(boot, try boot.settled)
+  if start < earliest_set_time or (ended is some(time) and start <= time) { none } else { start }
+}
+
+fn start_by_last_setting(boot: Boot) -> Int { start_by(boot, last_era(boot).offset) }
+
+// Clocks are often wrong at first, but the boot before may have been just as wrong, so this goes by
+// the later of the first setting and the corrected one.
+fn start_by(boot: Boot, corrected: Span) -> Int {
+  boot.eras[0].uptime.from + max(boot.eras[0].offset.to, corrected.to)
+}
+
+fn last_seen(boot: Boot) -> Int { boot.watched.to + last_era(boot).offset.from }
+
+pub type View {
   pub readonly stretches: List<Stretch>,
   shown: SpanIndex,  // the wall times of each stretch
 
@@ -22,52 +93,54 @@ pub type Timeline {
   claim @shown.spans.size == @stretches.size
     and every at, stretch in @stretches { stretch.is_within(@shown.spans[at]) }
 
-pub fn Timeline.of(boots: [Boot]) -> Timeline {
-  claim every stretch in result.stretches { stretch.boot < boots.size }
+// Only the boots in `starts` count.
+fn View.of(boots: [Boot], starts: [Start]) -> View {
+  proved require are_starts(starts, boots)
+  claim every stretch in result.stretches {
+    any start in starts { start.boot == stretch.boot }
+  }
 
   // No clock setting is left out, up to its boot's last sample.
-  claim every at, boot in boots {
-    every uptime: Int, offset: Int {
-      if boot.may_show(uptime, offset) and uptime <= boot.watched.to {
-        any stretch in result.stretches {
-          stretch.boot == at and stretch.uptime.has(uptime) and stretch.offset.has(offset)
-        }
+  claim every start in starts, uptime: Int, offset: Int {
+    if boots[start.boot].may_show(uptime, offset) and uptime <= boots[start.boot].watched.to {
+      any stretch in result.stretches {
+        stretch.boot == start.boot and stretch.uptime.has(uptime) and stretch.offset.has(offset)
       }
     }
   }
 
   // All from one boot's last sample to the next one's first is unwatched, whatever the clock did
   // later. So is all before the first boot's, and all after the last one's.
-  claim every at in 0..=boots.size, time in -end_of_time..=end_of_time {
-    if (at == 0 or last_sampled(boots[at - 1]) <= time)
-        and (at == boots.size or time <= first_sampled(boots[at])) {
+  claim every at in 0..=starts.size, time in -end_of_time..=end_of_time {
+    if (at == 0 or last_sampled(boots[starts[at - 1].boot]) <= time)
+        and (at == starts.size or time <= first_sampled(boots[starts[at].boot])) {
       result.is_unwatched(time)
     }
   }
 
   // A boot may have run on after its last sample, until one that began later than that.
-  claim every at in 0..boots.size, time in -end_of_time..=end_of_time {
-    if last_sampled(boots[at]) <= time and not result.is_unwatched(time) {
-      any later in at + 1..boots.size {
-        last_sampled(boots[at]) <= latest_start(boots, later) < time
+  claim every at, start in starts {
+    every time in -end_of_time..=end_of_time {
+      if last_sampled(boots[start.boot]) <= time and not result.is_unwatched(time) {
+        any later in starts[at + 1..] { last_sampled(boots[start.boot]) <= later.latest < time }
       }
     }
   }
 
-  starts = List.filled_by(boots.size, at => latest_start(boots, at))
-  beginning = starts.first() else end_of_time
+  beginning = starts.first()?.latest else end_of_time
   var unwatched: List<Span> = [Span { from: -end_of_time, to: beginning }]
   var stretches = List<Stretch>()
 
-  for at, boot in boots {
+  for at, start in starts {
     invariant every done in 0..at, time in -end_of_time..=end_of_time {
-      if is_beside(boots, done, time) {
+      if is_beside(boots, starts, done, time) {
         any span in unwatched { span.has(time) }
       }
     }
 
     invariant unwatched.first() == Span { from: -end_of_time, to: beginning }
 
+    boot = boots[start.boot]
     earliest = boot.eras[0]
     unwatched.push(Span {
       from: earliest.uptime.from + earliest.offset.from,
@@ -76,41 +149,22 @@ pub fn Timeline.of(boots: [Boot]) -> Timeline {
 
     // A boot was over when the next began. But if the clock went back in between, that doesn't say
     // how long it went on after its last sample.
-    offset = last_era(boot).offset
-    last_seen = boot.watched.to + offset.from
-    over_by = starts[at + 1..].first_where(start => start >= last_seen) else end_of_time
-    unwatched.push(Span { from: last_seen, to: over_by })
+    ended = last_seen(boot)
+    over_by = starts[at + 1..].first_where(later => later.latest >= ended)?.latest else end_of_time
+    unwatched.push(Span { from: ended, to: over_by })
 
+    offset = last_era(boot).offset
     for era in boot.eras {
       uptime = Span { from: era.uptime.from, to: min(era.uptime.to, over_by - offset.from) }
-      stretches.push(Stretch { boot: at, uptime, offset: era.offset })
+      stretches.push(Stretch { boot: start.boot, uptime, offset: era.offset })
     }
   }
 
   shown = SpanIndex.of(stretches.map(stretch => stretch.wall_times()))
-  Timeline { stretches, shown, unwatched: SpanIndex.of(unwatched) }
+  View { stretches, shown, unwatched: SpanIndex.of(unwatched) }
 }
 
 fn last_era(boot: Boot) -> Era { boot.eras[boot.eras.size - 1] }
-
-// The wall time by which a boot had begun. Clocks are often wrong at first, but the boot before may
-// have been just as wrong, so this goes by the later of its first setting and its corrected one.
-fn latest_start(boots: [Boot], at: Size) -> Int {
-  boot = boots[at]
-
-  // Once the clock has settled on a time that can be right, a step is a pause and not a correction.
-  if boot.settled is some(offset) {
-    start = start_by(boot, offset)
-    is_in_order = at == 0 or start > boots[at - 1].watched.to + last_era(boots[at - 1]).offset.from
-    if start >= earliest_set_time and is_in_order { return start }
-  }
-
-  start_by(boot, last_era(boot).offset)
-}
-
-fn start_by(boot: Boot, corrected: Span) -> Int {
-  boot.eras[0].uptime.from + max(boot.eras[0].offset.to, corrected.to)
-}
 
 fn Stretch.wall_times(self) -> Span {
   Span { from: @uptime.from + @offset.from, to: @uptime.to + @offset.to }
@@ -137,18 +191,18 @@ pub spec fn Stretch.shows(self, stamp: Span, uptime: Int, offset: Int) -> Bool {
 // `stamps` are the wall times that a line's timestamp may stand for.
 pub fn Timeline.windows(self, stamps: [Span]) -> List<Window> {
   claim every window in result { not window.uptime.is_empty() }
-  claim every stamp in stamps, stretch in @stretches, uptime: Int, offset: Int {
+  claim every stamp in stamps, stretch in @view(stamp).stretches, uptime: Int, offset: Int {
     if stretch.shows(stamp, uptime, offset) {
       any window in result { window.boot == stretch.boot and window.uptime.has(uptime) }
     }
   }
 
   var found = List<Window>()
-  for stamp in stamps { @add_windows(stamp, edit found) }
+  for stamp in stamps { @view(stamp).add_windows(stamp, edit found) }
   found
 }
 
-fn Timeline.add_windows(self, stamp: Span, edit found: List<Window>) {
+fn View.add_windows(self, stamp: Span, edit found: List<Window>) {
   claim every window in found { (old found).has(window) or not window.uptime.is_empty() }
   claim every window in old found { found.has(window) }
   claim every stretch in @stretches, uptime: Int, offset: Int {
@@ -170,7 +224,7 @@ fn Timeline.add_windows(self, stamp: Span, edit found: List<Window>) {
   }
 }
 
-fn Timeline.stretches_near(self, stamp: Span) -> List<Stretch> {
+fn View.stretches_near(self, stamp: Span) -> List<Stretch> {
   claim every stretch in @stretches, uptime: Int, offset: Int {
     if stretch.shows(stamp, uptime, offset) { result.has(stretch) }
   }
@@ -179,13 +233,15 @@ fn Timeline.stretches_near(self, stamp: Span) -> List<Stretch> {
 }
 
 pub fn Timeline.is_watched(self, stamps: [Span]) -> Bool {
-  stamps.all(stamp => @unwatched.overlapping(stamp).is_empty())
+  stamps.all(stamp => @view(stamp).unwatched.overlapping(stamp).is_empty())
 }
 
 // The wall times from the first sample until now, or until the latest that a sampled clock showed.
+// Boots whose clock was never set don't count.
 pub fn period(boots: [Boot], now: Int) -> Span {
   var found = Span { from: now, to: now }
   for boot in boots {
+    if not boot.has_set_clock() { continue }
     found.from = min(found.from, boot.watched.from + last_era(boot).offset.from)
     for era in boot.eras {
       found.to = max(found.to, min(era.uptime.to, boot.watched.to) + era.offset.to)
@@ -198,10 +254,13 @@ pub fn period(boots: [Boot], now: Int) -> Span {
 // The stretches of sampled wall time that begin before `time`, as when a boot starts in 1970. Many
 // boots may do that, so those that overlap are joined.
 pub fn sampled_before(boots: [Boot], time: Int) -> List<Span> {
-  shown = boots.flat_map(boot => boot.eras.map(era => {
-    uptimes = era.uptime.common(boot.watched)
-    Span { from: uptimes.from + era.offset.from, to: uptimes.to + era.offset.to }
-  }))
+  shown = boots.flat_map(boot => {
+    latest = if boot.has_set_clock() { end_of_time } else { earliest_set_time - 1 }
+    boot.eras.map(era => {
+      uptimes = era.uptime.common(boot.watched)
+      Span { from: uptimes.from + era.offset.from, to: min(uptimes.to + era.offset.to, latest) }
+    })
+  })
 
   var found = List<Span>()
   for span in shown.filter(one => one.from < time).sorted_by(one => one.from) {

@@ -1,8 +1,14 @@
 import ./entries { Entry }
-import ./fixtures { entry, history_of }
+import ./fixtures { entry, history_of, in_2027, shifted }
 
 // The boots and uptimes at which the clock may have shown this time, and whether it was watched.
+// That has to be the same in both views.
 fn place(all: [Entry], time: Int) -> (List<(Int, Int)>, Bool) {
+  expect place_once(shifted(all, in_2027), in_2027 + time) == place_once(all, time)
+  place_once(all, time)
+}
+
+fn place_once(all: [Entry], time: Int) -> (List<(Int, Int)>, Bool) {
   timeline = Timeline.of(history_of(all).boots)
   stamps = [Span { from: time, to: time }]
   (
@@ -93,10 +99,11 @@ test "a step back to before the last boot's end doesn't cost the rest of a boot 
 }
 
 test "the period runs from the first sample to now, unless the clock has since been set back" {
-  recorded = history_of(recording("b1", 100_000)).boots
-  expect period(recorded, 500_000) == Span { from: 101_000, to: 500_000 }
-  expect period(recorded, 105_000) == Span { from: 101_000, to: 109_000 }
-  expect period(history_of(stepped_to(50_000)).boots, 0).to == 105_002
+  recorded = history_of(recording("b1", in_2027 + 100_000)).boots
+  first = in_2027 + 101_000
+  expect period(recorded, in_2027 + 500_000) == Span { from: first, to: in_2027 + 500_000 }
+  expect period(recorded, in_2027 + 105_000) == Span { from: first, to: in_2027 + 109_000 }
+  expect period(history_of(shifted(stepped_to(50_000), in_2027)).boots, 0).to == in_2027 + 105_002
 }
 
 test "times that boots showed before they were corrected are joined where they overlap" {
@@ -118,8 +125,7 @@ fn settling(first: Int, settled: Int, last: Int) -> List<Entry> {
 }
 
 fn last_start(all: [Entry]) -> Int {
-  recorded = history_of(all).boots
-  latest_start(recorded, recorded.size - 1)
+  set_starts(history_of(all).boots).last()?.latest else panic("no boot has a set clock")
 }
 
 test "a boot's start goes by the later of its first and settled settings, if that can be right" {
@@ -132,4 +138,8 @@ test "a boot's start goes by the later of its first and settled settings, if tha
   // The boot before was last sampled 9 s after its start.
   expect last_start(recording("b1", set) + settling(0, set + 9001, late)) == set + 9001
   expect last_start(recording("b1", set) + settling(0, set + 9000, late)) == late
+}
+
+test "a line from before 2020 goes by a boot's last setting, even if its clock had settled" {
+  expect place_once(settling(0, in_2027, 0), 300_000) == ([(0, 300_000)], true)
 }

@@ -16,12 +16,12 @@ pub fn Verdict.identity(self) -> Candidate? {
 
 // `stamps` are the wall times that the line's timestamp may stand for.
 pub fn judge(boots: [Boot], timeline: Timeline, pid: Pid, stamps: [Span]) -> Verdict {
-  proved require every stretch in timeline.stretches { stretch.boot < boots.size }
+  proved require timeline.is_of(boots)
 
   // An identity is only given if, whenever the clock may have shown the stamp, it was being
   // watched, it was in that lifetime's boot, and no other process can have had the number.
   claim if result.identity() is some(only) {
-    every stamp in stamps, stretch in timeline.stretches, uptime: Int, offset: Int {
+    every stamp in stamps, stretch in timeline.view(stamp).stretches, uptime: Int, offset: Int {
       if stretch.shows(stamp, uptime, offset) {
         stretch.boot == only.boot and boots[only.boot].holders(pid)[only.holder].alone.has(uptime)
       }
@@ -29,13 +29,13 @@ pub fn judge(boots: [Boot], timeline: Timeline, pid: Pid, stamps: [Span]) -> Ver
   }
 
   claim if result.identity() is not none {
-    every stamp in stamps, span in timeline.unwatched.spans, time: Int {
+    every stamp in stamps, span in timeline.view(stamp).unwatched.spans, time: Int {
       not (stamp.has(time) and span.has(time))
     }
   }
 
   // Every lifetime that may have had the number at such a time is a candidate.
-  claim every stamp in stamps, stretch in timeline.stretches, uptime: Int, offset: Int {
+  claim every stamp in stamps, stretch in timeline.view(stamp).stretches, uptime: Int, offset: Int {
     every holder, lifetime in boots[stretch.boot].holders(pid) {
       if stretch.shows(stamp, uptime, offset) and lifetime.possible().has(uptime) {
         result.candidates.has(Candidate { boot: stretch.boot, holder })

@@ -1,12 +1,14 @@
 import random
 import ./entries { Entry }
-import ./fixtures { birth, entry, history_of }
+import ./fixtures { birth, entry, history_of, in_2027, shifted }
 import ./machine
 
-// The programs that may have had number 7 between two wall times, with "?" for a gap.
+// The programs that may have had number 7 between two wall times, with "?" for a gap. The times and
+// the entries are both moved on to 2027.
 fn who(all: [Entry], from: Int, to: Int) -> Text {
-  recorded = history_of(all).boots
-  verdict = judge(recorded, Timeline.of(recorded), 7, [Span { from, to }])
+  recorded = history_of(shifted(all, in_2027)).boots
+  stamp = Span { from: in_2027 + from, to: in_2027 + to }
+  verdict = judge(recorded, Timeline.of(recorded), 7, [stamp])
   names = verdict.candidates.map(
     one => copy recorded[one.boot].holders(7)[one.holder].programs[0].program.name
   )
@@ -74,8 +76,8 @@ test "a time in two boots isn't settled, even if both have the same process" {
 data Tally { identified: Int = 0, ambiguous: Int = 0 }
 
 // Judges every line that the simulated machine wrote, and compares that with who really wrote it.
-fn check_against_truth(seed: u32, precision: Int) -> Tally {
-  truth = machine.run(seed, 150)
+fn check_against_truth(seed: u32, precision: Int, offset: Int) -> Tally {
+  truth = machine.run(seed, 150, offset: offset)
   recorded = history_of(truth.saved.map(one => one.entry)).boots
   timeline = Timeline.of(recorded)
   var tally = Tally {}
@@ -107,17 +109,19 @@ fn recorded_writer(recorded: [Boot], line: machine.Line) -> Candidate? {
 test "no line is given to another process, and its writer is a candidate if it was recorded" (
   seed: u32,
 ) {
-  for precision in [1, 100, 1000] { _ = check_against_truth(seed, precision) }
+  offset = each(1_000_000, in_2027)
+  for precision in [1, 100, 1000] { _ = check_against_truth(seed, precision, offset) }
 }
 
 // So that the test above can't pass just because nothing is ever identified.
 test "the simulated machine's lines get identities, and some have several candidates" {
-  tallies = List.filled_by(30, seed => check_against_truth(u32(seed), 100))
+  offset = each(1_000_000, in_2027)
+  tallies = List.filled_by(30, seed => check_against_truth(u32(seed), 100, offset))
   expect tallies.sum(one => one.identified) > 300 and tallies.sum(one => one.ambiguous) > 30
 }
 
 test "entries that are repeated or out of order neither misname a writer nor hide one" (seed: u32) {
-  truth = machine.run(seed, 150, has_steady_clock: true)
+  truth = machine.run(seed, 150, has_steady_clock: true, offset: each(1_000_000, in_2027))
   var all = truth.saved.map(one => one.entry), rng = random.new(u64(seed))
   for _ in 0..=rng.below(3) {
     if all.is_empty() { return }
@@ -140,7 +144,7 @@ test "entries that are repeated or out of order neither misname a writer nor hid
 test "with a steady clock, a line is identified if its writer was seen before and after" (
   seed: u32,
 ) {
-  truth = machine.run(seed, 150, has_steady_clock: true)
+  truth = machine.run(seed, 150, has_steady_clock: true, offset: each(1_000_000, in_2027))
   recorded = history_of(truth.saved.map(one => one.entry)).boots
   timeline = Timeline.of(recorded)
   for line in truth.lines {

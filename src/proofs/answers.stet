@@ -3,14 +3,15 @@
 import /src/boots { Boot }
 import /src/counter { Pid }
 import /src/spans { Span }
-import /src/timeline { Timeline }
+import /src/timeline { Timeline, is_before_2020 }
 import /src/truth { Holder }
 import /src/verdicts { Candidate, Verdict, judge }
 
 // `who` had its number at this uptime of this boot, when the clock had this offset.
 pub data Event { boot: Size, who: Holder, uptime: Int, offset: Int }
 
-// Whether a line about that could have this number and one of these times.
+// Whether a line about that could have this number and one of these times. A boot whose clock was
+// never set is taken to have written no line from 2020 or later.
 pub spec fn Event.fits(self, boots: [Boot], pid: Pid, stamps: [Span]) -> Bool {
   boots.get(@boot) is some(boot)
     and boot.lifetimes_agree_with(@who)
@@ -18,7 +19,10 @@ pub spec fn Event.fits(self, boots: [Boot], pid: Pid, stamps: [Span]) -> Bool {
     and @uptime <= boot.watched.to
     and @who.pid == pid
     and @who.held.has(@uptime)
-    and any stamp in stamps { stamp.from <= @uptime + @offset <= stamp.to }
+    and any stamp in stamps {
+      stamp.from <= @uptime + @offset <= stamp.to
+        and (is_before_2020(stamp) or boot.has_set_clock())
+    }
 }
 
 pub fn verdict_on(boots: [Boot], pid: Pid, stamps: [Span], event: ProofOnly<Event>) -> Verdict {
@@ -38,7 +42,7 @@ pub fn verdict_on(boots: [Boot], pid: Pid, stamps: [Span], event: ProofOnly<Even
   }
 
   timeline = Timeline.of(boots)
-  prove any stamp in stamps, stretch in timeline.stretches {
+  prove any stamp in stamps, stretch in timeline.view(stamp).stretches {
     stretch.boot == event.boot and stretch.shows(stamp, event.uptime, event.offset)
   }
 
