@@ -1,8 +1,10 @@
 // Finds which of many spans overlap a given one, without looking at them all.
 import ./spans { Span }
 
-// A leaf has a span's place in the list. A branch has a span that covers all those below it.
-type Tree = empty | leaf(Size) | branch(Span, Tree, Tree)
+// A leaf has a few spans' places in the list. A branch has a span that covers all those below it.
+type Tree = leaf(List<Size>) | branch(Span, Tree, Tree)
+
+const leaf_size = 16
 
 pub type SpanIndex { pub readonly spans: List<Span>, tree: Tree }
   claim @tree.is_over(@spans) and every at in 0..@spans.size { @tree.has(at) }
@@ -20,8 +22,7 @@ fn grow(spans: [Span], places: [Size]) -> Tree {
   proved require every at in places { at < spans.size }
   claim result.is_over(spans) and every at: Size { result.has(at) == places.has(at) }
 
-  if places.is_empty() { return :empty }
-  if places.size == 1 { return :leaf(places[0]) }
+  if places.size <= leaf_size { return :leaf(places) }
 
   half = places.size / 2
   :branch(hull_of(spans, places), grow(spans, places[..half]), grow(spans, places[half..]))
@@ -59,8 +60,9 @@ fn Tree.collect(self, spans: [Span], wanted: Span, edit found: List<Size>) {
   }
 
   match self {
-    :empty => {}
-    :leaf(at) => if spans[at].overlaps(wanted) { found.push(at) }
+    :leaf(places) => for at in places {
+      if spans[at].overlaps(wanted) { found.push(at) }
+    }
     :branch(hull, left, right) => if hull.overlaps(wanted) {
       left.collect(spans, wanted, edit found)
       right.collect(spans, wanted, edit found)
@@ -70,16 +72,14 @@ fn Tree.collect(self, spans: [Span], wanted: Span, edit found: List<Size>) {
 
 spec fn Tree.has(self, at: Int) -> Bool {
   match self {
-    :empty => false
-    :leaf(own) => own == at
+    :leaf(places) => any own in places { own == at }
     :branch(_, left, right) => left.has(at) or right.has(at)
   }
 }
 
 spec fn Tree.is_over(self, spans: [Span]) -> Bool {
   match self {
-    :empty => true
-    :leaf(at) => at < spans.size
+    :leaf(places) => every at in places { at < spans.size }
     :branch(hull, left, right) => left.is_over(spans)
       and right.is_over(spans)
       and every at, span in spans {
