@@ -289,7 +289,10 @@ test "a step in a boot's first ten minutes is a correction" {
 
 test "so is a later one, if the clock had settled on a time before the last boot's end" {
   slow = new_year - 2 * day
+
+  // A boot with an unset clock doesn't count as the last.
   all = the_day_before()
+    + run_of("b0", "early", [(5000, 0)]).first_items(each(0, 1))
     + run_of("b2", "web", [(5000, slow), (605_000, slow), (hour, new_year), (4 * hour, new_year)])
   expect note("2027-01-01T12:00:00Z pid 7", all: all)
     == "7 identified: b2/7/1000 running web, started 2026-12-30T09:00:01.000Z"

@@ -191,6 +191,10 @@ pub spec fn Stretch.shows(self, stamp: Span, uptime: Int, offset: Int) -> Bool {
 // `stamps` are the wall times that a line's timestamp may stand for.
 pub fn Timeline.windows(self, stamps: [Span]) -> List<Window> {
   claim every window in result { not window.uptime.is_empty() }
+  claim every window in result {
+    any stamp in stamps { @view(stamp).has_boot(window.boot) }
+  }
+
   claim every stamp in stamps, stretch in @view(stamp).stretches, uptime: Int, offset: Int {
     if stretch.shows(stamp, uptime, offset) {
       any window in result { window.boot == stretch.boot and window.uptime.has(uptime) }
@@ -203,7 +207,10 @@ pub fn Timeline.windows(self, stamps: [Span]) -> List<Window> {
 }
 
 fn View.add_windows(self, stamp: Span, edit found: List<Window>) {
-  claim every window in found { (old found).has(window) or not window.uptime.is_empty() }
+  claim every window in found {
+    (old found).has(window) or (not window.uptime.is_empty() and @has_boot(window.boot))
+  }
+
   claim every window in old found { found.has(window) }
   claim every stretch in @stretches, uptime: Int, offset: Int {
     if stretch.shows(stamp, uptime, offset) {
@@ -225,6 +232,7 @@ fn View.add_windows(self, stamp: Span, edit found: List<Window>) {
 }
 
 fn View.stretches_near(self, stamp: Span) -> List<Stretch> {
+  claim every stretch in result { @has_boot(stretch.boot) }
   claim every stretch in @stretches, uptime: Int, offset: Int {
     if stretch.shows(stamp, uptime, offset) { result.has(stretch) }
   }

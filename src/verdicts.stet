@@ -43,6 +43,11 @@ pub fn judge(boots: [Boot], timeline: Timeline, pid: Pid, stamps: [Span]) -> Ver
     }
   }
 
+  // No candidate is from a boot that the line's view leaves out.
+  claim every one in result.candidates {
+    any stamp in stamps { timeline.view(stamp).has_boot(one.boot) }
+  }
+
   judge_windows(boots, pid, timeline.windows(stamps), timeline.is_watched(stamps))
 }
 

@@ -48,3 +48,11 @@ pub fn verdict_on(boots: [Boot], pid: Pid, stamps: [Span], event: ProofOnly<Even
 
   judge(boots, timeline, pid, stamps)
 }
+
+// A line from 2020 or later never names a process from a boot whose clock was never set.
+pub fn verdict_since_2020(boots: [Boot], pid: Pid, stamps: [Span]) -> Verdict {
+  proved require every stamp in stamps { not is_before_2020(stamp) }
+  claim every one in result.candidates { boots[one.boot].has_set_clock() }
+
+  judge(boots, Timeline.of(boots), pid, stamps)
+}

@@ -15,6 +15,10 @@ spec fn are_starts(starts: [Start], boots: [Boot]) -> Bool {
 
 spec fn earliest_start(boot: Boot) -> Int { boot.eras[0].uptime.from + boot.eras[0].offset.from }
 
+pub spec fn View.has_boot(self, boot: Int) -> Bool {
+  any stretch in @stretches { stretch.boot == boot }
+}
+
 pub spec fn View.is_unwatched(self, time: Int) -> Bool {
   any span in @unwatched.spans { span.has(time) }
 }
