@@ -1,40 +1,13 @@
 # Notes
 
 ## Open questions
-- **What may be assumed about time that nobody watched?** Taken literally, any pause between two
-  samples could hide a process or a pair of clock steps, and no line would ever get an identity. So
-  the rules below take these things on trust:
-  - The kernel gives out numbers in a cycle. A number that's chosen by hand (as CRIU does), or a
-    whole lap of failed forks, is only noticed if it leaves a trace in a sample. On a real machine,
-    each can give a brief process's line to the one that had the number just before. Not trusting
-    the counter would stop that, but most lines about a start or an end would then be `uncertain`.
-  - A sample shows every process that lives through it. /proc may miss one for a moment, when one of
-    its threads execs. A later sample puts that right, unless it was a root or an orphan, which then
-    leaves the recording.
-  - The wall clock only had the settings that the history has a reading of. A step that's undone
-    before the next sample is missed, and so is one that's made before a boot's first sample or after
-    its last, or that only a damaged line told of. Lines from then can get a wrong identity. The
-    alternative is to give none at all from a history that has any gap or damage.
-  - The clock didn't go back at a reboot, unless the samples show that it did. If they do, but the
-    new boot's last setting puts its start after the old one's last sample, that setting is taken to
-    be a correction, and the old boot to have ended by then.
-- **Should a wildly wrong clock be believed?** Any time that an unrecorded boot may have shown gets no
-  identity. That's safe, but it can cost a lot, even for lines that once had one. The alternative is a
-  limit beyond which a clock is plainly wrong, and the spec gives none.
-  - A boot that's first sampled with its clock a year fast gets no identities for a year.
-- **Which logs?** The spec names no format. The program looks for the common ways to write a time
-  and a process number, and says so when a line has a number but no time that it can read. It takes
-  the log to be from the same machine or container as the history. README.md says where a date in
-  the message can pass for the line's. An option that names the log's format would end that guessing.
-- **Is a thread a process?** Here it isn't. A thread's id is answered as if it were a process's
-  number, which nearly always gives `unknown`. But if a process gets the id just after the thread
-  ends, a coarse line about the thread is given to that process. Ruling that out would mean listing
-  every process's threads in each sample.
-- **What names a program?** Its name and command line, as `ps` shows them, though a process can
-  change both. The executable's path isn't recorded, since Stet doesn't read links in /proc.
+- **Should a clock that's put back before 2020 be believed?** A boot that was sampled with a set clock
+  still counts if its last setting is in 1970. It may then have run on through any time up to the next
+  boot, so its own lines and those of all earlier boots get no identity. The alternative is to leave
+  its unset settings out for lines from 2020 on, as a wholly unset boot is left out.
 
 ## Rules that must always hold
-These hold as far as what's taken on trust above does.
+These hold as far as what's taken on trust below does.
 
 1. I'm never given one name for a number if another process could have had it then, whether or not
    that process was recorded.
@@ -49,8 +22,21 @@ These hold as far as what's taken on trust above does.
 8. Pausing a machine whose clock had settled doesn't cost me the identities of lines from before the
    pause.
 9. A boot that was only sampled with an unset clock changes no answer for a line from 2020 or later.
+   A line with no year may be from before 2020, if a boot was sampled at that time.
 
 ## Other rules
+- Time that nobody watched could hide anything, so these are taken on trust. README.md gives the cost.
+  - The kernel gives out numbers in a cycle, unless a sample shows otherwise.
+  - A sample shows every process that lives through it.
+  - The wall clock only had the settings that the history has a reading of.
+  - The clock didn't go back at a reboot, unless the samples show that it did. If they do, but a
+    later setting puts the new boot's start after the old one's last sample, that setting is taken to
+    be a correction, and the old boot to have ended by then.
+  - A boot had begun by the start that its settled setting gives, where that's used.
+  - A boot that was only sampled with an unset clock wrote no line that's dated 2020 or later.
+- A clock that's fast at boot is believed, however fast it is.
+- A thread isn't a process. Its id is answered as if it were a process's number.
+- A program is its name and command line, as `ps` shows them.
 - A process stays in its tree when its parent ends, until that recording stops. An orphan that no
   sample saw with its parent is only found if its session's leader is in the tree.
 - A recorder doesn't wait for itself or for a zombie, though a zombie's lifetime lasts until it's
