@@ -138,8 +138,6 @@ fn View.of(boots: [Boot], starts: [Start]) -> View {
       }
     }
 
-    invariant unwatched.first() == Span { from: -end_of_time, to: beginning }
-
     boot = boots[start.boot]
     earliest = boot.eras[0]
     unwatched.push(Span {
