@@ -1,10 +1,7 @@
 # Notes
 
 ## Open questions
-- **Should a clock that's put back before 2020 be believed?** A boot that was sampled with a set clock
-  still counts if its last setting is in 1970. It may then have run on through any time up to the next
-  boot, so its own lines and those of all earlier boots get no identity. The alternative is to leave
-  its unset settings out for lines from 2020 on, as a wholly unset boot is left out.
+None.
 
 ## Rules that must always hold
 These hold as far as what's taken on trust below does.
@@ -15,14 +12,18 @@ These hold as far as what's taken on trust below does.
 3. When several recorded lifetimes fit, through a coarse timestamp or a step in the clock, I'm shown
    all of them.
 4. Processes from different boots are never taken for the same one.
-5. My log comes back byte for byte, and in order.
+5. My log comes back byte for byte, and in order, whatever the patterns.
 6. A crash, a power cut or a damaged history can cost me answers, but doesn't give me wrong ones.
 7. No date in the message of a dmesg line, or of a JSON line with a top-level `time`, `timestamp`,
-   `@timestamp` or `ts`, changes the line's answer.
+   `@timestamp` or `ts`, changes the line's answer. With `--format`, my pattern says which part is
+   the time and which is the message.
 8. Pausing a machine whose clock had settled doesn't cost me the identities of lines from before the
    pause.
 9. A boot that was only sampled with an unset clock changes no answer for a line from 2020 or later.
    A line with no year may be from before 2020, if a boot was sampled at that time.
+10. With `--format`, a line's time only comes from where my pattern says, in that line or its own
+    entry's first.
+11. A number and a time of the same precision get the same answer, however the log writes them.
 
 ## Other rules
 - Time that nobody watched could hide anything, so these are taken on trust. README.md gives the cost.
@@ -34,7 +35,7 @@ These hold as far as what's taken on trust below does.
     be a correction, and the old boot to have ended by then.
   - A boot had begun by the start that its settled setting gives, where that's used.
   - A boot that was only sampled with an unset clock wrote no line that's dated 2020 or later.
-- A clock that's fast at boot is believed, however fast it is.
+- A clock that's fast at boot is believed, however fast it is. So is one that's put back before 2020.
 - A thread isn't a process. Its id is answered as if it were a process's number.
 - A program is its name and command line, as `ps` shows them.
 - A process stays in its tree when its parent ends, until that recording stops. An orphan that no
@@ -70,7 +71,8 @@ These hold as far as what's taken on trust below does.
   are recorded as usual.
 - A timestamp covers all that its last digit leaves open, and both of the hours that share a name when
   summer time ends.
-- Outside JSON, a line is `undated` if a time of day that can't be read comes before its timestamp.
+- Without `--format`, a line that isn't JSON is `undated` if a time of day that can't be read comes
+  before its timestamp.
 - In JSON, a string that's just a timestamp may have escapes, and begin with a weekday such as `Thu`.
   Ten digits are only seconds since 1970 in a string under one of the four names for the time.
 - An uptime in brackets is any spaces, one to nine digits, a point and a fraction.
@@ -86,4 +88,14 @@ These hold as far as what's taken on trust below does.
 - A line with a two-digit year, as in `07 Jan 27 12:00`, is `undated`.
 - A line is also `undated` if what follows its time may or may not be a part of it, like `-5` or
   `pm-db`. After a time in syslog's form, such a name is the host's.
+- A pattern doesn't see a line's LF or CR LF. An empty line that matches nothing counts as unmatched.
+- `%p` may have zeros in front. It needs at least one digit, as `%s`, `%L`, `%U` and `%f` do.
+- `%t` may begin with a weekday. It takes all that would be read as the timestamp, and gives none of
+  it back to let the rest match. It leaves a last `.`, `:` or `,4127` that adds nothing to the time.
+- `%t` reads ten digits as seconds since 1970. Straight after `%*` and any spaces, they could be any
+  number, so there they have to begin the line, or follow its opening `[` or an `audit(`.
+- `%z` is a part, so it can't go with `%t`, `%s`, `%L` or `%U`. `%b` and `%m` are the same part.
+- `%z` also reads whole hours, as in `+03`.
+- Hour 24, second 60 and a `%z` beyond 23 hours or 59 minutes are times that don't exist. For `%s`,
+  `%L` and `%U`, the year 9999 ends by UTC.
 - A note shows 60 bytes of a command line, three programs and three ancestors. `list` shows them all.
