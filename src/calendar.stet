@@ -36,7 +36,7 @@ const longest_leap_gap = 8
 // Returns nothing if the stamp is unclear, there's no such time, or its zone isn't the local one.
 pub fn Calendar.spans(self, stamp: Stamp) -> List<Span> {
   match stamp {
-    :unclear => []
+    :unclear | :impossible => []
     :since_1970(span) => [span]
     :dated(dated) => match dated.year else @year {
       some(year) => @spans_in(year, dated)

@@ -12,8 +12,9 @@ pub type Zone = unstated | seconds_east(Int) | named(Text) | place(Text)
 // open.
 pub data Dated { year: Int?, month: Int, day: Int, time: Span, zone: Zone = :unstated }
 
-// It's `unclear` if what stands beside it may or may not be a part of it.
-pub type Stamp = dated(Dated) | since_1970(Span) | unclear
+// It's `unclear` if what stands beside it may or may not be a part of it. It's `impossible` if a
+// pattern found a time that no day has, like 25:00. Whether a date exists is up to the calendar.
+pub type Stamp = dated(Dated) | since_1970(Span) | unclear | impossible
 
 const months: [Str; 12] = [
   "Jan", "Feb", "Mar", "Apr", "May", "Jun", "Jul", "Aug", "Sep", "Oct", "Nov", "Dec",
@@ -39,6 +40,30 @@ pub fn find(line: [u8]) -> Stamp? {
   if Strings.of(line) is some(strings) { return in_json(strings) }
   if uptime(Cursor { line, at: 0 }) is not none { return none }
   first_in_text(line)
+}
+
+// Returns the one that begins just there, and its size. Unlike `find`, this reads a time of day
+// that doesn't exist, so that a search stops at it and doesn't go on into the message.
+pub fn read_at(line: [u8], at: Size) -> (Stamp, Size)? {
+  (stamp, end) = try with_end(line, at)
+  size = end_without_separator(line[..end], at, stamp) - at
+  if stamp is :dated(dated) and dated.time.is_empty() { return (:impossible, size) }
+  (stamp, size)
+}
+
+fn with_end(line: [u8], at: Size) -> (Stamp, Size)? {
+  var cursor = Cursor { line, at, takes_any_time: true }
+  cursor.skip_weekday()
+  stamp = try cursor.stamp()
+  (stamp, cursor.at)
+}
+
+// A cursor passes over a stray `.` or `:`, or a table's `,4127`, in case a zone follows.
+fn end_without_separator(passed: [u8], at: Size, stamp: Stamp) -> Size {
+  mark = at + (passed[at..].find_last_where(byte => not byte.is_digit()) else return passed.size)
+  is_stray =
+    passed[mark..] is ['.' | ':'] | [',', ..] and with_end(passed[..mark], at) == (stamp, mark)
+  if is_stray { mark } else { passed.size }
 }
 
 const time_members: [Str; 4] = ["time", "timestamp", "@timestamp", "ts"]
@@ -202,7 +227,10 @@ fn seconds_since_1970(edit cursor: Cursor) -> Stamp? {
   :since_1970(cursor.within_second(second))
 }
 
-type Cursor { line: [u8], at: Size }
+// If it `takes_any_time`, it reads one like 25:00 as `no_such_time`.
+type Cursor { line: [u8], at: Size, takes_any_time: Bool = false }
+
+const no_such_time = Span { from: 0, to: -1 }
 
 fn Cursor.eat(edit self, text: Str) -> Bool {
   if not @line[@at..].starts_with(text) { return false }
@@ -280,7 +308,11 @@ fn Cursor.time_of_day(edit self) -> Span? {
   _ = try @one_of(":")
   minute = try @number(2, 2)
   second = if @eat(":") { @number(2, 2) } else { none }
-  _ = try time.TimeOfDay.of(hour, minute, second else 0)
+  if time.TimeOfDay.of(hour, minute, second else 0) is none {
+    if not @takes_any_time { return none }
+    if second is some(seconds) { _ = @within_second(seconds) }
+    return no_such_time
+  }
 
   start = hour * 3600 + minute * 60
   match second {

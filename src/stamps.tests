@@ -6,6 +6,7 @@ fn shown(line: Str) -> Text {
   match find(line) {
     none => "none"
     some(:unclear) => "unclear"
+    some(:impossible) => "impossible"
     some(:since_1970(span)) => "{span.from} +{span.to - span.from + 1}"
     some(:dated(Dated { year, month, day, time: span, zone })) => {
       clock = time.format_ms(Moment.from_ms(span.from))[11..23]
@@ -269,4 +270,38 @@ test "bytes that aren't UTF-8 don't hide the time in a line of JSON" {
 test "what isn't quite an uptime doesn't hide the timestamp after it" {
   start = each("[12]", "[12.]", "[.5]", "[1.5s]", "[10.0.0.1]", "1.5", "a [1.5]")
   expect shown("{start} 2027-01-07 12:00") == shown("2027-01-07 12:00")
+}
+
+test "a timestamp at a given place is read whole, and no further" {
+  written = each(
+    "2027/01/07 12:00",
+    "2027-01-07 12:00:01",
+    "2027-01-07 12:00:01.250",
+    "2027-01-07T12:00:01,5+01:00",
+    "2027-01-07 1:00:01,123 PM CET",
+    "2027 Jan  7 12:00:01",
+    "Jan  7 12:00:01",
+    "Thu Jan  7 12:00:01 CET 2027",
+    "Thu, 07 Jan 2027 12:00:01 GMT",
+    "07/Jan/2027:12:00:01 Europe/Berlin",
+    "07 Jan 27 12:00",
+    "1799323200",
+  )
+
+  after = each("", " a", ": a", ". Done", ", a", ",4127", ",412,a", " - 5")
+  (stamp, size) = read_at("audit({written}{after}".bytes, 6) else panic("no stamp in {written}")
+  expect find(written) == stamp and size == written.size
+}
+
+test "a fraction after a comma is a part of the timestamp at a given place" {
+  expect read_at("2027-01-07 12:00:01,000 a", 0).map(found => found.1) == 23
+}
+
+test "at a given place, a time of day that doesn't exist is read whole too" {
+  written = each("2027-01-07 24:00", "2027-01-07T23:59:60.5Z", "Jan  7 1:61:00 PM CET 2027")
+  expect read_at("{written} a", 0) == (Stamp.impossible, written.size)
+}
+
+test "a timestamp that begins later isn't at a given place" {
+  expect read_at(each("", " 2027-01-07 12:00", "12027-01-07 12:00", "Thu a Jan 7 12:00"), 0) is none
 }
