@@ -16,7 +16,7 @@ pub data Dated { year: Int?, month: Int, day: Int, time: Span, zone: Zone = :uns
 // pattern found a time that no day has, like 25:00. Whether a date exists is up to the calendar.
 pub type Stamp = dated(Dated) | since_1970(Span) | unclear | impossible
 
-const months: [Str; 12] = [
+pub const months: [Str; 12] = [
   "Jan", "Feb", "Mar", "Apr", "May", "Jun", "Jul", "Aug", "Sep", "Oct", "Nov", "Dec",
 ]
 
@@ -354,9 +354,13 @@ fn Cursor.within_second(edit self, second: Int) -> Span {
 
   // A comma may only be what parts the columns of a table.
   if mark == ',' and (count is not (3 | 6 | 9) or @line.get(@at) == ',') { return whole }
+  with_fraction(second, @line[start..@at])
+}
 
-  var from = whole.from, width = 1000
-  for digit in @line[start..@at].first_items(3) {
+// Returns the milliseconds that a second and the digits of its fraction leave open.
+pub fn with_fraction(second: Int, fraction: [u8]) -> Span {
+  var from = second * 1000, width = 1000
+  for digit in fraction.first_items(3) {
     width /= 10
     from += Int(digit - '0') * width
   }
