@@ -12,6 +12,10 @@ pub fn for_each<E>(take input: io.Reader, handle: fn([u8]) fails E) {
   }
 }
 
+pub fn without_break(line: [u8]) -> [u8] {
+  line[..line.size - if line.ends_with("\r\n") { 2 } else if line.ends_with("\n") { 1 } else { 0 }]
+}
+
 // Puts a tab and the note at the end of a line, before its line break.
 pub fn with_note(line: [u8], note: [u8]) -> List<u8> {
   require not note.is_empty() and note.all(byte => byte is not ('\t' | '\r' | '\n'))
@@ -19,7 +23,7 @@ pub fn with_note(line: [u8], note: [u8]) -> List<u8> {
   // Taking off the note gives back exactly the line, whatever bytes it has.
   claim without_note(result) == line
 
-  end = line.size - if line.ends_with("\r\n") { 2 } else if line.ends_with("\n") { 1 } else { 0 }
+  end = without_break(line).size
   var out = copy line[..end]
   out.push('\t')
   out.extend(note)

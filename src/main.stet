@@ -7,6 +7,7 @@ import zone
 import ./counter { Pid }
 import ./history { History }
 import ./history_file
+import ./layouts { Layout }
 import ./lines
 import ./notes { Annotator }
 import ./recorder
@@ -29,11 +30,13 @@ data Record {
 }
 
 data Annotate {
-  slack: Slack = 100ms,  // how far a timestamp may be from the event that it tells of
-  year: time.Year?,      // the year of timestamps that have none
+  slack: Slack = 100ms,       // how far a timestamp may be from the event that it tells of
+  year: time.Year?,           // the year of timestamps that have none
+  format: List<cli.AnyText>,  // how a line begins, as in '%t [%p] '
 }
 
 Options is cli.Cli { command as "COMMAND" }
+Annotate is cli.Cli { format as "--format PATTERN" }
 
 fn run(command: Command) -> u8 {
   match command {
@@ -53,15 +56,32 @@ fn run(command: Command) -> u8 {
 fn annotate(history: Path, log: Path?, options: Annotate) -> u8 {
   claim never uses files except [files.read]
 
+  var layout = Layout.new(options.format.map(one => one.text())) catch refusal {
+    io.print_error("who-had-that-number: {refusal.message()}")
+    return 2
+  }
+
   recorded = history_file.load(history)
   local = zone.local(system.time_zone())
   var annotator = Annotator.new(recorded.boots, local, options.year, options.slack, Clock.now())
   io.with_stdout(add => lines.for_each(io.reader_or_stdin(log), line => {
     annotator.catch_up(Clock.now())
-    add(lines.with_note(line, "# {annotator.note(line)}"))
+    note = if options.format.is_empty() {
+      annotator.note(line)
+    } else {
+      found = layout.read(line)
+      annotator.note_for(found.pids, found.stamp)
+    }
+
+    add(lines.with_note(line, "# {note}"))
   }))
 
-  report_damage(recorded)
+  exit_code = report_damage(recorded)
+  unmatched = layout.unmatched else return exit_code
+  io.report(
+    exit_code,
+    "who-had-that-number: unmatched lines: {unmatched.count}, first at line {unmatched.first_line}",
+  )
 }
 
 fn report_damage(recorded: History) -> u8 {

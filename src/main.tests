@@ -463,3 +463,140 @@ test "wherever the recorder is, it runs for just as long as another process in i
     expect recording.wait_for_exit(3s) == 0
   })
 }
+
+// The boot was at 09:00 on 5 January 2027, and was recorded until 13:00. Number 4127 is a backup
+// until just before 11:00, and then a mailer. Number 5200 is a worker throughout.
+fn write_reuse_history() {
+  offset = 1_799_139_600_000
+  first = [birth(4127, 1000, "backup"), birth(5200, 2000, "worker")]
+  second = birth(4127, 7_199_900, "mailer", alone_from: 7_199_810)
+  all = [
+    Entry { ..entry(5000, offset: offset), born: first },
+    Entry { ..entry(7_199_600, after: 5000, offset: offset), gone: [4127] },
+    Entry {
+      ..entry(7_200_000, after: 7_199_600, offset: offset),
+      released: [4127],
+      born: [second],
+    },
+    entry(14_400_000, after: 7_200_000, offset: offset),
+  ]
+
+  write_file("history", "{header}\n" + all.map(one => "{one.to_line()}\n").join(""))
+}
+
+const backup = "4127 identified: b1/4127/1000 running backup, started 2027-01-05T09:00:01.000Z"
+const mailer = "4127 identified: b1/4127/7199900 running mailer, started 2027-01-05T10:59:59.900Z"
+const worker = "5200 identified: b1/5200/2000 running worker, started 2027-01-05T09:00:02.000Z"
+
+const either =
+  "4127 ambiguous: b1/4127/1000 probably running backup, started 2027-01-05T09:00:01.000Z"
+    + " | b1/4127/7199900 probably running mailer, started 2027-01-05T10:59:59.900Z"
+    + " | something unrecorded"
+
+// Each row has a line of the log, and the note that it should get from that history.
+fn expect_notes(options: Str, rows: [(Text, Text)], unmatched: Str = "") {
+  with_machine(() => {
+    write_reuse_history()
+    (between, last) = each(("\n", "\n"), ("\r\n", ""))
+    log = rows.map(row => row.0).join(between) + last
+    expect run_command("annotate history {options}", input: log) == CommandResult {
+      exit_code: 0,
+      stdout: rows.map(((line, note)) => "{line}\t# {note}").join(between) + last,
+      stderr: if unmatched == "" {
+        ""
+      } else {
+        "who-had-that-number: unmatched lines: {unmatched}\n"
+      },
+    }
+  })
+}
+
+test "patterns find the numbers and the time in each kind of line" with scenarios {
+  options = "--format '%p:%* %t' --format '<%*>1 %t %* %* %p ' --format '%t %* %p ---'"
+  expect_notes(options, [
+    (
+      "4127:M 05 Jan 2027 12:00:00.123 * Background saving started by pid 5200",
+      "{mailer}; {worker}",
+    ),
+    ("<30>1 2027-01-05T10:30:00.5+01:00 web1 backup 4127 - - pid=4127 is done", backup),
+    (
+      "2027-01-05T12:00:00.123Z  INFO 5200 --- [main] App : child 4127 failed",
+      "{worker}; {mailer}",
+    ),
+    ("0:M 05 Jan 2027 12:00:00.123 * nobody", "-"),
+    ("99999999999999999999:M 05 Jan 2027 12:00:00.123 * pid 5200", worker),
+  ])
+}
+
+test "a time may be given in parts" with scenarios {
+  options = "--format '%d.%m.%Y %H:%M:%S,%p' --format '%b %d, %Y %H:%M %z %p'"
+    + " --format 'E%m%d %H:%M:%S.%f %p ' --year 2027"
+  expect_notes(options, [
+    ("5.1.2027 9:30:00,4127,saved", backup),
+    ("05.01.2027 10:59:59,4127,whole second", either),
+    ("04.01.2027 12:00:00,4127,the day before", "4127 unknown"),
+    ("30.02.2027 12:00:00,4127,no such day", "4127 undated"),
+    ("Jan  5, 2027 05:59 -0500 4127 whole minute", either),
+    ("E0105 10:59:59.123456    4127 main.go:7] failed", backup),
+  ])
+}
+
+test "a time may be a count since 1970, in JSON too" with scenarios {
+  options = `--format '%*"time":%L' --format '%*"ts":%s'`
+    + ` --format '%*"__REALTIME_TIMESTAMP":"%U"' --format '%p %s'`
+  expect_notes(options, [
+    (`{"level":50,"time":1799146799123,"pid":4127,"msg":"failed"}`, backup),
+    (`{"pid":4127,"ts":1799146799.1}`, backup),
+    (`{"pid":4127,"ts":1799146799}`, either),
+    (`{"ts":1799141400,"time":1799150400000,"pid":4127}`, mailer),
+    (`{"_PID":"4127","__REALTIME_TIMESTAMP":"1799150400123456"}`, mailer),
+    ("4127  1799150400.123456 close(3) = 0", mailer),
+    (`{"pid":4127,"ts":179915040000000000000000}`, "4127 undated"),
+  ])
+}
+
+test "a line that matches nothing is undated, and is reported at the end" with scenarios {
+  options = `--format '%*" time=%t'`
+  expect_notes(
+    options,
+    [
+      (`msg="no snapshot since 2027-01-05T09:30:00Z" time=2027-01-05T12:00:00Z pid=4127`, mailer),
+      ("2027-01-05T12:00:00Z mailer[4127]: another layout", "4127 undated"),
+      ("", "-"),
+      (`msg="no number" time=2027-01-05T12:00:00Z`, "-"),
+    ],
+    unmatched: "2, first at line 2",
+  )
+}
+
+test "%* takes the fewest bytes that it can, and never splits a number" with scenarios {
+  options = "--format '%*%Y%m%d-%H%M%S %*%% %p>%p' --slack 2s"
+  expect_notes(
+    options,
+    [
+      ("job 20270105-120000 cpu 97% 5200>4127", "{worker}; {mailer}"),
+      ("pid=5200 20270105-110001 cpu 5% of 80% 4127>4127", "{either}; {worker}"),
+      ("pid=5200 920270105-120000 cpu 97% 4127>4127", "5200 undated"),
+    ],
+    unmatched: "1, first at line 3",
+  )
+}
+
+test "a bad pattern is refused before the history is read" with scenarios {
+  with_machine(() => {
+    expect run_command("annotate history --format '%t %p' --format '%p %H:%M:%S'", input: "a\n")
+      == refusal("--format '%p %H:%M:%S' has no month")
+    expect run_command("annotate history --format ''") == refusal("--format '' is empty")
+    expect run_command(`annotate history --format '--"%q'`)
+      == refusal(`--format '--"%q' has the unknown field %q`)
+  })
+}
+
+test "unmatched lines don't change the exit code for a damaged history" with scenarios {
+  with_machine(() => {
+    write_file("history", "{header}\ndamaged\n")
+    annotated = run_command("annotate history --format %t", input: "pid 7\n")
+    expect annotated.exit_code == 1 and annotated.stderr.contains("damaged, first at line 2")
+    expect annotated.stderr.ends_with("unmatched lines: 1, first at line 1\n")
+  })
+}

@@ -6,7 +6,7 @@ import ./calendar { Calendar, Sampled }
 import ./counter { Pid }
 import ./mentions
 import ./spans { Span, earliest_set_time }
-import ./stamps
+import ./stamps { Stamp }
 import ./timeline { Timeline }
 import ./verdicts { Candidate, Verdict }
 import ./wording
@@ -56,9 +56,23 @@ pub fn Annotator.note(self, line: [u8]) -> Text {
   }
 
   pids = mentions.find(line)
+  @note_for(pids, if pids.is_empty() { none } else { stamps.find(line) })
+}
+
+// Returns the note for a line that has these numbers and this timestamp.
+pub fn Annotator.note_for(self, pids: [Pid], found: Stamp?) -> Text {
+  // As for `note`.
+  claim before Annotator.answer(_, _, times) {
+    found is some(stamp) and every span in @calendar.spans(stamp) {
+      any wide in times {
+        wide.from == span.from - @slack.ms() and wide.to == span.to + @slack.ms()
+      }
+    }
+  }
+
   if pids.is_empty() { return "-" }
 
-  exact = stamps.find(line).map(stamp => @calendar.spans(stamp)) else []
+  exact = found.map(stamp => @calendar.spans(stamp)) else []
   if exact.is_empty() { return pids.map(pid => "{pid} undated").join("; ") }
 
   times = exact.map(span => span.widened(@slack.ms()))
