@@ -25,3 +25,11 @@ test "a line that matches nothing has no time, and is counted" {
   _ = layout.read("\n")
   expect layout.unmatched == Unmatched { count: 2, first_line: 2 }
 }
+
+test "a line that matches a format begins an entry, even if it could continue one" {
+  var layout = Layout.new(["%s %p"], ["%*"])
+  _ = layout.read("1799323200 7\n")
+  expect layout.read("1799323201 8\n") == Findings { pids: [8], stamp: stamps.find("1799323201") }
+  expect layout.read("\n") == Findings { pids: [], stamp: stamps.find("1799323201") }
+  expect layout.unmatched is none
+}

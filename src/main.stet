@@ -30,13 +30,17 @@ data Record {
 }
 
 data Annotate {
-  slack: Slack = 100ms,       // how far a timestamp may be from the event that it tells of
-  year: time.Year?,           // the year of timestamps that have none
-  format: List<cli.AnyText>,  // how a line begins, as in '%t [%p] '
+  slack: Slack = 100ms,          // how far a timestamp may be from the event that it tells of
+  year: time.Year?,              // the year of timestamps that have none
+  format: List<cli.AnyText>,     // how a line begins, as in '%t [%p] '
+  continues: List<cli.AnyText>,  // how the later lines of an entry begin
 }
 
 Options is cli.Cli { command as "COMMAND" }
-Annotate is cli.Cli { format as "--format PATTERN" }
+
+Annotate is cli.Cli {
+  format as "--format PATTERN", continues as "--continues PATTERN"
+}
 
 fn run(command: Command) -> u8 {
   match command {
@@ -56,7 +60,8 @@ fn run(command: Command) -> u8 {
 fn annotate(history: Path, log: Path?, options: Annotate) -> u8 {
   claim never uses files except [files.read]
 
-  var layout = Layout.new(options.format.map(one => one.text())) catch refusal {
+  formats = options.format.map(one => one.text())
+  var layout = Layout.new(formats, options.continues.map(one => one.text())) catch refusal {
     io.print_error("who-had-that-number: {refusal.message()}")
     return 2
   }
@@ -66,7 +71,7 @@ fn annotate(history: Path, log: Path?, options: Annotate) -> u8 {
   var annotator = Annotator.new(recorded.boots, local, options.year, options.slack, Clock.now())
   io.with_stdout(add => lines.for_each(io.reader_or_stdin(log), line => {
     annotator.catch_up(Clock.now())
-    note = if options.format.is_empty() {
+    note = if formats.is_empty() {
       annotator.note(line)
     } else {
       found = layout.read(line)

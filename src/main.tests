@@ -600,3 +600,32 @@ test "unmatched lines don't change the exit code for a damaged history" with sce
     expect annotated.stderr.ends_with("unmatched lines: 1, first at line 1\n")
   })
 }
+
+test "an entry's later lines have the time of its first" with scenarios {
+  options = "--format '%Y-%m-%d %H:%M:%S UTC [%p-' --continues ' ' --continues HINT:"
+  expect_notes(
+    options,
+    [
+      ("\tProcess 4127: the end of an entry in another file", "4127 undated"),
+      ("2027-01-05 12:00:00 UTC [5200-1] ERROR:  deadlock detected", worker),
+      ("HINT:  See the server's log.", "-"),
+      ("\tProcess 4127: UPDATE jobs SET at = '2027-01-05 09:30:00'", mailer),
+      ("2027-02-30 12:00:00 UTC [5200-2] ERROR:  deadlock detected", "5200 undated"),
+      ("\tProcess 4127 waits", "4127 undated"),
+      ("2027-01-05 09:30:00 UTC [5200-3] ERROR:  deadlock detected", worker),
+      ("  Process 4127 waits", backup),
+      ("--", "-"),
+      ("\tProcess 4127 waits", "4127 undated"),
+    ],
+    unmatched: "1, first at line 9",
+  )
+}
+
+test "--continues needs a format, and can't have a number or a time" with scenarios {
+  with_machine(() => {
+    expect run_command("annotate history --format '%t %p' --continues 'at %p'", input: "a\n")
+      == refusal("--continues 'at %p' has a field other than %* and %%")
+    expect run_command("annotate history --continues ---")
+      == refusal("--continues '---' needs a --format")
+  })
+}

@@ -21,6 +21,7 @@ pub type Fault =
   | missing_part(Part)
   | fraction_without_second
   | field_in_continuation
+  | nothing_to_continue
 
 pub data Refusal { purpose: Purpose, pattern: Text, fault: Fault }
 
@@ -36,6 +37,7 @@ pub fn Refusal.message(self) -> Text {
     :missing_part(part) => "has no {part.name}"
     :fraction_without_second => "has %f without %S"
     :field_in_continuation => "has a field other than %* and %%"
+    :nothing_to_continue => "needs a --format"
   }
 
   "--{@purpose.name} '{@pattern}' {problem}"
