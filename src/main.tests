@@ -339,7 +339,8 @@ test "taking the notes off gives back the log, byte for byte" (pieces: List<Piec
     stop(start_recorder())
     log = pieces.flat_map(piece => piece.bytes)
     write_file("log", log)
-    annotating = start_command("annotate history log")
+    options = each("", "--format %t --continues ' '", "--format '%*%s%*\r' --continues %*")
+    annotating = start_command("annotate history log {options}")
     expect annotating.wait_for_exit(1m) == 0
 
     var restored = List<u8>(), is_in_note = false
