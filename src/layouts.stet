@@ -32,6 +32,27 @@ pub fn Layout.new(formats: [Text], continuations: [Text] = []) -> Layout {
 
 // Call this for each of the log's lines in turn.
 pub fn Layout.read(edit self, line: [u8]) -> Findings {
+  spec own = first_match(old @formats, lines.without_break(line))
+  spec is_unmatched =
+    own is none and first_match(old @continuations, lines.without_break(line)) is none
+
+  // A line's time is its format's, or that of the line above. Nothing else in the line gives it
+  // one.
+  claim match own {
+    some(fields) => result.stamp == fields.time.stamp()
+    none => if is_unmatched { result.stamp is none } else { result.stamp == old @stamp }
+  }
+
+  // No time outlasts its entry, as the next line only has this one's to go by.
+  claim @stamp == result.stamp
+  claim @formats == old @formats and @continuations == old @continuations
+
+  // No number is lost or made up.
+  claim every pid: Pid {
+    result.pids.has(pid)
+      == (mentions.find(line).has(pid) or (own is some(fields) and fields.pids.has(pid)))
+  }
+
   @line_count += 1
   mentioned = mentions.find(line)
   text = lines.without_break(line)
@@ -50,6 +71,17 @@ pub fn Layout.read(edit self, line: [u8]) -> Findings {
 }
 
 fn first_match(all: [Pattern], text: [u8]) -> Fields? {
+  claim if result is none {
+    every pattern in all { matching.fields(pattern, text) is none }
+  }
+
+  claim if result is not none {
+    any at in 0..all.size {
+      result == matching.fields(all[at], text)
+        and every earlier in 0..at { matching.fields(all[earlier], text) is none }
+    }
+  }
+
   for pattern in all {
     if matching.fields(pattern, text) is some(fields) { return fields }
   }
