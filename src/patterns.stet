@@ -98,6 +98,17 @@ fn check_fields(items: [Item], purpose: Purpose) {
 }
 
 fn check_time(parts: [Part]) {
+  spec has_needed_parts = parts.has(:month)
+    and parts.has(:day)
+    and parts.has(:hour)
+    and parts.has(:minute)
+    and (parts.has(:second) or not parts.has(:fraction))
+  spec has_each_once = every at in 0..parts.size { not parts[..at].has(parts[at]) }
+
+  // Just the fields that make exactly one time are accepted.
+  claim succeeds
+    == if parts.has(:whole) { parts.size == 1 } else { has_needed_parts and has_each_once }
+
   if parts.is_empty() { fail Fault.no_time }
   if parts is [:whole] { return }
   if parts.has(:whole) { fail Fault.several_times }
