@@ -630,3 +630,62 @@ test "--continues needs a format, and can't have a number or a time" with scenar
       == refusal("--continues '---' needs a --format")
   })
 }
+
+const readme: [u8] = embed "../README.md"
+
+fn from_readme(options: Str) -> Str {
+  expect readme.contains("`{options}`")
+  options
+}
+
+test "README.md's pattern reads Redis" with scenarios {
+  expect_notes(from_readme("--format '%p:%* %t'"), [
+    (
+      "4127:M 05 Jan 2027 12:00:00.123 * Background saving started by pid 5200",
+      "{mailer}; {worker}",
+    ),
+    ("4127:C 05 Jan 2027 09:30:00.123 - 5 clients connected", backup),
+  ])
+}
+
+test "README.md's patterns read RFC 5424" with scenarios {
+  expect_notes(from_readme("--format '<%*>1 %t %* %* %p ' --format '<%*>1 %t '"), [
+    (`<165>1 2027-01-05T10:30:00.000003+01:00 10.0.0.1 app 4127 ID47 [a@1 b="3"] done`, backup),
+    ("<3>1 2027-01-05T12:00:00Z web1 kernel - - - oom-kill:task=mailer,pid=4127", mailer),
+  ])
+}
+
+test "README.md's patterns read glog" with scenarios {
+  info = from_readme("--format 'I%m%d %H:%M:%S.%f %p '")
+  options = ["I", "W", "E", "F"].map(level => info.replace("I", level)).join(" ")
+  expect_notes(options, [
+    ("I0105 09:30:00.123456    4127 main.go:7] next at 2027-01-05 12:00:00", backup),
+    ("F0105 12:00:00.123456 4127 main.cc:7] failed", mailer),
+  ])
+}
+
+test "README.md's pattern reads pino" with scenarios {
+  expect_notes(from_readme(`--format '{"level":%*,"time":%L,"pid":%p'`), [
+    (`{"level":50,"time":1799150400123,"pid":4127,"job":{"time":1799141400000}}`, mailer),
+  ])
+}
+
+test "README.md's pattern reads the journal's JSON" with scenarios {
+  expect_notes(from_readme(`--format '%*"__REALTIME_TIMESTAMP":"%U"'`), [
+    (
+      `{"_PID":"4127","MESSAGE":"2027-01-05 09:30","__REALTIME_TIMESTAMP":"1799150400123456"}`,
+      mailer,
+    ),
+    (`{"__REALTIME_TIMESTAMP":"1799141400123456","SYSLOG_PID":"4127","_PID":"4127"}`, backup),
+  ])
+}
+
+test "README.md's patterns read a deadlock report from Postgres" with scenarios {
+  expect_notes(from_readme("--format '%t [%p] ' --continues ' '"), [
+    ("2027-01-05 12:00:00.123 UTC [5200] ERROR:  deadlock detected", worker),
+    ("2027-01-05 12:00:00.123 UTC [5200] DETAIL:  Process 5200 waits for ShareLock", worker),
+    ("\tProcess 4127 waits for ShareLock; blocked by process 5200.", "{mailer}; {worker}"),
+    ("\tProcess 4127: UPDATE jobs SET at = '2027-01-05 09:30:00'", mailer),
+    ("2027-01-05 06:30:00.123 -03 [4127] LOG:  checkpoint starting: time", backup),
+  ])
+}
