@@ -56,7 +56,7 @@ pub fn Annotator.note(self, line: [u8]) -> Text {
   }
 
   pids = mentions.find(line)
-  @note_for(pids, if pids.is_empty() { none } else { stamps.find(line) })
+  if pids.is_empty() { "-" } else { @note_for(pids, stamps.find(line)) }
 }
 
 // Returns the note for a line that has these numbers and this timestamp.
