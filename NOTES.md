@@ -1,7 +1,9 @@
 # Notes
 
 ## Open questions
-None.
+- With `--short`, should a line with no number come out bare even if it already ends like a note, as
+  `make all<tab># rebuild` does? README.md's command for taking notes off would then cut the line's
+  own text, against rule 5. So for now, just those lines keep their `# -`.
 
 ## Rules that must always hold
 These hold as far as what's taken on trust below does.
@@ -12,7 +14,8 @@ These hold as far as what's taken on trust below does.
 3. When several recorded lifetimes fit, through a coarse timestamp or a step in the clock, I'm shown
    all of them.
 4. Processes from different boots are never taken for the same one.
-5. My log comes back byte for byte, and in order, whatever the patterns.
+5. My log comes back byte for byte, and in order, when I take the notes off, whatever the patterns,
+   and with or without `--short`.
 6. A crash, a power cut or a damaged history can cost me answers, but doesn't give me wrong ones.
 7. No date in the message of a dmesg line, or of a JSON line with a top-level `time`, `timestamp`,
    `@timestamp` or `ts`, changes the line's answer. With `--format`, my pattern says which part is
@@ -24,6 +27,7 @@ These hold as far as what's taken on trust below does.
 10. With `--format`, a line's time only comes from where my pattern says, in that line or its own
     entry's first.
 11. A number and a time of the same precision get the same answer, however the log writes them.
+12. `--short` never changes which numbers get an answer, their order, or the word that each one gets.
 
 ## Other rules
 - Time that nobody watched could hide anything, so these are taken on trust. README.md gives the cost.
@@ -98,4 +102,7 @@ These hold as far as what's taken on trust below does.
 - `%z` also reads whole hours, as in `+03`.
 - Hour 24, second 60 and a `%z` beyond 23 hours or 59 minutes are times that don't exist. For `%s`,
   `%L` and `%U`, the year 9999 ends by UTC.
-- A note shows 60 bytes of a command line, three programs and three ancestors. `list` shows them all.
+- A full note shows 60 bytes of a command line, three programs and three ancestors. `list` shows them
+  all.
+- A short note only drops a repeated name within one lifetime. Two lifetimes of one program are both
+  shown, as in `ambiguous: worker | worker`.
