@@ -11,7 +11,7 @@ import ./layouts { Layout }
 import ./lines
 import ./notes { Annotator }
 import ./recorder
-import ./wording
+import ./wording { Detail }
 
 // Keeps a history of processes, and says which one had a number in an old log line.
 data Options { command: Command }
@@ -34,6 +34,7 @@ data Annotate {
   year: time.Year?,              // the year of timestamps that have none
   format: List<cli.AnyText>,     // how a line begins, as in '%t [%p] '
   continues: List<cli.AnyText>,  // how the later lines of an entry begin
+  short: Bool,                   // give just the programs' names
 }
 
 Options is cli.Cli { command as "COMMAND" }
@@ -68,7 +69,9 @@ fn annotate(history: Path, log: Path?, options: Annotate) -> u8 {
 
   recorded = history_file.load(history)
   local = zone.local(system.time_zone())
-  var annotator = Annotator.new(recorded.boots, local, options.year, options.slack, Clock.now())
+  detail: Detail = if options.short { :short } else { :full }
+  var annotator =
+    Annotator.new(recorded.boots, local, options.year, options.slack, Clock.now(), detail)
   io.with_stdout(add => lines.for_each(io.reader_or_stdin(log), line => {
     annotator.catch_up(Clock.now())
     note = if formats.is_empty() {

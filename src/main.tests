@@ -5,7 +5,7 @@ import server/scenarios {
 import time
 import unix
 import zone
-import ./entries { Entry, header }
+import ./entries { Birth, Entry, Exec, Parent, Program, header }
 import ./fixtures { birth, entry }
 
 fn with_machine(scene: fn()) { with_machine_in("UTC", scene) }
@@ -687,5 +687,123 @@ test "README.md's patterns read a deadlock report from Postgres" with scenarios 
     ("\tProcess 4127 waits for ShareLock; blocked by process 5200.", "{mailer}; {worker}"),
     ("\tProcess 4127: UPDATE jobs SET at = '2027-01-05 09:30:00'", mailer),
     ("2027-01-05 06:30:00.123 -03 [4127] LOG:  checkpoint starting: time", backup),
+  ])
+}
+
+// An entry of a boot that was at 09:00 on 5 January 2027.
+fn on_the_fifth(at: Int, after: Int? = none) -> Entry {
+  entry(at, after, offset: 1_799_139_600_000, boot: "aaaa0001")
+}
+
+fn program(command: Str) -> Program {
+  Program { name: command.cut(' ').0, command: command.words().map(word => copy word) }
+}
+
+// As in `write_reuse_history`, but with command lines, a parent and names that need quotes.
+fn cron_jobs() -> List<Entry> {
+  parent = Parent { pid: 900, started: 500, name: "cron" }
+  first = [
+    birth(900, 500, "cron"),
+    Birth { pid: 4127, started: 1000, alone_from: 1010, parent, program: program("backup --all") },
+    birth(5200, 2000, "worker"),
+    birth(5300, 2100, "Web Content"),
+    birth(5400, 2200, "a\tb\""),
+  ]
+
+  second = Birth {
+    pid: 4127,
+    started: 7_199_900,
+    alone_from: 7_199_810,
+    parent,
+    program: program("mailer -q"),
+  }
+
+  [
+    Entry { ..on_the_fifth(5000), born: first },
+    Entry { ..on_the_fifth(7_199_600, after: 5000), gone: [4127] },
+    Entry { ..on_the_fifth(7_200_000, after: 7_199_600), released: [4127], born: [second] },
+    on_the_fifth(14_400_000, after: 7_200_000),
+  ]
+}
+
+// Each row has a line of the log, and all that should be added to it.
+fn expect_added(all: [Entry], options: Str, rows: [(Text, Text)], stderr: Str = "") {
+  with_machine(() => {
+    write_file("history", "{header}\n" + all.map(one => "{one.to_line()}\n").join(""))
+    (between, last) = each(("\n", "\n"), ("\r\n", ""))
+    log = rows.map(row => row.0).join(between) + last
+    stdout = rows.map(((line, added)) => line + added).join(between) + last
+    expect run_command("annotate history {options}", input: log)
+      == CommandResult { exit_code: 0, stdout, stderr }
+  })
+}
+
+test "--short gives a lifetime by its program's name alone" with scenarios {
+  expect_added(cron_jobs(), "--short", [
+    ("2027-01-05T10:00:00Z backup[4127]: started", "\t# 4127 identified: backup"),
+    (
+      "2027-01-05T12:00:00Z cron[900]: child 4127 failed, pid=300 too",
+      "\t# 900 identified: cron; 4127 identified: mailer; 300 unknown",
+    ),
+    ("process 5200 is slow", "\t# 5200 undated"),
+    (
+      "2027-01-05 10:59 pid=4127 failed",
+      "\t# 4127 ambiguous: probably backup | probably mailer | something unrecorded",
+    ),
+    (
+      "2027-01-05T14:00:00Z pid=4127 failed",
+      "\t# 4127 uncertain: probably mailer | something unrecorded",
+    ),
+  ])
+}
+
+test "--short quotes and escapes names" with scenarios {
+  expect_added(cron_jobs(), "--short --year 2027 --slack 1s", [
+    (
+      "Jan  5 12:00:00 web1 app[5300]: killed process 5400",
+      "\t# " + `5300 identified: "Web Content"; 5400 identified: "a\u0009b\""`,
+    ),
+  ])
+}
+
+test "--short doesn't repeat a name, and counts those after the third" with scenarios {
+  born = [(610, 1000, "postgres idle"), (620, 1100, "sh job"), (630, 1200, "sh deploy")].map(
+    ((pid, started, command)) => Birth { ..birth(pid, started, ""), program: program(command) }
+  )
+  changes: List<(Int, List<(Pid, Text)>)> = [
+    (3_610_000, [(610, "postgres SELECT"), (620, "env job"), (630, "sh step")]),
+    (3_620_000, [(610, "postgres UPDATE"), (620, "sh inner"), (630, "env a")]),
+    (3_630_000, [(610, "postgres COMMIT"), (620, "rsync -a"), (630, "nice a")]),
+    (3_640_000, [(610, "postgres VACUUM"), (630, "flock a")]),
+    (3_645_000, [(630, "make all")]),
+    (3_650_000, [(630, "make install")]),
+    (14_400_000, []),
+  ]
+
+  var all: List<Entry> = [Entry { ..on_the_fifth(5000), born }], after = 5000
+  for (at, commands) in changes {
+    ran = commands.map(((pid, command)) => Exec { pid, program: program(command) })
+    all.push(Entry { ..on_the_fifth(at, after), ran })
+    after = at
+  }
+
+  expect_added(all, "--short", [
+    ("2027-01-05 09:30 pid=610", "\t# 610 identified: postgres"),
+    ("2027-01-05 10:00 pid=610", "\t# 610 identified: probably postgres"),
+    ("2027-01-05 10:00 pid=620", "\t# 620 identified: probably sh or env or rsync"),
+    ("2027-01-05 10:00 pid=630", "\t# 630 identified: probably sh or env or nice or 2 more"),
+  ])
+}
+
+test "without --short, every line gets its note in full" with scenarios {
+  expect_added(cron_jobs(), "", [
+    (
+      "2027-01-05T12:00:00Z pid=4127 failed",
+      "\t# 4127 identified: aaaa0001/4127/7199900 running mailer \"mailer -q\", "
+        + "started 2027-01-05T10:59:59.900Z, under cron[900]",
+    ),
+    ("  in send, line 8", "\t# -"),
+    ("", "\t# -"),
+    ("done", "\t# -"),
   ])
 }

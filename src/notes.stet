@@ -9,9 +9,15 @@ import ./spans { Span, earliest_set_time }
 import ./stamps { Stamp }
 import ./timeline { Timeline }
 import ./verdicts { Candidate, Verdict }
-import ./wording
+import ./wording { Detail }
 
-pub type Annotator { boots: [Boot], timeline: Timeline, calendar: Calendar, slack: Duration }
+pub type Annotator {
+  boots: [Boot],
+  timeline: Timeline,
+  calendar: Calendar,
+  slack: Duration,
+  detail: Detail,
+}
   claim @timeline.is_of(@boots)
 
 // `slack` is how far a line's timestamp may be from the event that it tells of.
@@ -21,10 +27,12 @@ pub fn Annotator.new(
   year: time.Year?,
   slack: Duration,
   now: Moment,
+  detail: Detail = :full,
 ) -> Annotator {
   claim identical(result.boots, boots)
     and result.timeline == Timeline.of(boots)
     and result.slack == slack
+    and result.detail == detail
 
   period = timeline.period(boots, now.ms())
   Annotator {
@@ -37,6 +45,7 @@ pub fn Annotator.new(
       earlier: Sampled.of(timeline.sampled_before(boots, max(period.from, earliest_set_time))),
     },
     slack,
+    detail,
   }
 }
 
@@ -93,16 +102,17 @@ spec fn Annotator.name_of(self, pid: Pid, one: Candidate) -> Text {
 }
 
 fn Annotator.answer(self, pid: Pid, times: [Span]) -> Text {
-  // The word that's printed is the one for the verdict on all of the times.
+  // The word that's printed is the one for the verdict on all of the times, whatever the detail.
   claim result.starts_with("{pid} {word_for(verdicts.judge(@boots, @timeline, pid, times))}")
 
-  // An identity is followed by that lifetime's name, and every candidate is named.
-  claim if verdicts.judge(@boots, @timeline, pid, times).identity() is some(only) {
+  // In a full note, an identity is followed by that lifetime's name, and every candidate is named.
+  claim if @detail is :full
+      and verdicts.judge(@boots, @timeline, pid, times).identity() is some(only) {
     result.starts_with("{pid} identified: {@name_of(pid, only)} ")
   }
 
   claim every one in verdicts.judge(@boots, @timeline, pid, times).candidates {
-    result.contains(@name_of(pid, one))
+    if @detail is :full { result.contains(@name_of(pid, one)) }
   }
 
   verdict = verdicts.judge(@boots, @timeline, pid, times)
@@ -112,7 +122,7 @@ fn Annotator.answer(self, pid: Pid, times: [Span]) -> Text {
   var holders = verdict.candidates.map(one => {
     uptimes = windows.filter(window => window.boot == one.boot).map(window => window.uptime)
     boot = @boots[one.boot]
-    wording.summary(boot, boot.holders(pid)[one.holder], uptimes)
+    wording.summary(boot, boot.holders(pid)[one.holder], uptimes, @detail)
   })
 
   if verdict.identity() is not none { return "{pid} identified: {holders[0]}" }

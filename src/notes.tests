@@ -25,10 +25,15 @@ fn recording() -> List<Entry> {
   ]
 }
 
-fn note(line: Str, slack: Duration = 0s, all: [Entry] = recording()) -> Text {
+fn note(
+  line: Str,
+  slack: Duration = 0s,
+  all: [Entry] = recording(),
+  detail: Detail = :full,
+) -> Text {
   recorded = history_of(all).boots
   now = Moment.from_ms(noon + 60_000)
-  Annotator.new(recorded, zone.Zone.new_utc(), none, slack, now).note(line)
+  Annotator.new(recorded, zone.Zone.new_utc(), none, slack, now, detail).note(line)
 }
 
 const first_holder = "started 2027-01-07T12:00:01.500Z, under init[1]"
@@ -452,4 +457,9 @@ test "a line with no year isn't from 2020 just because an unset clock could have
   all = run_of("b0", "early", [(5000, ms("2019-12-31T23:00:00Z"))])
     + run_of("b0", "early", [(9 * day, 100 * day)])
   expect note("Jan  5 12:00:00 a[7]: x", all: all + backup_then_mailer()) == as_mailer
+}
+
+test "a short note shows each lifetime, even if they have one name" {
+  all = ["b1", "b2"].flat_map(boot => run_of(boot, "web", [(5000, new_year), (4 * hour, new_year)]))
+  expect note("2027-01-01T12:00:00Z pid 7", all: all, detail: :short) == "7 ambiguous: web | web"
 }

@@ -6,6 +6,9 @@ import ./entries { Parent, Program }
 import ./history { History }
 import ./spans { Span }
 
+// A short note gives a lifetime by its programs' names alone.
+pub type Detail = full | short
+
 // How much of a lifetime a note shows. A listing has all of it.
 const brief_command_bytes = 60
 const brief_count = 3
@@ -64,10 +67,13 @@ fn ancestry(parents: [Parent]) -> Text {
 }
 
 // A lifetime on one line, with what it was running at these uptimes.
-pub fn summary(boot: Boot, lifetime: Lifetime, uptimes: [Span]) -> Text {
-  claim result.starts_with("{identity(boot, lifetime)} ")
+pub fn summary(boot: Boot, lifetime: Lifetime, uptimes: [Span], detail: Detail) -> Text {
+  claim if detail is :full { result.starts_with("{identity(boot, lifetime)} ") }
 
-  var out = "{identity(boot, lifetime)} {activity(lifetime, uptimes)}"
+  running = activity(lifetime, uptimes, detail)
+  if detail is :short { return running }
+
+  var out = "{identity(boot, lifetime)} {running}"
   out.add(", started {moment(boot, lifetime.started)}")
 
   parents = boot.ancestors(lifetime, brief_count + 1)
@@ -81,21 +87,26 @@ pub fn summary(boot: Boot, lifetime: Lifetime, uptimes: [Span]) -> Text {
 
 // A process can run another program unseen, before its first sample or after its last. So this is
 // only sure of a program that was seen both before and after.
-fn activity(lifetime: Lifetime, uptimes: [Span]) -> Text {
+fn activity(lifetime: Lifetime, uptimes: [Span], detail: Detail) -> Text {
   var programs = Set<Text>(), is_sure = true
   for span in uptimes {
     alive = span.common(lifetime.possible())
     if alive.is_empty() { continue }
     for at in lifetime.programs_during(alive) {
       sighting = lifetime.programs[at]
-      programs.add(program(sighting.program, brief_command_bytes))
+      programs.add(match detail {
+        :full => program(sighting.program, brief_command_bytes)
+        :short => name(sighting.program.name)
+      })
+
       if not sighting.seen.covers(alive) { is_sure = false }
     }
   }
 
   var shown = copy programs.keys().first_items(brief_count)
   if programs.size > brief_count { shown.push("{programs.size - brief_count} more") }
-  "{if is_sure { "running" } else { "probably running" }} {shown.join(" or ")}"
+  verb = if detail is :full { "running " } else { "" }
+  "{if is_sure { "" } else { "probably " }}{verb}{shown.join(" or ")}"
 }
 
 // Passes on the lifetimes of each boot, oldest first: all of them if `pids` is empty.
