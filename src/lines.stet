@@ -16,7 +16,7 @@ pub fn without_break(line: [u8]) -> [u8] {
   line[..line.size - if line.ends_with("\r\n") { 2 } else if line.ends_with("\n") { 1 } else { 0 }]
 }
 
-// Puts a tab and the note at the end of a line, before its line break.
+// Puts a tab, a `#` and the note at the end of a line, before its line break.
 pub fn with_note(line: [u8], note: [u8]) -> List<u8> {
   require not note.is_empty() and note.all(byte => byte is not ('\t' | '\r' | '\n'))
 
@@ -25,16 +25,28 @@ pub fn with_note(line: [u8], note: [u8]) -> List<u8> {
 
   end = without_break(line).size
   var out = copy line[..end]
-  out.push('\t')
+  out.extend("\t# ")
   out.extend(note)
   out.extend(line[end..])
   out
 }
 
-// Drops all from the last tab up to the line break, as README.md tells users to.
-spec fn without_note(noted: [u8]) -> [u8] {
+// Returns whether taking the notes off would cut this line's own text, if it was given no note.
+pub fn ends_like_note(line: [u8]) -> Bool {
+  claim result == (without_note(line) != line)
+
+  tab = line.find_last('\t') else return false
+  rest = line[tab + 1..]
+
+  // For sed, a last CR is part of the line break even if no LF follows it.
+  rest.starts_with("#") and not (rest.strip_suffix("\r") else without_break(rest)).has('\r')
+}
+
+// What README.md tells users to do to each line: sed -E 's/\t#[^\t\r]*(\r?)$/\1/'.
+pub spec fn without_note(noted: [u8]) -> [u8] {
   tab = noted.find_last_where(byte => byte == '\t') else return noted
-  size = noted.size
-  break_size = if noted[size - 1] != '\n' { 0 } else if noted[size - 2] == '\r' { 2 } else { 1 }
-  noted[..tab] + noted[size - break_size..]
+  feed = if noted[noted.size - 1] == '\n' { noted.size - 1 } else { noted.size }
+  end = if noted[feed - 1] == '\r' { feed - 1 } else { feed }
+  is_note = noted.get(tab + 1) == '#' and every at in tab..end { noted[at] != '\r' }
+  if is_note { noted[..tab] + noted[end..] } else { noted }
 }

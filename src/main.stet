@@ -81,7 +81,7 @@ fn annotate(history: Path, log: Path?, options: Annotate) -> u8 {
       annotator.note_for(found.pids, found.stamp)
     }
 
-    add(lines.with_note(line, "# {note}"))
+    add(notes.annotated(line, note, detail))
   }))
 
   exit_code = report_damage(recorded)

@@ -326,6 +326,7 @@ test "annotate goes by TZ, --year and --slack" with scenarios {
 table Piece | bytes: List<u8> {
   mention   | "2027-03-01T09:00:01Z pid 400".bytes
   note      | "\t# -".bytes
+  hash      | ['#']
   feed      | ['\n']
   carriage  | ['\r']
   tab       | ['\t']
@@ -340,14 +341,20 @@ test "taking the notes off gives back the log, byte for byte" (pieces: List<Piec
     log = pieces.flat_map(piece => piece.bytes)
     write_file("log", log)
     options = each("", "--format %t --continues ' '", "--format '%*%s%*\r' --continues %*")
-    annotating = start_command("annotate history log {options}")
+    annotating = start_command("annotate history log {options} {each("", "--short")}")
     expect annotating.wait_for_exit(1m) == 0
 
     var restored = List<u8>(), is_in_note = false
     output = annotating.stdout_bytes()
     for at, byte in output {
       rest_of_line = output[at + 1..].cut('\n').0
-      if byte == '\t' and not rest_of_line.has('\t') { is_in_note = true }
+      rest = rest_of_line.strip_suffix("\r") else rest_of_line
+
+      // This is what README.md's sed takes for a note.
+      if byte == '\t' and rest.starts_with("#") and not rest.any(next => next is '\t' | '\r') {
+        is_in_note = true
+      }
+
       if byte is '\r' | '\n' { is_in_note = false }
       if not is_in_note { restored.push(byte) }
     }
@@ -805,5 +812,39 @@ test "without --short, every line gets its note in full" with scenarios {
     ("  in send, line 8", "\t# -"),
     ("", "\t# -"),
     ("done", "\t# -"),
+  ])
+}
+
+test "--short leaves a line with no number bare" with scenarios {
+  with_machine(() => {
+    write_reuse_history()
+    before = "2027-01-05T12:00:00Z starting up\r\n\n2027-01-05T12:00:01Z pid=5200 failed"
+    after = "\r\n\tat Worker.run(Worker.java:41)\ndone"
+    expect run_command("annotate history --short", input: before + after)
+      == CommandResult { exit_code: 0, stdout: "{before}\t# 5200 identified: worker{after}" }
+  })
+}
+
+test "a bare line still counts as matched, continued or unmatched" with scenarios {
+  expect_added(
+    cron_jobs(),
+    "--format '%t %p ' --continues ' ' --short",
+    [
+      ("2027-01-05 12:00:00,123 5200 ERROR job failed", "\t# 5200 identified: worker"),
+      ("  in send, line 8", ""),
+      ("  child 4127 exited", "\t# 4127 identified: mailer"),
+      ("-- restart --", ""),
+      ("  child 4127 exited", "\t# 4127 undated"),
+      ("2027-01-05 10:00:00,123 0 ERROR job failed", ""),
+      ("  child 4127 exited", "\t# 4127 identified: backup"),
+    ],
+    stderr: "who-had-that-number: unmatched lines: 1, first at line 4\n",
+  )
+}
+
+test "with --short, a line whose own text ends like a note still gets one" with scenarios {
+  expect_added(cron_jobs(), "--short", [
+    ("make all\t# rebuild", "\t# -"),
+    ("2027-01-05T12:00:00Z pid=5200 make all\t# rebuild", "\t# 5200 identified: worker"),
   ])
 }

@@ -4,6 +4,7 @@ import zone
 import ./boots { Boot }
 import ./calendar { Calendar, Sampled }
 import ./counter { Pid }
+import ./lines
 import ./mentions
 import ./spans { Span, earliest_set_time }
 import ./stamps { Stamp }
@@ -54,7 +55,20 @@ pub fn Annotator.catch_up(edit self, now: Moment) {
   @calendar.period.to = max(@calendar.period.to, now.ms())
 }
 
-pub fn Annotator.note(self, line: [u8]) -> Text {
+// Returns the line as it's printed. `note` is none if the line has no number.
+pub fn annotated(line: [u8], note: Str?, detail: Detail) -> List<u8> {
+  // Taking the notes off gives back exactly the line, even one that came out bare.
+  claim lines.without_note(result) == line
+
+  // With short notes, every line with no number is bare if that allows it. No other line is.
+  claim (result == line) == (note is none and detail is :short and lines.without_note(line) == line)
+
+  if note is none and detail is :short and not lines.ends_like_note(line) { return line }
+  lines.with_note(line, note else "-")
+}
+
+// Returns none if the line has no number.
+pub fn Annotator.note(self, line: [u8]) -> Text? {
   // A number is only answered for all the times that the line may be from, slack included.
   claim before Annotator.answer(_, _, times) {
     stamps.find(line) is some(stamp) and every span in @calendar.spans(stamp) {
@@ -65,11 +79,11 @@ pub fn Annotator.note(self, line: [u8]) -> Text {
   }
 
   pids = mentions.find(line)
-  if pids.is_empty() { "-" } else { @note_for(pids, stamps.find(line)) }
+  if pids.is_empty() { none } else { @note_for(pids, stamps.find(line)) }
 }
 
 // Returns the note for a line that has these numbers and this timestamp.
-pub fn Annotator.note_for(self, pids: [Pid], found: Stamp?) -> Text {
+pub fn Annotator.note_for(self, pids: [Pid], found: Stamp?) -> Text? {
   // As for `note`.
   claim before Annotator.answer(_, _, times) {
     found is some(stamp) and every span in @calendar.spans(stamp) {
@@ -79,7 +93,7 @@ pub fn Annotator.note_for(self, pids: [Pid], found: Stamp?) -> Text {
     }
   }
 
-  if pids.is_empty() { return "-" }
+  if pids.is_empty() { return none }
 
   exact = found.map(stamp => @calendar.spans(stamp)) else []
   if exact.is_empty() { return pids.map(pid => "{pid} undated").join("; ") }

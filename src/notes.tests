@@ -25,6 +25,11 @@ fn recording() -> List<Entry> {
   ]
 }
 
+// The note as it's printed, which is `-` for a line with no number.
+fn Annotator.printed_note(self, line: Str) -> Text {
+  annotated("", @note(line), @detail).utf8_lossy().trim_prefix("\t# ")
+}
+
 fn note(
   line: Str,
   slack: Duration = 0s,
@@ -33,7 +38,7 @@ fn note(
 ) -> Text {
   recorded = history_of(all).boots
   now = Moment.from_ms(noon + 60_000)
-  Annotator.new(recorded, zone.Zone.new_utc(), none, slack, now, detail).note(line)
+  Annotator.new(recorded, zone.Zone.new_utc(), none, slack, now, detail).printed_note(line)
 }
 
 const first_holder = "started 2027-01-07T12:00:01.500Z, under init[1]"
@@ -131,7 +136,8 @@ fn gist(all: [Entry], line: Str, year: time.Year? = none) -> Text {
   berlin = zone.parse_posix("CET-1CEST,M3.5.0,M10.5.0/3") else panic("not a zone")
   now = time.parse("2028-07-01T00:00:00Z") else panic("not a time")
   recorded = history_of(all).boots
-  words = Annotator.new(recorded, berlin, year, 0s, now).note(line).words().map(word => copy word)
+  words =
+    Annotator.new(recorded, berlin, year, 0s, now).printed_note(line).words().map(word => copy word)
   words.filter(word => word is "first," | "second," | "unrecorded" or word.ends_with(":")).join(" ")
 }
 
@@ -350,7 +356,7 @@ fn notes_at(times: [Int], all: [Entry], slack: Duration = 100ms) -> List<Text> {
   recorded = history_of(all).boots
   annotator = Annotator.new(recorded, zone.Zone.new_utc(), none, slack, Moment.from_ms(noon))
   times.flat_map(wall => ["%FT%TZ", "%b %e %T"].map(form => {
-    annotator.note("{zone.format(form, Moment.from_ms(wall))} pid 7")
+    annotator.printed_note("{zone.format(form, Moment.from_ms(wall))} pid 7")
   }))
 }
 
@@ -463,3 +469,14 @@ test "a short note shows each lifetime, even if they have one name" {
   all = ["b1", "b2"].flat_map(boot => run_of(boot, "web", [(5000, new_year), (4 * hour, new_year)]))
   expect note("2027-01-01T12:00:00Z pid 7", all: all, detail: :short) == "7 ambiguous: web | web"
 }
+
+test "with short notes, a line with no number is bare unless sed would take its end for a note" {
+  ending = each("", "\r", "\n", "\r\n")
+  bare = each("", "\t", "# a", "a # -", "\tat a", "a\t #b", "a\t#b\tc", "a\t#b\rc") + ending
+  expect annotated(bare, none, :short) == bare.bytes
+
+  kept = each("\t#", "a\t# -", "\t#0 main ()", "a\r\tb\t#c", "a\t# 7 identified: sh") + ending
+  expect annotated(kept, none, :short) == annotated(kept, none, :full)
+}
+
+expect annotated("a\t#b\r\r\n", none, :short) == "a\t#b\r\r\n".bytes
