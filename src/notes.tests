@@ -480,3 +480,44 @@ test "with short notes, a line with no number is bare unless sed would take its 
 }
 
 expect annotated("a\t#b\r\r\n", none, :short) == "a\t#b\r\r\n".bytes
+
+// Each answer's number and word, in order.
+fn verdicts_in(text: Str) -> List<Text> { text.split(';').map(one => copy one.cut(':').0) }
+
+test "a short note has the same numbers, words and count of lifetimes as the full one" (
+  plans: List<Plan>,
+  unset: List<Unset>,
+  numbers: [u8; 3],
+) {
+  all = with_unset(boots_of(plans), unset.first_items(2)) + recording()
+  recorded = history_of(all).boots
+  (utc, now, slack) = (zone.Zone.new_utc(), Moment.from_ms(noon), each(100ms, 100_000h))
+  full = Annotator.new(recorded, utc, none, slack, now, :full)
+  short = Annotator.new(recorded, utc, none, slack, now, :short)
+
+  pids = numbers.map(number => "pid {7 + number % 3}").join(", ")
+  for stamp in times_around(all).map(wall => time.format(Moment.from_ms(wall))) + [""] {
+    (long, brief) = (full.printed_note("{stamp} {pids}"), short.printed_note("{stamp} {pids}"))
+    expect verdicts_in(brief) == verdicts_in(long)
+    for part in [" | ", "probably ", "something unrecorded"] {
+      expect brief.count(part) == long.count(part)
+    }
+  }
+}
+
+test "a short note has each name once, in order, and counts those after the third" (
+  drawn: List<u8>,
+) {
+  var all: List<Entry> = [Entry { ..entry(1000, offset: noon), born: [birth(7, 100, "job0")] }]
+  var names: List<Text> = ["job0"]
+  for at, number in drawn {
+    program = Program { name: "job{number % 6}", command: ["step {at}"] }
+    next = entry(1200 + at * 200, after: 1000 + at * 200, offset: noon)
+    all.push(Entry { ..next, ran: [Exec { pid: 7, program }] })
+    names.push_unique(program.name)
+  }
+
+  others = if names.size > 3 { " or {names.size - 3} more" } else { "" }
+  expect note("Jan  7 12:00 pid 7", slack: forever, all: all, detail: :short)
+    == "7 uncertain: probably {names.first_items(3).join(" or ")}{others} | something unrecorded"
+}

@@ -60,5 +60,13 @@ for job, (_, note) in zip(reversed(range(COUNT)), noted):
     expected = f'{pid} identified: aaaaaaaa/{pid}/{start_of(job)} running job "job {job}", '
     assert note.decode().startswith(expected), note
 
+began = time.monotonic()
+output = subprocess.run([PROGRAM, "annotate", "--short", "history", "log"], stdout=subprocess.PIPE, check=True)
+print(f"with --short, that took {time.monotonic() - began:.1f} s")
+
+short = [b"%s\t# %d identified: job" % (line, pid_of(job)) for job, line in zip(reversed(range(COUNT)), lines)]
+short += [text if note == b"-" else text + b"\t# " + note for text, note in noted[COUNT:]]
+assert output.stdout.split(b"\n") == short
+
 listing = subprocess.run([PROGRAM, "list", "history"], stdout=subprocess.PIPE, check=True)
 assert listing.stdout.count(b"  started  ") == COUNT + 1
