@@ -8,7 +8,7 @@ import ./lines
 import ./mentions
 import ./spans { Span, earliest_set_time }
 import ./stamps { Stamp }
-import ./timeline { Timeline }
+import ./timeline { Timeline, Window }
 import ./verdicts { Candidate, Verdict }
 import ./wording { Detail }
 
@@ -67,8 +67,9 @@ pub fn annotated(line: [u8], note: Str?, detail: Detail) -> List<u8> {
   lines.with_note(line, note else "-")
 }
 
-// Returns none if the line has no number.
 pub fn Annotator.note(self, line: [u8]) -> Text? {
+  claim (result is none) == mentions.find(line).is_empty()
+
   // A number is only answered for all the times that the line may be from, slack included.
   claim before Annotator.answer(_, _, times) {
     stamps.find(line) is some(stamp) and every span in @calendar.spans(stamp) {
@@ -84,6 +85,8 @@ pub fn Annotator.note(self, line: [u8]) -> Text? {
 
 // Returns the note for a line that has these numbers and this timestamp.
 pub fn Annotator.note_for(self, pids: [Pid], found: Stamp?) -> Text? {
+  claim (result is none) == pids.is_empty()
+
   // As for `note`.
   claim before Annotator.answer(_, _, times) {
     found is some(stamp) and every span in @calendar.spans(stamp) {
@@ -115,6 +118,15 @@ spec fn Annotator.name_of(self, pid: Pid, one: Candidate) -> Text {
   wording.identity(@boots[one.boot], @boots[one.boot].holders(pid)[one.holder])
 }
 
+// What a note says of one candidate, for a line that may be from these windows.
+fn Annotator.summary(self, pid: Pid, one: Candidate, windows: [Window]) -> Text {
+  claim if @detail is :full { result.starts_with("{@name_of(pid, one)} ") }
+
+  uptimes = windows.filter(window => window.boot == one.boot).map(window => window.uptime)
+  boot = @boots[one.boot]
+  wording.summary(boot, boot.holders(pid)[one.holder], uptimes, @detail)
+}
+
 fn Annotator.answer(self, pid: Pid, times: [Span]) -> Text {
   // The word that's printed is the one for the verdict on all of the times, whatever the detail.
   claim result.starts_with("{pid} {word_for(verdicts.judge(@boots, @timeline, pid, times))}")
@@ -129,16 +141,16 @@ fn Annotator.answer(self, pid: Pid, times: [Span]) -> Text {
     if @detail is :full { result.contains(@name_of(pid, one)) }
   }
 
+  // A short note doesn't leave out a candidate either.
+  claim every one in verdicts.judge(@boots, @timeline, pid, times).candidates {
+    if @summary(pid, one, @timeline.windows(times)) returns text { result.contains(text) }
+  }
+
   verdict = verdicts.judge(@boots, @timeline, pid, times)
   if verdict.candidates.is_empty() { return "{pid} unknown" }
 
   windows = @timeline.windows(times)
-  var holders = verdict.candidates.map(one => {
-    uptimes = windows.filter(window => window.boot == one.boot).map(window => window.uptime)
-    boot = @boots[one.boot]
-    wording.summary(boot, boot.holders(pid)[one.holder], uptimes, @detail)
-  })
-
+  var holders = verdict.candidates.map(one => @summary(pid, one, windows))
   if verdict.identity() is not none { return "{pid} identified: {holders[0]}" }
   if verdict.has_gap { holders.push("something unrecorded") }
   "{pid} {if verdict.candidates.size == 1 { "uncertain" } else { "ambiguous" }}: {holders.join(" | ")}"
