@@ -1,9 +1,7 @@
 # Notes
 
 ## Open questions
-- With `--short`, should a line with no number come out bare even if it already ends like a note, as
-  `make all<tab># rebuild` does? README.md's command for taking notes off would then cut the line's
-  own text, against rule 5. So for now, just those lines keep their `# -`.
+None.
 
 ## Rules that must always hold
 These hold as far as what's taken on trust below does.
