@@ -848,3 +848,42 @@ test "with --short, a line whose own text ends like a note still gets one" with 
     ("2027-01-05T12:00:00Z pid=5200 make all\t# rebuild", "\t# 5200 identified: worker"),
   ])
 }
+
+// Number 4127 has a new holder in each hour of 7 January 2027, so h12 has it from 12:00 to 13:00.
+fn hourly_holders() -> List<Entry> {
+  List.filled_by(25, hour => {
+    at = hour * 3_600_000 + 1000
+    born = [birth(4127, at - 100, "h{hour.zero_pad(2)}")]
+    after: Int? = if hour == 0 { none } else { at - 3_600_000 }
+    Entry { ..entry(at, after, offset: 1_799_280_000_000), gone: [4127], released: [4127], born }
+  })
+}
+
+// Each row has a line, and the one of those holders that it's given to, or none if it's undated.
+fn expect_holders(options: Str, rows: [(Text, Text?)]) {
+  added = rows.map(((line, holder)) => {
+    (copy line, "\t# 4127 {holder.map(name => "identified: {name}") else "undated"}")
+  })
+
+  expect_added(hourly_holders(), "--short {options}", added)
+}
+
+test "a zone or a PM that a line states isn't ignored" with scenarios {
+  expect_holders(each("", "--format %t"), [
+    ("2027-01-07 12:30:00 -03:10.0.0.5(5432):app@db:[4127]:LOG: x", "h15"),
+    ("2027-01-07 12:30:00 -03::@:[4127]:LOG: x", "h15"),
+    ("2027-01-07 12:30:00.250 +04:[local]:app@db:[4127]:LOG: x", "h08"),
+    ("2027-01-07 12:30:00 -03: pid=4127", "h15"),
+    ("2027-01-07 12:45:00 -03:30 pid=4127", "h16"),
+    ("2027-01-07 12:30:00 GMT-0300 pid=4127", "h15"),
+    ("2027-01-07 02:30:00 PM pid=4127", "h14"),
+    ("2027-01-07 02:30:00 P.M. pid=4127", "h14"),
+    ("2027-01-07 12:30:00:123 -0300 pid=4127", none),
+    ("2027-01-07 02:30:00:123 PM pid=4127", none),
+    ("2027-01-07 12:30:00 (UTC-03:00) pid=4127", none),
+    ("2027-01-07 12:30:00 (CET) pid=4127", none),
+    ("2027-01-07 12:30:00  -0300 pid=4127", none),
+    ("2027-01-07 12:30:00:123 pid=4127", "h12"),
+    ("2027-01-07 12:30:00  INFO (main) pid=4127", "h12"),
+  ])
+}
