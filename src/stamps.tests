@@ -305,3 +305,112 @@ test "at a given place, a time of day that doesn't exist is read whole too" {
 test "a timestamp that begins later isn't at a given place" {
   expect read_at(each("", " 2027-01-07 12:00", "12027-01-07 12:00", "Thu a Jan 7 12:00"), 0) is none
 }
+
+// What may stand before a time of day.
+table DateForm | pattern: Str {
+  iso          | "%Y-%m-%dT"
+  slashed      | "%Y/%m/%d "
+  apache       | "%d/%b/%Y:"
+  syslog       | "%b %e "
+  year_first   | "%Y %b %e "
+}
+
+// The stamp that `%t` reads at the line's start, which has to be the one that's found without it.
+fn read_both_ways(line: Str) -> Stamp {
+  (stamp, _) = read_at(line, 0) else panic("no stamp in {line}")
+  expect find(line) == stamp
+  stamp
+}
+
+fn in_zone(stamp: Stamp, stated: Zone) -> Stamp {
+  :dated(dated) = stamp else panic("it has no date")
+  :dated(Dated { ..dated, zone: stated })
+}
+
+type ZoneHours = Int where 0 <= it <= 14
+
+data Offset { is_west: Bool, hours: ZoneHours, is_half: Bool }
+
+fn Offset.zone(self) -> Zone {
+  seconds = @hours * 3600 + if @is_half { 1800 } else { 0 }
+  :seconds_east(if @is_west { -seconds } else { seconds })
+}
+
+fn Offset.spellings(self) -> List<Text> {
+  hours = "{if @is_west { "-" } else { "+" }}{@hours.zero_pad(2)}"
+  if @is_half { ["{hours}30", "{hours}:30"] } else { [hours, "{hours}00", "{hours}:00"] }
+}
+
+test "an offset is read whichever field follows it after a colon" (
+  date: DateForm,
+  seconds: u32,
+  offset: Offset,
+  octet: u8,
+) {
+  start = zone.format("{date.pattern}%T", Moment.from_seconds(seconds))
+  clients = [octet, 30, 45].map(first => "{first}.0.0.5(5432)")
+  fields = clients + ["", " a", ":@:", "[local]", "db.example", "4127:", "::1", "2001:db8::5"]
+  for written in offset.spellings().flat_map(one => [one, " {one}", " UTC{one}"]) {
+    for field in fields {
+      expect read_both_ways("{start}{written}:{field}")
+        == in_zone(read_both_ways(start), offset.zone())
+    }
+  }
+}
+
+// What may come between a time's seconds and its zone or PM, and what then has to follow that.
+const surroundings: List<(Text, Text)> = ["", ".5", ",123", ":123", ":123:456"].flat_map(
+  fraction => {
+    [(" ", ""), ("  ", ""), ("\t", ""), ("\u{a0}", ""), (" (", ")"), ("[", "]"), ("   [", "]")].map(
+      ((gap, closing)) => ("{fraction}{gap}", copy closing)
+    )
+  }
+)
+
+test "however a zone is set beside its time, it's read rightly or the time is unclear" (
+  date: DateForm,
+  seconds: u32,
+  offset: Offset,
+) {
+  start = zone.format("{date.pattern}%T", Moment.from_seconds(seconds))
+  var zones: List<(Text, Zone)> = [
+    ("UTC", :seconds_east(0)),
+    ("CET", :named("CET")),
+    ("Asia/Tokyo", :place("Asia/Tokyo")),
+  ]
+  for one in offset.spellings() {
+    zones.extend([one, "UTC{one}", "GMT{one}"].map(written => (written, offset.zone())))
+  }
+
+  for (before, after) in surroundings {
+    bare = read_both_ways("{start}{before}")
+    for (written, stated) in zones {
+      found = read_both_ways("{start}{before}{written}{after} a")
+      expect found is :unclear or found == in_zone(bare, stated)
+    }
+  }
+}
+
+test "so is a half of the day" (date: DateForm, seconds: u32) {
+  moment = Moment.from_seconds(seconds)
+  half = zone.format("%p", moment)
+  spellings = [half, "{half[..1]}.M."].flat_map(one => [one, one.lower_ascii()])
+  for (before, after) in surroundings {
+    start = zone.format("{date.pattern}%I:%M:%S{before}", moment)
+    right = read_both_ways(zone.format("{date.pattern}%T{before}", moment))
+    for written in spellings {
+      found = read_both_ways("{start}{written}{after} a")
+      expect found is :unclear or found == right
+    }
+  }
+}
+
+test "other words in those places leave the time as it is" (date: DateForm, seconds: u32) {
+  start = zone.format("{date.pattern}%T", Moment.from_seconds(seconds))
+  for (before, after) in surroundings {
+    for word in ["INFO", "main", "4127", "-", "+10ms", "PMU", "Zone", "A.Miller", "src/main"] {
+      expect read_both_ways("{start}{before}{word}{after} a")
+        == in_zone(read_both_ways("{start}{before}"), :unstated)
+    }
+  }
+}
