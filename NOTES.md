@@ -88,8 +88,7 @@ These hold as far as what's taken on trust below does.
   passes for a word of the message.
 - A zone such as `Europe/Berlin` on a line goes by a copy of the tz database that's built in.
 - A line with a two-digit year, as in `07 Jan 27 12:00`, is `undated`.
-- A line is also `undated` if what follows its time may or may not be a part of it, like `-5` or
-  `pm-db`. After a time in syslog's form, such a name is the host's.
+- After a time in syslog's form, a name like `pm-db` is the host's, and leaves no doubt of the time.
 - A pattern doesn't see a line's LF or CR LF. An empty line that matches nothing counts as unmatched.
 - `%p` may have zeros in front. It needs at least one digit, as `%s`, `%L`, `%U` and `%f` do.
 - `%t` may begin with a weekday. It takes all that would be read as the timestamp, and gives none of

@@ -887,3 +887,9 @@ test "a zone or a PM that a line states isn't ignored" with scenarios {
     ("2027-01-07 12:30:00  INFO (main) pid=4127", "h12"),
   ])
 }
+
+test "README.md's pattern reads a time that's otherwise doubtful" with scenarios {
+  expect_holders(from_readme("--format '%Y-%m-%d %H:%M:%S:%f %z'"), [
+    ("2027-01-07 12:30:00:123 -0300 pid=4127", "h15"),
+  ])
+}

@@ -1,4 +1,5 @@
 // Finds the timestamp in a line of a log.
+import addr
 import time
 import tzdata
 import ./json_strings { Strings }
@@ -196,9 +197,7 @@ fn month_first(edit cursor: Cursor) -> Stamp? {
   day = try cursor.number(1, 2)
   _ = try cursor.one_of(" ")
   bare = Dated { year: none, month, day, time: try cursor.time_of_day() }
-
-  // In syslog's lines, the host's name comes next.
-  if cursor.start_of_name() is some(word) and word is not ("UTC" | "GMT") { return :dated(bare) }
+  if cursor.is_before_host() { return :dated(bare) }
 
   :dated(dated) = cursor.with_suffixes(bare) else return :unclear
 
@@ -247,6 +246,7 @@ fn Cursor.one_of(edit self, choices: Str) -> u8? {
 
 const digits = ascii_set("0123456789")
 const letters = ascii_set_where(c => c.is_letter())
+const word_bytes = ascii_set_where(is_word_byte)
 
 fn Cursor.is_at(self, set: AsciiSet) -> Bool { @line.get(@at) is some(byte) and set.has(byte) }
 
@@ -303,6 +303,13 @@ fn Cursor.start_of_name(self) -> Text? {
   if ahead.is_at_joint() { word } else { none }
 }
 
+// In syslog's lines, the host's name follows the time, and may begin like a part of it.
+fn Cursor.is_before_host(self) -> Bool {
+  var ahead = copy self
+  if ahead.dotted_half_of_day() is not none { return ahead.is_at_joint() }
+  @start_of_name() is some(word) and word is not ("UTC" | "GMT")
+}
+
 fn Cursor.time_of_day(edit self) -> Span? {
   hour = try @number(1, 2)
   _ = try @one_of(":")
@@ -323,10 +330,13 @@ fn Cursor.time_of_day(edit self) -> Span? {
 
 // Reads the half of the day and the zone, which may follow a time of day.
 fn Cursor.with_suffixes(edit self, take dated: Dated) -> Stamp {
-  if @start_of_name() is some("AM" | "PM" | "am" | "pm") { return :unclear }
+  var ahead = copy self
+  half = ahead.half_of_day()
+  if half is not none and @line.get(@at) == ' ' and ahead.is_at_joint() { return :unclear }
+  @at = ahead.at
 
   hour = dated.time.from / 3_600_000
-  if @half_of_day() is some(first_hour) and hour <= 12 {
+  if half is some(first_hour) and hour <= 12 {
     shift = (first_hour + hour % 12 - hour) * 3_600_000
     dated.time = Span { from: dated.time.from + shift, to: dated.time.to + shift }
   }
@@ -338,10 +348,18 @@ fn Cursor.with_suffixes(edit self, take dated: Dated) -> Stamp {
 // Returns the hour at which it begins. Java and JavaScript put a narrow space before it.
 fn Cursor.half_of_day(edit self) -> Int? {
   _ = @eat("\u{202f}")
-  if @eat(" a.m.") { return 0 }
-  if @eat(" p.m.") { return 12 }
-  half = try @word(word => word is "AM" | "PM" | "am" | "pm")
-  if half is "PM" | "pm" { 12 } else { 0 }
+  half = try (@word(word => word is "AM" | "PM" | "am" | "pm") else @dotted_half_of_day())
+  if half.bytes[0] is 'P' | 'p' { 12 } else { 0 }
+}
+
+// Reads a.m. or P.M., and returns its first letter.
+fn Cursor.dotted_half_of_day(edit self) -> Text? {
+  var ahead = copy self
+  letter = try ahead.word(word => word is "A" | "P" | "a" | "p")
+  if not (ahead.eat(".M") or ahead.eat(".m")) or ahead.is_at(word_bytes) { return none }
+  if not ahead.is_at_joint() { _ = ahead.eat(".") }
+  @at = ahead.at
+  letter
 }
 
 // Reads the fraction of a second, if there's one.
@@ -368,47 +386,95 @@ pub fn with_fraction(second: Int, fraction: [u8]) -> Span {
   Span { from, to: from + width - 1 }
 }
 
-// Returns none before something like -5 or Z-db, which is as likely to be a part of the message.
+// Returns none if what follows may or may not be a part of the time.
 fn Cursor.zone(edit self) -> Zone? {
+  found = try @adjacent_zone()
+  if found is :unstated and @is_before_detached_suffix() { none } else { found }
+}
+
+// Returns none before something like -5 or Z-db, which is as likely to be a part of the message.
+fn Cursor.adjacent_zone(edit self) -> Zone? {
   if @start_of_name() is some("Z" | "z" | "utc") { return none }
-  if @place() is some(name) { return :place(name) }
+  if @place(after: " ") is some(name) { return :place(name) }
   if @eat(" (UTC)") or @eat(" [UTC]") { return :seconds_east(0) }
 
   is_utc = @word(word => word is "Z" | "z" | "UTC" | "utc" | "GMT") is not none
-  start = @at
-  if @utc_offset() is some(seconds) {
-    is_one_digit = @line[start..@at].trim().size == 2
-    if is_one_digit and not (is_utc and @line[start] != ' ') { return none }
-    return :seconds_east(seconds)
-  }
-
+  offset = try @utc_offset(is_utc)
+  if offset is not :unstated { return offset }
   if is_utc { return :seconds_east(0) }
   if @word(word => zone_names.has(word)) is some(name) { :named(name) } else { :unstated }
 }
 
-fn Cursor.place(edit self) -> Text? {
-  if @line.get(@at) != ' ' { return none }
-  end = @line.skip(@at + 1, place_bytes)
-  name = try @line[@at + 1..end].utf8()
+// Returns whether a zone or a half of the day seems to come a little further on, where the message
+// could have begun: after more digits, as in 12:00:00:123, after a wider gap, or in brackets.
+fn Cursor.is_before_detached_suffix(self) -> Bool {
+  var ahead = copy self
+  while ahead.line[ahead.at..] is [':' | '.', '0'..='9', ..] {
+    ahead.at = ahead.line.skip(ahead.at + 1, digits)
+  }
+
+  while ahead.eat(" ") or ahead.eat("\t") or ahead.eat("\u{a0}") {}
+  is_in_brackets = ahead.one_of("([") is not none
+  if @line[@at..ahead.at] is [] | [' '] { return false }
+
+  is_suffix = ahead.half_of_day() is not none
+    or ahead.place(after: "") is not none
+    or ahead.adjacent_zone() is not some(:unstated)
+  is_suffix and (not is_in_brackets or ahead.one_of(")] ") is not none)
+}
+
+fn Cursor.place(edit self, after: Str) -> Text? {
+  if not @line[@at..].starts_with(after) { return none }
+  start = @at + after.size
+  end = @line.skip(start, place_bytes)
+  name = try @line[start..end].utf8()
   if not places.has(name) { return none }
   @at = end
   name
 }
 
-// +01:00, -0500, +01. Where what follows can't be a zone, this reads nothing.
-fn Cursor.utc_offset(edit self) -> Int? {
+// +01:00, -0500, +01. Where what follows can't be one, this reads nothing and returns `unstated`.
+// It returns none if that may or may not be one.
+fn Cursor.utc_offset(edit self, is_after_utc: Bool) -> Zone? {
   var ahead = copy self
-  _ = ahead.eat(" ")
-  sign = if (try ahead.one_of("+-")) == '+' { 1 } else { -1 }
-  hours_and_minutes = ahead.number(4, 4) else {
-    hours = try ahead.number(1, 2)
-    hours * 100 + if ahead.eat(":") { try ahead.number(2, 2) } else { 0 }
+  is_apart = ahead.eat(" ")
+  sign = if (ahead.one_of("+-") else return :unstated) == '+' { 1 } else { -1 }
+  start = ahead.at
+  number = ahead.number(4, 4) else ahead.number(1, 2) else return :unstated
+  var (hours, minutes) = if ahead.at - start == 4 {
+    (number / 100, number % 100)
+  } else {
+    (number, 0)
   }
 
-  (hours, minutes) = (hours_and_minutes / 100, hours_and_minutes % 100)
-  if hours > 14 or minutes is not (0 | 30 | 45) { return none }
-  is_amount = ahead.is_at(letters) or ahead.line[ahead.at..] is ['%', ..] | ['.', '0'..='9', ..]
-  if is_amount { return none }
+  if not is_offset(hours, minutes) or ahead.is_at_unit() { return :unstated }
+
+  if ahead.at - start < 4 and ahead.pair_after_colon() is some(pair) {
+    minutes = pair
+    may_be_host = is_apart and minutes > 0 and ahead.is_at_joint()
+    if not is_offset(hours, minutes) or ahead.is_at_unit() or may_be_host { return none }
+  }
+
   @at = ahead.at
-  sign * (hours * 3600 + minutes * 60)
+  if @at - start == 1 and (is_apart or not is_after_utc) { return none }
+  :seconds_east(sign * (hours * 3600 + minutes * 60))
+}
+
+fn is_offset(hours: Int, minutes: Int) -> Bool { hours <= 14 and minutes is 0 | 30 | 45 }
+
+// Returns whether the number that was just read is an amount, as in 10ms, 10% or 10.5.
+fn Cursor.is_at_unit(self) -> Bool {
+  @is_at(letters) or @line[@at..] is ['%', ..] | ['.', '0'..='9', ..]
+}
+
+const ipv4_bytes = ascii_set("0123456789.")
+
+// Reads a colon and two digits. A colon may also end a field, as in Postgres's -03:10.0.0.5(5432).
+fn Cursor.pair_after_colon(edit self) -> Int? {
+  var ahead = copy self
+  _ = try ahead.one_of(":")
+  if addr.parse(@line[ahead.at..@line.skip(ahead.at, ipv4_bytes)]) is not none { return none }
+  pair = try ahead.number(2, 2)
+  @at = ahead.at
+  pair
 }

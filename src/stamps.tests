@@ -312,7 +312,7 @@ table DateForm | pattern: Str {
   slashed      | "%Y/%m/%d "
   apache       | "%d/%b/%Y:"
   syslog       | "%b %e "
-  year_first   | "%Y %b %e "
+  year_first   | "2027 %b %e "
 }
 
 // The stamp that `%t` reads at the line's start, which has to be the one that's found without it.
