@@ -893,3 +893,18 @@ test "README.md's pattern reads a time that's otherwise doubtful" with scenarios
     ("2027-01-07 12:30:00:123 -0300 pid=4127", "h15"),
   ])
 }
+
+test "the start of a message isn't taken for a zone or a PM" with scenarios {
+  expect_holders(each("", "--format %t", "--format '%t '"), [
+    ("2027-01-07T12:30:00Z -11 returned by pid 4127", "h12"),
+    ("2027-01-07T12:30:00.123456789Z +10 workers, pid 4127", "h12"),
+    ("2027-01-07T12:30:00Z +01:00:07 elapsed, pid 4127", "h12"),
+    ("2027-01-07T12:30:00Z -5 returned by pid 4127", "h12"),
+    ("2027-01-07T12:30:00+00:00 -11 returned by pid 4127", "h12"),
+    ("2027-01-07 12:30:00 +10ms pid=4127", "h12"),
+    ("2027-01-07 12:30:00 +10,000 rows from pid 4127", none),
+    ("2027-01-07 02:30:00 pm=dynamic pid=4127", none),
+    ("2027/01/07 02:30:00 pm/main.go:12: pid=4127", none),
+    ("2027-01-07 12:30:00 -11 pid=4127", "h23"),
+  ])
+}
