@@ -414,3 +414,69 @@ test "other words in those places leave the time as it is" (date: DateForm, seco
     }
   }
 }
+
+// What a message may begin with that could pass for a part of a timestamp.
+type Lookalike = offset(Offset) | name(Head) | other(Text)
+
+fn Lookalike.spellings(self) -> List<Text> {
+  match self {
+    :offset(offset) => offset.spellings()
+    :name(head) => [head.text]
+    :other(text) => [text]
+  }
+}
+
+test "no message changes a time that has ended with Z" (
+  date: DateForm,
+  seconds: u32,
+  first: Lookalike,
+  rest: Text,
+) {
+  for clock in ["%H:%M", "%T", "%T.5", "%T,123456"] {
+    start = zone.format("{date.pattern}{clock}Z", Moment.from_seconds(seconds))
+    for message in first.spellings().flat_map(one => [one, " {one}", " ({one})"]) {
+      expect find("{start}{message} {rest}") == find(start)
+      expect read_at("{start}{message}{rest}", 0) == (read_both_ways(start), start.size)
+    }
+  }
+}
+
+test "a word or a count that only begins like a zone or a PM can't move the time" (
+  date: DateForm,
+  seconds: u32,
+  count: ZoneHours,
+) {
+  start = zone.format("{date.pattern}%T{each("", ",", " UTC")}", Moment.from_seconds(seconds))
+  endings: List<Text> = ["=a", `="a"`, "/main.go", "/5", "-20", "_000", "@a", "#2", "'000", "µs"]
+  words = ["am", "pm", "p.m", "z", "utc"].flat_map(word => {
+    (endings + ["[7]:", "(7)", "::pool"]).map(ending => word + ending)
+  })
+
+  capitals = ["AM", "PM", "Z", "UTC"].flat_map(word => ["=1", "/a", "_ID"].map(end => word + end))
+  counts = ["+{count}", "-{count}"].flat_map(number => {
+    (endings + [",000", ",000,000", ",5", ":5", ":30:07"]).map(ending => number + ending)
+  })
+
+  for message in words + capitals + counts + ["+{count.zero_pad(2)}:00:07"] {
+    found = read_both_ways("{start} {message} a")
+    expect found is :unclear or found == read_both_ways(start)
+  }
+}
+
+test "nor can a plain count, once a zone or a comma has ended the time" (count: ZoneHours) {
+  start = "2027-01-07 12:00:01{each(" UTC ", " Z ", " CET ", " +01 ", ",", ", ")}"
+  found = read_both_ways("{start}{each("+", "-")}{count}{each(" jobs", ",a")}")
+  expect found is :unclear or found == read_both_ways(start)
+}
+
+test "a zone or a PM is still read before a mark that parts a line's fields" {
+  start = "2027-01-07 02:00:01{each(" PM", " pm", " UTC", " -03", " +10", "+10", " +05:30")}"
+  for rest in ["] a", ") a", "|a", ";a", ": a", ":a", ",a", ",4127,a", "\ta", ". A", `"`, "\r\n"] {
+    expect read_both_ways(start + rest) == read_both_ways(start)
+  }
+}
+
+test "one that no message would begin with is read whatever is joined to it" {
+  start = "2027-01-07 02:00:01{each("PM", " PM+0100", " UTC", " -03", "+10", " +0100")}"
+  expect read_both_ways(start + each("-5f3a.101f-LOG:", ",412,a", "[7]")) == read_both_ways(start)
+}
