@@ -26,6 +26,8 @@ These hold as far as what's taken on trust below does.
     entry's first.
 11. A number and a time of the same precision get the same answer, however the log writes them.
 12. `--short` never changes which numbers get an answer, their order, or the word that each one gets.
+13. A zone or PM that's written in one of the ways that README.md gives gets me the right time or
+    `undated`, and no message changes a time that has ended with `Z`.
 
 ## Other rules
 - Time that nobody watched could hide anything, so these are taken on trust. README.md gives the cost.
@@ -89,6 +91,7 @@ These hold as far as what's taken on trust below does.
 - A zone such as `Europe/Berlin` on a line goes by a copy of the tz database that's built in.
 - A line with a two-digit year, as in `07 Jan 27 12:00`, is `undated`.
 - After a time in syslog's form, a name like `pm-db` is the host's, and leaves no doubt of the time.
+  A year that follows a joined `Z` there is a part of the message.
 - A pattern doesn't see a line's LF or CR LF. An empty line that matches nothing counts as unmatched.
 - `%p` may have zeros in front. It needs at least one digit, as `%s`, `%L`, `%U` and `%f` do.
 - `%t` may begin with a weekday. It takes all that would be read as the timestamp, and gives none of

@@ -198,6 +198,7 @@ fn month_first(edit cursor: Cursor) -> Stamp? {
   _ = try cursor.one_of(" ")
   bare = Dated { year: none, month, day, time: try cursor.time_of_day() }
   if cursor.is_before_host() { return :dated(bare) }
+  if cursor.is_at_final_z() { return cursor.with_suffixes(bare) }
 
   :dated(dated) = cursor.with_suffixes(bare) else return :unclear
 
@@ -254,6 +255,31 @@ fn Cursor.is_at(self, set: AsciiSet) -> Bool { @line.get(@at) is some(byte) and 
 fn Cursor.is_at_joint(self) -> Bool {
   @line[@at..] is ['-' | '_' | '.', next, ..] and is_word_byte(next)
 }
+
+const field_ends = ascii_set_where(c => c <= ' ' or `:,;|()[]{}<>"\`.bytes.has(c))
+
+// Returns whether what was just read seems to be only the start of something, as in pm=dynamic,
+// pm/main.go or +10/s. After a capital, fewer marks suggest that than in pm[7] or pm::pool.
+fn Cursor.runs_on(self) -> Bool {
+  last = @line[@at - 1]
+  match @line[@at..] {
+    ['=', ..] => true
+    [0x80..=0xff, ..] => last is not 'A'..='Z'
+    ['[' | '(' | '\\', ..] | [':', ':', ..] => last is 'a'..='z'
+    ['+', '0'..='9', ..] => last.is_digit()  // After a word, it's an offset.
+    [mark, next, ..] => not field_ends.has(mark) and is_word_byte(next)
+    else => false
+  }
+}
+
+// Returns whether the time ended with a stray mark, as in 12:00:00, or 12:00:.
+fn Cursor.is_after_mark(self) -> Bool { @line[..@at] is [.., '0'..='9', '.' | ',' | ':'] }
+
+// Returns whether anything parts what comes next from the time, so that it could be the message.
+fn Cursor.is_at_gap(self) -> Bool { @line.get(@at) == ' ' or @is_after_mark() }
+
+// Returns whether a Z is joined to the time. That ends a timestamp, whatever follows.
+fn Cursor.is_at_final_z(self) -> Bool { @line.get(@at) == 'Z' and @line[@at - 1].is_digit() }
 
 // Reads a whole run of digits, if there are this many.
 fn Cursor.number(edit self, fewest: Size, most: Size) -> Int? {
@@ -330,9 +356,11 @@ fn Cursor.time_of_day(edit self) -> Span? {
 
 // Reads the half of the day and the zone, which may follow a time of day.
 fn Cursor.with_suffixes(edit self, take dated: Dated) -> Stamp {
+  if @is_at_final_z() and @eat("Z") { return :dated(Dated { ..dated, zone: :seconds_east(0) }) }
+
   var ahead = copy self
   half = ahead.half_of_day()
-  if half is not none and @line.get(@at) == ' ' and ahead.is_at_joint() { return :unclear }
+  if half is not none and @is_at_gap() and ahead.runs_on() { return :unclear }
   @at = ahead.at
 
   hour = dated.time.from / 3_600_000
@@ -394,14 +422,22 @@ fn Cursor.zone(edit self) -> Zone? {
 
 // Returns none before something like -5 or Z-db, which is as likely to be a part of the message.
 fn Cursor.adjacent_zone(edit self) -> Zone? {
-  if @start_of_name() is some("Z" | "z" | "utc") { return none }
   if @place(after: " ") is some(name) { return :place(name) }
   if @eat(" (UTC)") or @eat(" [UTC]") { return :seconds_east(0) }
 
-  is_utc = @word(word => word is "Z" | "z" | "UTC" | "utc" | "GMT") is not none
-  offset = try @utc_offset(is_utc)
+  var ahead = copy self
+  utc = ahead.word(word => word is "Z" | "z" | "UTC" | "utc" | "GMT")
+  if utc is some(word) {
+    // A dash may begin an offset or the next field, as in UTC-03 or UTC-5f3a.101f-LOG.
+    is_before_dash = word is "UTC" | "GMT" and @line.get(ahead.at) == '-'
+    if @is_at_gap() and ahead.runs_on() and not is_before_dash { return none }
+    @at = ahead.at
+    if word is "Z" | "z" { return :seconds_east(0) }
+  }
+
+  offset = try @utc_offset(is_after_utc: utc is not none)
   if offset is not :unstated { return offset }
-  if is_utc { return :seconds_east(0) }
+  if utc is not none { return :seconds_east(0) }
   if @word(word => zone_names.has(word)) is some(name) { :named(name) } else { :unstated }
 }
 
@@ -437,7 +473,7 @@ fn Cursor.place(edit self, after: Str) -> Text? {
 // It returns none if that may or may not be one.
 fn Cursor.utc_offset(edit self, is_after_utc: Bool) -> Zone? {
   var ahead = copy self
-  is_apart = ahead.eat(" ")
+  is_apart = ahead.eat(" ") or @is_after_mark()
   sign = if (ahead.one_of("+-") else return :unstated) == '+' { 1 } else { -1 }
   start = ahead.at
   number = ahead.number(4, 4) else ahead.number(1, 2) else return :unstated
@@ -455,9 +491,24 @@ fn Cursor.utc_offset(edit self, is_after_utc: Bool) -> Zone? {
     if not is_offset(hours, minutes) or ahead.is_at_unit() or may_be_host { return none }
   }
 
+  written = @line[start..ahead.at]
+  has_ended = is_after_utc or @is_after_mark()
+  if is_apart and written.size > 1 and ahead.may_follow_amount(written, has_ended) { return none }
+
   @at = ahead.at
-  if @at - start == 1 and (is_apart or not is_after_utc) { return none }
+  if written.size == 1 and (is_apart or not is_after_utc) { return none }
   :seconds_east(sign * (hours * 3600 + minutes * 60))
+}
+
+// Returns whether the offset that was just read could as well be a count, like +10,000, or a length
+// of time, like +01:00:07. A plain count only raises a doubt if the time already `has_ended`.
+fn Cursor.may_follow_amount(self, offset: [u8], has_ended: Bool) -> Bool {
+  var ahead = copy self
+  if offset.has(':') { return ahead.pair_after_colon() is not none }
+  if offset.starts_with("0") { return false }
+  if has_ended or @runs_on() { return true }
+  if ahead.one_of(",:") is none or ahead.is_at_ipv4() { return false }
+  ahead.number(1, 3) is not none
 }
 
 fn is_offset(hours: Int, minutes: Int) -> Bool { hours <= 14 and minutes is 0 | 30 | 45 }
@@ -469,11 +520,15 @@ fn Cursor.is_at_unit(self) -> Bool {
 
 const ipv4_bytes = ascii_set("0123456789.")
 
+fn Cursor.is_at_ipv4(self) -> Bool {
+  addr.parse(@line[@at..@line.skip(@at, ipv4_bytes)]) is not none
+}
+
 // Reads a colon and two digits. A colon may also end a field, as in Postgres's -03:10.0.0.5(5432).
 fn Cursor.pair_after_colon(edit self) -> Int? {
   var ahead = copy self
   _ = try ahead.one_of(":")
-  if addr.parse(@line[ahead.at..@line.skip(ahead.at, ipv4_bytes)]) is not none { return none }
+  if ahead.is_at_ipv4() { return none }
   pair = try ahead.number(2, 2)
   @at = ahead.at
   pair
