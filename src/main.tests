@@ -908,3 +908,15 @@ test "the start of a message isn't taken for a zone or a PM" with scenarios {
     ("2027-01-07 12:30:00 -11 pid=4127", "h23"),
   ])
 }
+
+test "a date in the message isn't used if the line's own time comes first" with scenarios {
+  expect_holders("", [
+    ("01/07/2027:12:30:00 pid=4127 due 2027-01-07 03:30:00", none),
+    ("ERROR:12:30:00 pid=4127 due 2027-01-07 03:30:00", none),
+    ("12:30:00::ERROR:: pid=4127 due 2027-01-07 03:30:00", none),
+    ("2027-01-07 24:30:00 pid=4127 due 2027-01-07 03:30:00", none),
+    ("2027-01-07 23:59:60 pid=4127 due 2027-01-07 03:30:00", none),
+    ("10.0.0.11:22 2027-01-07 12:30:00 pid=4127", "h12"),
+    ("00:16:35:01:02:03 2027-01-07 12:30:00 pid=4127", "h12"),
+  ])
+}
