@@ -480,3 +480,59 @@ test "one that no message would begin with is read whatever is joined to it" {
   start = "2027-01-07 02:00:01{each("PM", " PM+0100", " UTC", " -03", "+10", " +0100")}"
   expect read_both_ways(start + each("-5f3a.101f-LOG:", ",412,a", "[7]")) == read_both_ways(start)
 }
+
+type TwoDigits = Int where 0 <= it < 100
+
+test "whatever is joined to a time with seconds, and even if no day has it, no later date is used" (
+  parts: [TwoDigits; 3],
+) {
+  own = parts.map(part => part.zero_pad(2)).join(":")
+  labels = [
+    "", "ERROR", "TRACE", "[main]", "4127", "01/07/2027", "07.01.2027", "2027-01-07", "10.0.0.5",
+  ]
+  for label in labels {
+    for mark in [" ", ":", "::", ".", "-", "T"] {
+      for after in ["", ":", "::", ":123", ".5", "::ERROR::", "::4127::a", "::DB:INFO"] {
+        start = "{label}{mark}{own}{after}"
+        expect find("{start} due 2027-01-05 03:30:00") == find(start)
+      }
+    }
+  }
+}
+
+test "nor is one used after a time with no seconds" (seconds: u32) {
+  own = zone.format(each("%H:%M", "24:%M"), Moment.from_seconds(seconds))
+  label = each("", "ERROR:", "TRACE::", "01/07/2027:", "07.01.2027:", "20270107T")
+  expect find("{label}{own}{each("", ":", "::ERROR::")} due 2027-01-05 03:30:00") is none
+  expect find("2027-01-07 {each("25:00", "12:60")} due 2027-01-05 03:30:00") is none
+}
+
+test "no address hides the timestamp after it, though its parts look like a time" (
+  parts: [TwoDigits; 3],
+) {
+  (a, b, c) = (parts[0], parts[1], parts[2])
+  three = parts.map(part => part.zero_pad(2)).join(":")
+  addresses = [
+    "10.0.0.{a}:{b}",
+    "10.0.0.{a}:{b}:{c}",
+    "::ffff:10.0.0.{a}:{b}",
+    "web{a}:{b}",
+    "2001:db8::{three}",
+    "2001:db8:{three}::",
+    "2001:470:{three}::1",
+    "[2001:db8:{three}::1]:22",
+    "fe80::{a}:{b}%eth0",
+    "fe80::{three}.54321",
+    "2001:470:{three}:{three}:54321",
+    "{three}:{three}",
+    "ff:ff:ff:{three}:{three}:0a:0b:0c:08:00",
+    "0000:{three[..5]}.0",
+    "main.c:{a}:{b}",
+  ]
+
+  for address in addresses {
+    for (before, after) in [("", ""), ("from=", ","), ("addr:", ":"), ("(", ")")] {
+      expect shown("{before}{address}{after} 2027-01-07 12:00") == shown("2027-01-07 12:00")
+    }
+  }
+}
