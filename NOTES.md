@@ -76,7 +76,8 @@ These hold as far as what's taken on trust below does.
 - A timestamp covers all that its last digit leaves open, and both of the hours that share a name when
   summer time ends.
 - Without `--format`, a line that isn't JSON is `undated` if a time of day that can't be read comes
-  before its timestamp.
+  before its timestamp. Outside an IP or MAC address, any digits like `99:99:99` count as one. With no
+  seconds, they count up to `24:59`, unless they look like a host and port or a place in a file.
 - In JSON, a string that's just a timestamp may have escapes, and begin with a weekday such as `Thu`.
   Ten digits are only seconds since 1970 in a string under one of the four names for the time.
 - An uptime in brackets is any spaces, one to nine digits, a point and a fraction.

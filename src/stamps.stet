@@ -4,6 +4,7 @@ import time
 import tzdata
 import ./json_strings { Strings }
 import ./spans { Span }
+import ./times_of_day
 
 // `named` is an abbreviation such as CET, which can mean different things in different places.
 // `place` is a name in the tz database, such as Europe/Berlin.
@@ -48,7 +49,7 @@ pub fn find(line: [u8]) -> Stamp? {
 pub fn read_at(line: [u8], at: Size) -> (Stamp, Size)? {
   (stamp, end) = try with_end(line, at)
   size = end_without_separator(line[..end], at, stamp) - at
-  if stamp is :dated(dated) and dated.time.is_empty() { return (:impossible, size) }
+  if has_no_such_time(stamp) { return (:impossible, size) }
   (stamp, size)
 }
 
@@ -120,9 +121,9 @@ fn uptime(take cursor: Cursor) -> Int? {
 fn first_in_text(line: [u8]) -> Stamp? {
   for at, byte in line {
     if not is_word_byte(byte) or (at > 0 and is_word_byte(line[at - 1])) { continue }
-    var cursor = Cursor { line, at }
+    var cursor = Cursor { line, at, takes_any_time: true }
     if cursor.stamp() is some(found) {
-      return if has_time_of_day(line[..at]) { none } else { found }
+      return if has_no_such_time(found) or times_of_day.is_in(line[..at]) { none } else { found }
     }
   }
 
@@ -143,16 +144,6 @@ fn Cursor.stamp(edit self) -> Stamp? {
 fn Cursor.back_to(edit self, at: Size) -> edit Cursor {
   @at = at
   self
-}
-
-const address_bytes = ascii_set("0123456789abcdefABCDEF.:")
-
-// Parts of a network address can look like one, as in 10.0.0.11:22 or 00:16:35:01:02:03.
-fn has_time_of_day(text: [u8]) -> Bool {
-  text.split_where(byte => not address_bytes.has(byte)).any(run => {
-    var cursor = Cursor { line: run, at: 0 }
-    cursor.time_of_day() is not none and not run.contains("::") and run.count(b => b == ':') < 5
-  })
 }
 
 fn is_word_byte(byte: u8) -> Bool { byte.is_digit() or byte.is_letter() }
@@ -231,6 +222,8 @@ fn seconds_since_1970(edit cursor: Cursor) -> Stamp? {
 type Cursor { line: [u8], at: Size, takes_any_time: Bool = false }
 
 const no_such_time = Span { from: 0, to: -1 }
+
+fn has_no_such_time(stamp: Stamp) -> Bool { stamp is :dated(dated) and dated.time.is_empty() }
 
 fn Cursor.eat(edit self, text: Str) -> Bool {
   if not @line[@at..].starts_with(text) { return false }

@@ -46,6 +46,7 @@ for job in reversed(range(COUNT)):
 # Long lines that a careless search would take quadratic time over.
 long_lines = [piece * 1_000_000 for piece in [b"1 ", b"pid=5 ", b"a1", b"[", b"\xff", b"Jan "]]
 long_lines += [b'{"pid":5,"a":' + piece * 1_000_000 for piece in [b"[", b'"\\"",', b'{"b":', b"\\"]]
+long_lines += [piece * 300_000 + b" 1 Jan 2020 00:00 pid=5" for piece in [b"1:", b"123:", b"1.:", b"a.b:1:11."]]
 with open("log", "wb") as file:
     file.write(b"\n".join(lines + long_lines))
 
