@@ -30,9 +30,9 @@ fn uptime() -> Int {
 }
 
 // Starts a process, and moves the kernel's counter on to its number.
-fn spawn(pid: Pid, parent: Int, name: Str) {
-  zeros = "0 ".repeat(17)
-  write_file("/proc/{pid}/stat", "{pid} ({name}) S {parent} {zeros}{uptime() / 10} 0\n")
+fn spawn(pid: Pid, parent: Int, name: Str, session: Int = 0) {
+  zeros = "0 ".repeat(15)
+  write_file("/proc/{pid}/stat", "{pid} ({name}) S {parent} 0 {session} {zeros}{uptime() / 10} 0\n")
   write_file("/proc/{pid}/cmdline", "{name}\0-v\0")
   write_file("/proc/loadavg", "0 0 0 1/5 {pid}\n")
   write_file("/proc/stat", "cpu 0\nprocesses {pid}\n")
@@ -469,6 +469,23 @@ test "wherever the recorder is, it runs for just as long as another process in i
     }
 
     expect recording.wait_for_exit(3s) == 0
+  })
+}
+
+test "the recorder goes on for an orphan that it finds after a sample with none alive"
+    with scenarios {
+  with_machine(() => {
+    recording = start_recorder()
+    make_zombie(400)
+    wait(1s)
+    spawn(401, 1, "step", session: 400)
+    expect recording.wait_for_exit(6s) is none
+    line = line_about(401)
+    wait(2s)
+    end(401)
+    expect recording.wait_for_exit(2s) is none
+    expect recording.wait_for_exit(1s) == 0
+    expect answer(line) == "identified: step"
   })
 }
 

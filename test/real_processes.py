@@ -188,9 +188,27 @@ def test_script_that_records_itself():
     check(run("list", "own", str(shell.pid)).decode(), "ran      sh ", "no end recorded")
 
 
+def test_script_that_relaunches_itself():
+    with open("relay.sh", "w") as file:
+        file.write('if [ $1 -gt 0 ]; then sh $0 $(($1 - 1)) &\n')
+        file.write('else sleep 6; echo "$(date +%s) pid=$$"; sleep 2; fi\n')
+
+    # The session's leader isn't reaped until the end, so each step is found by its session.
+    command = ["sh", "-c", "read line; sh relay.sh 1000"]
+    job = subprocess.Popen(command, start_new_session=True, stdin=subprocess.PIPE, stdout=subprocess.PIPE)
+    with Recording("relay", job.pid) as recording:
+        job.stdin.close()
+        line = job.stdout.read().decode().strip()
+        assert recording.process.wait(30) == 0, "it should stop by itself"
+
+    job.wait()
+    check(recording.note(line), " identified: ", ' running sh "sh relay.sh 0"')
+
+
 test_programs_and_ancestry()
 test_hostile_name()
 test_line_at_the_end_of_a_life()
 test_reused_number()
 test_processes_that_end_while_they_are_read()
 test_script_that_records_itself()
+test_script_that_relaunches_itself()
