@@ -489,6 +489,42 @@ test "the recorder goes on for an orphan that it finds after a sample with none 
   })
 }
 
+type Tenths = Int where 0 <= it <= 15
+
+// One step of a job that relaunches itself. Samples miss the job for `missed`, and may only find
+// the step once it has ended.
+data Step { missed: Tenths, lasts: Tenths, is_reaped: Bool }
+
+test "the recorder stops 2 s after a job's last step, however the steps are spaced" (
+  steps: [Step; 4],
+) with scenarios {
+  with_machine(() => {
+    recording = start_recorder()
+    make_zombie(400)
+    for at, step in steps {
+      wait(100ms * step.missed)
+      spawn(401 + at, 1, "step", session: 400)
+      wait(300ms * step.lasts)
+      expect recording.exit_code() is none
+      if step.is_reaped and step.lasts > 0 { end(401 + at) } else { make_zombie(401 + at) }
+    }
+
+    expect recording.wait_for_exit(1900ms) is none
+    expect recording.wait_for_exit(1s) == 0
+  })
+}
+
+test "the recorder goes on if the sample that was to be its last finds a process" with scenarios {
+  with_machine(() => {
+    recording = start_recorder("400 --interval 10s")
+    make_zombie(400)
+    wait(15s)
+    spawn(401, 1, "step", session: 400)
+    expect recording.wait_for_exit(1m) is none
+    stop(recording)
+  })
+}
+
 // The boot was at 09:00 on 5 January 2027, and was recorded until 13:00. Number 4127 is a backup
 // until just before 11:00, and then a mailer. Number 5200 is a worker throughout.
 fn write_reuse_history() {

@@ -20,6 +20,16 @@ pub NoSuchProcess is Shown {
 // Returns at a signal, or once every process in the trees has ended. The recorder may be in one of
 // them, and doesn't wait for itself.
 pub fn record(path: Path, roots: [Pid], interval: Duration, stop: sockets.SignalQueue) {
+  // It never stops by itself while its latest sample shows a process that it waits for.
+  claim if succeeds {
+    (last sockets.SignalQueue.next returned some(_))
+      or (last unix.Process.pid returned own
+        and last procfs.take_sample returned sample
+        and every pid, process in sample.processes {
+          if sample.programs.has(pid) { process.is_zombie or pid == own }
+        })
+  }
+
   boot = procfs.identify_boot()
   var history = Writer.open(path)
   first = procfs.take_sample(processes => samples.trees(processes, roots))
