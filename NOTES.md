@@ -28,6 +28,8 @@ These hold as far as what's taken on trust below does.
 12. `--short` never changes which numbers get an answer, their order, or the word that each one gets.
 13. A zone or PM that's written in one of the ways that README.md gives gets me the right time or
     `undated`, and no message changes a time that has ended with `Z`.
+14. The recorder never stops by itself, short of a failure, while its latest sample shows a process
+    that it waits for.
 
 ## Other rules
 - Time that nobody watched could hide anything, so these are taken on trust. README.md gives the cost.
@@ -46,6 +48,7 @@ These hold as far as what's taken on trust below does.
   sample saw with its parent is only found if its session's leader is in the tree.
 - A recorder doesn't wait for itself or for a zombie, though a zombie's lifetime lasts until it's
   reaped. It does wait for a `sudo` in the tree that's running it, so that needs a signal.
+- A recorder's last 2 s begin again whenever it finds a new process in its trees, even a zombie.
 - A process's parent is the one that it had when it was first seen, which may have adopted it.
 - Any change of name or command line counts as a new program, except losing the command line.
 - A line from before a boot's first sample or after its last gets no identity. One from between two

@@ -161,7 +161,7 @@ fn Machine.sample(edit self) {
   var entry: Entry? = none
   if edit @tracker is some(running) {
     entry = running.observe(taken, is_last: @rng.below(5) == 0)
-    if not running.has_live_processes() and @rng.below(3) == 0 { @tracker = none }
+    if not running.latest.has_live_member() and @rng.below(3) == 0 { @tracker = none }
   } else {
     (started, first) = Tracker.start(BootId { id: "{@boot}", init_started: 0 }, taken)
     (@tracker, entry) = (started, first)

@@ -44,13 +44,21 @@ pub fn record(path: Path, roots: [Pid], interval: Duration, stop: sockets.Signal
   var stop_at: MonotonicTime? = none, is_last = false
   while not is_last {
     is_signaled = stop.next(wait: interval) is not none
-    is_last = is_signaled or (stop_at is some(time) and Clock.monotonic() >= time)
+    has_lingered = stop_at is some(time) and Clock.monotonic() >= time
     procfs.wait_past(tracker.latest.taken.from)
     sample = procfs.take_sample(processes => tracker.members(processes))
-    if tracker.observe(sample, is_last) is some(entry) { history.add(entry) }
-    if stop_at is none and not tracker.has_live_processes(own) {
+
+    // A sample can miss a job that keeps relaunching itself, or only find a step that has ended.
+    if sample.has_live_member(own) {
+      stop_at = none
+    } else if stop_at is none or sample.has_new_member(tracker.latest) {
       stop_at = Clock.monotonic() + linger
+    } else if has_lingered {
+      is_last = true
     }
+
+    if is_signaled { is_last = true }
+    if tracker.observe(sample, is_last) is some(entry) { history.add(entry) }
   }
 
   history.sync()

@@ -19,6 +19,16 @@ pub data Sample {
   programs: Map<Pid, Program>,  // what each process in the trees is running
 }
 
+// Returns whether the trees have a process that hasn't ended, besides the recorder's `own`.
+pub fn Sample.has_live_member(self, own: Int? = none) -> Bool {
+  @processes.any((pid, process) => @programs.has(pid) and pid != own and not process.is_zombie)
+}
+
+// Returns whether the trees have a process, even a zombie, that has started since `earlier`.
+pub fn Sample.has_new_member(self, earlier: Sample) -> Bool {
+  @programs.any((pid, _) => not is_still_there(pid, earlier.processes, @processes))
+}
+
 // Returns whether a process in `earlier` is still in `later`, and not just its number.
 pub fn is_still_there(pid: Pid, earlier: Processes, later: Processes) -> Bool {
   earlier.get(pid) is some(was) and later.get(pid) is some(now) and was.started == now.started

@@ -57,13 +57,6 @@ pub fn Tracker.start(boot: BootId, take first: Sample) -> (Tracker, Entry) {
   (tracker, entry)
 }
 
-// Returns whether the trees have a process that hasn't ended, besides the recorder's `own`.
-pub fn Tracker.has_live_processes(self, own: Int? = none) -> Bool {
-  @latest.processes.any(
-    (pid, process) => @followed.has(pid) and pid != own and not process.is_zombie
-  )
-}
-
 // Returns the processes that the trees have now. One stays in its tree when its parent ends.
 pub fn Tracker.members(self, processes: Processes) -> Set<Pid> {
   survivors = @followed.keys().filter(pid => is_still_there(pid, @latest.processes, processes))
