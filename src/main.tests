@@ -43,6 +43,7 @@ fn end(pid: Pid) { scenarios.remove_file("/proc/{pid}/stat") }
 fn make_zombie(pid: Pid) {
   stat = read_file("/proc/{pid}/stat") else panic("there's no such process")
   write_file("/proc/{pid}/stat", stat.replace(") S ", ") Z "))
+  write_file("/proc/{pid}/cmdline", "")
 }
 
 // Returns once the recorder has taken its first sample.
@@ -972,4 +973,29 @@ test "a date in the message isn't used if the line's own time comes first" with 
     ("10.0.0.11:22 2027-01-07 12:30:00 pid=4127", "h12"),
     ("00:16:35:01:02:03 2027-01-07 12:30:00 pid=4127", "h12"),
   ])
+}
+
+test "a zombie doesn't vouch for the program that it was last seen to run" with scenarios {
+  with_machine(() => {
+    recording = start_recorder()
+    spawn(401, 400, "python3")
+    wait(3s)
+    write_file("/proc/401/cmdline", "python3\0second.py\0")
+    now = time.format_ms(main_host().run_function(() => Clock.now()))
+    make_zombie(401)
+    wait(1s)
+    end(401)
+    wait(1s)
+    stop(recording)
+
+    noted = run_command("annotate history", input: "{now} pid=401").stdout
+    expect noted.contains("401 identified: ")
+    expect noted.contains(` probably running python3 "python3 -v", `)
+
+    listed = run_command("list history 401").stdout
+    [.., ran, ended] = listed.lines() else panic("it isn't listed")
+    expect listed.count("  ran  ") == 1
+    expect ran.words().last() is some(last_seen) and last_seen <= now
+    expect ended.words().get(2) is some(last_held) and last_held > now
+  })
 }
