@@ -1,6 +1,7 @@
-import ./entries { Birth, Entry, Exec, Parent, Program }
-import ./fixtures { birth, entry, history_of }
+import ./entries { Birth, BootId, Entry, Exec, Parent, Program }
+import ./fixtures { birth, entry, history_of, sample }
 import ./spans { Millis }
+import ./tracker { Tracker }
 
 // The clock is set so that the boot was at noon.
 const noon = 1_799_323_200_000
@@ -520,4 +521,57 @@ test "a short note has each name once, in order, and counts those after the thir
   others = if names.size > 3 { " or {names.size - 3} more" } else { "" }
   expect note("Jan  7 12:00 pid 7", slack: forever, all: all, detail: :short)
     == "7 uncertain: probably {names.first_items(3).join(" or ")}{others} | something unrecorded"
+}
+
+// What a sample may show of a process. It has no command line as a zombie, or during an exec.
+table Guise | program: Program {
+  first     | Program { name: "py", command: ["first"] }
+  second    | Program { name: "py", command: ["second"] }
+  blank     | Program { name: "py" }
+  renamed   | Program { name: "sh", command: ["first"] }
+}
+
+// Records number 7 once a second from 12:00:01. The clock goes back to then every `lap` samples.
+fn recording_of(guises: [Guise], lap: Int) -> List<Entry> {
+  taken = List.filled_by(guises.size, at => {
+    var one = sample(1000 + at * 1000, 400, [(7, 10, 1, "py")])
+    offset = noon - at / lap * lap * 1000
+    one.offset = Span { from: offset, to: offset }
+    one.programs[7] = guises[at].program
+    one
+  })
+
+  var (following, first) = Tracker.start(BootId { id: "b1", init_started: 0 }, taken[0])
+  var all: List<Entry> = [first]
+  for at in 1..taken.size {
+    if following.observe(taken[at], is_last: at == taken.size - 1) is some(made) { all.push(made) }
+  }
+
+  all
+}
+
+test "a note is only sure of a program that was seen both before and after the line" (
+  guises: [Guise; 8],
+) {
+  lap = each(8, 4)
+  all = recording_of(guises, lap)
+  for next in 1..8 {
+    if next == lap { continue }
+    noted = note("Jan  7 12:00:0{next % lap}.500 pid 7", all: all)
+    expect noted.contains(" probably running ") or guises[..next].any(guise => {
+      command = guise.program.command.map(word => " \"{word}\"").join("")
+      guises[next..].has(guise) and noted.contains(" running {guise.program.name}{command}, ")
+    })
+  }
+}
+
+test "it is sure if the nearest samples with a command line agree" (guises: [Guise; 8]) {
+  all = recording_of(guises, lap: 8)
+  for next in 1..8 {
+    before = guises[..next].last_where(guise => guise is not :blank)
+    after = guises[next..].first_where(guise => guise is not :blank)
+    if before is some(:first) and after is some(:first) {
+      expect note("Jan  7 12:00:0{next}.500 pid 7", all: all, detail: :short) == "7 identified: py"
+    }
+  }
 }
