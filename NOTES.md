@@ -30,6 +30,8 @@ These hold as far as what's taken on trust below does.
     `undated`, and no message changes a time that has ended with `Z`.
 14. The recorder never stops by itself, short of a failure, while its latest sample shows a process
     that it waits for.
+15. A note says `running` without `probably` only if that name and command line were seen both before
+    and after the line.
 
 ## Other rules
 - Time that nobody watched could hide anything, so these are taken on trust. README.md gives the cost.
@@ -50,7 +52,8 @@ These hold as far as what's taken on trust below does.
   reaped. It does wait for a `sudo` in the tree that's running it, so that needs a signal.
 - A recorder's last 2 s begin again whenever it finds a new process in its trees, even a zombie.
 - A process's parent is the one that it had when it was first seen, which may have adopted it.
-- Any change of name or command line counts as a new program, except losing the command line.
+- Any change of name or command line counts as a new program, except losing the command line. A sample
+  that shows no command line, as of a zombie, isn't a sighting of a program that had one.
 - A line from before a boot's first sample or after its last gets no identity. One from between two
   recordings of a boot does, if both saw the process.
 - Before and after a lifetime, its number is known to be unused for about two minutes at most.

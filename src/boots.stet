@@ -7,8 +7,9 @@ import ./truth { Holder }
 part proofs/boots
 
 // `seen` runs from the first sample that showed the program to the last, and is empty if there was
-// just one. The change to the next program came somewhere between two of these.
-pub data Sighting { program: Program, seen: Span }
+// just one. The change to the next program came somewhere between two of these. It `is_hidden` if
+// the latest sample showed just its name, which another program could have too.
+pub data Sighting { program: Program, seen: Span, is_hidden: Bool = false }
 
 // The process ended somewhere between `last_seen` and `gone_by`, which is none if no sample says
 // that it has. Throughout `alone`, no other process had its number.
@@ -230,7 +231,7 @@ fn Boot.add_execs(edit self, ran: [Exec], previous: Int, sampled: Span) {
     if not @live.has(exec.pid) { continue }
     edit lifetime = newest(edit @lifetimes, exec.pid)
     lifetime.see_until(previous)
-    lifetime.add_program(exec.program, sampled)
+    lifetime.see_change(exec.program, sampled)
   }
 }
 
@@ -309,7 +310,19 @@ fn newest(edit lifetimes: Map<Pid, List<Lifetime>>, pid: Pid) -> edit Lifetime {
 
 fn Lifetime.see_until(edit self, time: Int) {
   @last_seen = time
-  if edit @programs.last() is some(current) { current.seen.to = time }
+  if edit @programs.last() is some(current) and not current.is_hidden { current.seen.to = time }
+}
+
+// A process loses its command line as it exits, and that isn't a new program. Nor is it one if the
+// same command line comes back.
+fn Lifetime.see_change(edit self, shown: Program, sampled: Span) {
+  if edit @programs.last() is some(current)
+      and shown.name == current.program.name
+      and (shown.command.is_empty() or shown.command == current.program.command) {
+    current.is_hidden = shown != current.program
+  } else {
+    @add_program(shown, sampled)
+  }
 }
 
 fn Lifetime.add_program(edit self, program: Program, sampled: Span) {

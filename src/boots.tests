@@ -37,6 +37,18 @@ test "a change of program comes between two samples" {
     == [("sh", 1002, 1900), ("cat", 2002, 3000)]
 }
 
+test "a zombie keeps its program and its number, but the program is no longer seen" {
+  program = Program { name: "sh", command: ["sh", "job"] }
+  boot = boot_of([
+    Entry { ..entry(1000), born: [Birth { ..birth(7, 50, "sh"), program }] },
+    Entry { ..entry(2000, after: 1000), ran: [Exec { pid: 7, program: Program { name: "sh" } }] },
+    Entry { ..entry(3000, after: 2000), gone: [7] },
+  ])
+
+  expect boot.holders(7)[0].programs.map(one => (one.program, one.seen.to)) == [(program, 1900)]
+  expect edges(boot) == [(50, 2900, 3002, (60, 3000))]
+}
+
 test "a lifetime has no known end if the recording stopped first" {
   expect edges(boot_of([first(), entry(2000, after: 1000)])) == [(50, 2000, none, (60, 2000))]
 }

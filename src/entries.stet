@@ -32,6 +32,7 @@ pub data Birth {
   program: Program,
 }
 
+// A process shows another name or command line than it did, if only by losing its command line.
 pub data Exec { pid: Pid, program: Program }
 
 // The uptimes at which the entry before this one and the sample before this one began. They differ

@@ -149,7 +149,7 @@ fn Tracker.note_programs(edit self, edit entry: Entry) {
 
   for pid, program in @latest.programs {
     if @followed.get(pid) is some(known) {
-      if is_same_program(known, program) { continue }
+      if program == known { continue }
       entry.ran.push(Exec { pid, program })
     } else {
       entry.born.push(birth(@latest.processes, @watch, pid, program))
@@ -157,11 +157,6 @@ fn Tracker.note_programs(edit self, edit entry: Entry) {
 
     @followed[pid] = program
   }
-}
-
-// A process loses its command line as it exits, and that isn't a new program.
-fn is_same_program(known: Program, seen: Program) -> Bool {
-  seen.name == known.name and (seen.command.is_empty() or seen.command == known.command)
 }
 
 fn birth(processes: Processes, watch: Watch, pid: Pid, program: Program) -> Birth {

@@ -46,9 +46,12 @@ test "a number with a new start is a new lifetime, even if it runs the same prog
   expect entry.born.map(born => born.started) == [150]
 }
 
-test "a zombie keeps its program" {
+test "the loss of a command line is told of, once" {
   var tracker = started(), next = sample(200, 400, [shell])
   next.programs[350] = Program { name: "sh" }
+  expect tracker.observe(next)?.ran == [Exec { pid: 350, program: Program { name: "sh" } }]
+
+  next.taken = Span { from: 300, to: 302 }
   expect tracker.observe(next) is none
 }
 

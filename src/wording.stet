@@ -86,9 +86,10 @@ pub fn summary(boot: Boot, lifetime: Lifetime, uptimes: [Span], detail: Detail) 
 }
 
 // A process can run another program unseen, before its first sample or after its last. So this is
-// only sure of a program that was seen both before and after.
+// only sure if one program was seen both before and after, each time that the clock showed the
+// line's time.
 fn activity(lifetime: Lifetime, uptimes: [Span], detail: Detail) -> Text {
-  var programs = Set<Text>(), is_sure = true
+  var programs = Set<Text>(), is_sure = true, previous: read Program? = none
   for span in uptimes {
     alive = span.common(lifetime.possible())
     if alive.is_empty() { continue }
@@ -99,7 +100,10 @@ fn activity(lifetime: Lifetime, uptimes: [Span], detail: Detail) -> Text {
         :short => name(sighting.program.name)
       })
 
-      if not sighting.seen.covers(alive) { is_sure = false }
+      is_sure = is_sure
+        and sighting.seen.covers(alive)
+        and (previous is none or previous == sighting.program)
+      previous = sighting.program
     }
   }
 
