@@ -139,6 +139,13 @@ test "the recorder says when it can't start or can't save" with scenarios {
   })
 }
 
+test "a recorder with no process to record makes no history" with scenarios {
+  with_machine(() => {
+    expect run_command("record h 4194303") == refusal("there's no process 4194303")
+    expect run_command("list h") == refusal(`"h": no such file or folder`)
+  })
+}
+
 fn listed_identities(arguments: Str) -> List<Text> {
   listed = run_command("list history {arguments}")
   expect listed.exit_code == 0 and listed.stderr == ""
