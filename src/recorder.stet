@@ -30,6 +30,11 @@ pub fn record(path: Path, roots: [Pid], interval: Duration, stop: sockets.Signal
         })
   }
 
+  // No history is made or changed until a sample has shown every root.
+  claim before Writer.open(_) {
+    last procfs.take_sample returned sample and every pid in roots { sample.programs.has(pid) }
+  }
+
   boot = procfs.identify_boot()
   var history = Writer.open(path)
   first = procfs.take_sample(processes => samples.trees(processes, roots))
