@@ -55,6 +55,8 @@ fn end_of_last_line(file: io.File, size: Size) -> Size {
   0
 }
 
+pub fn Writer.has_entries(self) -> Bool { @file.size > first_line.size }
+
 pub fn Writer.add(edit self, entry: Entry) {
   @file.add("{entry.to_line()}\n")
   if @synced_at is some(time) and Clock.monotonic() - time < sync_interval { return }

@@ -4,7 +4,7 @@ import unix
 import ./counter { Pid }
 import ./history_file { Writer }
 import ./procfs
-import ./samples
+import ./samples { Sample }
 import ./tracker { Tracker }
 
 // How long to go on after the last process has ended. A line about its end has a timestamp that
@@ -36,11 +36,11 @@ pub fn record(path: Path, roots: [Pid], interval: Duration, stop: sockets.Signal
   }
 
   boot = procfs.identify_boot()
+  var first = sample_trees(roots)
   var history = Writer.open(path)
-  first = procfs.take_sample(processes => samples.trees(processes, roots))
-  for pid in roots {
-    if not first.programs.has(pid) { fail NoSuchProcess { pid } }
-  }
+
+  // Another recorder may have added to it since that sample, and entries have to be in order.
+  if history.has_entries() { first = sample_trees(roots) }
 
   var (tracker, first_entry) = Tracker.start(boot, first)
   history.add(first_entry)
@@ -67,4 +67,13 @@ pub fn record(path: Path, roots: [Pid], interval: Duration, stop: sockets.Signal
   }
 
   history.sync()
+}
+
+fn sample_trees(roots: [Pid]) -> Sample {
+  sample = procfs.take_sample(processes => samples.trees(processes, roots))
+  for pid in roots {
+    if not sample.programs.has(pid) { fail NoSuchProcess { pid } }
+  }
+
+  sample
 }
