@@ -1006,3 +1006,11 @@ test "a zombie doesn't vouch for the program that it was last seen to run" with 
     expect ended.words().get(2) is some(last_held) and last_held > now
   })
 }
+
+test "in JSON, a zone's abbreviation may follow an offset" with scenarios {
+  expect_holders("", [
+    (`{"time":"2027-01-07 12:30:00.123 +0000 UTC","pid":4127}`, "h12"),
+    (`{"due":"2027-01-07T03:30:00Z","ts":"2027-01-07 12:30:00 +0100 CET","pid":4127}`, "h11"),
+    (`{"time":"2027-01-07 12:30:00 +0000 or later","pid":4127}`, none),
+  ])
+}
