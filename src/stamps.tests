@@ -536,3 +536,27 @@ test "no address hides the timestamp after it, though its parts look like a time
     }
   }
 }
+
+test "in JSON, an offset decides the time, whichever abbreviation follows it" (
+  date: DateForm,
+  seconds: u32,
+  offset: Offset,
+) {
+  start = zone.format("{date.pattern}%T", Moment.from_seconds(seconds))
+  line = each(`{"time":"IT"}`, `{"at":"IT"}`)
+  for written in offset.spellings() {
+    // A zone with no letters to its name is abbreviated as an offset.
+    for name in ["UTC", "GMT", "MSK", "ChST", "BRST", "-03", "+0545"] {
+      expect find(line.replace("IT", "{start} {written} {name}"))
+        == in_zone(read_both_ways(start), offset.zone())
+    }
+
+    for more in ["", "INFO", "START", "4127", "UTC today", " UTC"] {
+      expect find(line.replace("IT", "{start} {written} {more}")) is none
+    }
+  }
+
+  for no_offset in [" BRST", "Z CET", " UTC CET"] {
+    expect find(line.replace("IT", start + no_offset)) is none
+  }
+}
