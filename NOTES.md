@@ -86,6 +86,8 @@ These hold as far as what's taken on trust below does.
   seconds, they count up to `24:59`, unless they look like a host and port or a place in a file.
 - In JSON, a string that's just a timestamp may have escapes, and begin with a weekday such as `Thu`.
   Ten digits are only seconds since 1970 in a string under one of the four names for the time.
+  The abbreviation after an offset may be one of the tz database's, such as `CET` or `-03`, or any three
+  or four capitals that end in `T`. `%t` doesn't take it.
 - An uptime in brackets is any spaces, one to nine digits, a point and a fraction.
 - A timestamp with no year may be from any year since 2020 that puts it between the first sample and
   when it's read. If it's none, it's from the last year before, unless that's before 2020. It may also

@@ -98,12 +98,28 @@ fn may_have_time_member(text: [u8]) -> Bool {
   text.contains(`\u`) or time_member_endings.any(ending => text.contains(ending))
 }
 
-// Returns none if the text has anything else in it.
+// Returns none if the text has anything else in it, but for a zone's abbreviation after an offset,
+// as in Go's 12:00:00 +0100 CET.
 fn just_a_stamp(text: [u8]) -> Stamp? {
   var cursor = Cursor { line: text, at: 0 }
   cursor.skip_weekday()
   stamp = try cursor.stamp()
-  if cursor.at == text.size { stamp } else { none }
+  if cursor.at == text.size { return stamp }
+
+  name = try (try text[cursor.at..].strip_prefix(" ")).utf8()
+  is_after_offset = stamp is :dated(Dated { zone: :seconds_east(_), .. })
+    and text[..cursor.at].last_where(byte => byte is not ('0'..='9' | ':')) is some('+' | '-')
+  if is_after_offset and is_abbreviation(name) { stamp } else { none }
+}
+
+// The tz database now has numbers like -03 for many zones that used to have letters like BRT.
+fn is_abbreviation(name: Str) -> Bool {
+  if name.bytes is ['+' | '-', ..] {
+    return name.size is 3 | 5 and name.skip(1, digits) == name.size
+  }
+
+  is_old_style = name.size is 3 | 4 and name.ends_with("T") and name.bytes.all(c => c is 'A'..='Z')
+  name == "UTC" or zone_names.has(name) or is_old_style
 }
 
 // Returns the whole seconds of dmesg's [   12.345678], which doesn't say which boot it's from.
