@@ -1014,3 +1014,9 @@ test "in JSON, a zone's abbreviation may follow an offset" with scenarios {
     (`{"time":"2027-01-07 12:30:00 +0000 or later","pid":4127}`, none),
   ])
 }
+
+test "a history that's joined to a copy of itself shows a lifetime once" with scenarios {
+  expect_added(hourly_holders() + hourly_holders(), "--short", [
+    ("2027-01-07 12:30:00 pid=4127", "\t# 4127 uncertain: h12 | something unrecorded"),
+  ])
+}
