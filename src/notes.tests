@@ -1,5 +1,6 @@
 import ./entries { Birth, BootId, Entry, Exec, Parent, Program }
 import ./fixtures { birth, entry, history_of, sample }
+import ./machine
 import ./spans { Millis }
 import ./tracker { Tracker }
 
@@ -574,4 +575,36 @@ test "it is sure if the nearest samples with a command line agree" (guises: [Gui
       expect note("Jan  7 12:00:0{next}.500 pid 7", all: all, detail: :short) == "7 identified: py"
     }
   }
+}
+
+fn lifetimes_in(text: Str) -> List<Text> {
+  text.words().filter(word => word.has('/')).map(word => copy word)
+}
+
+test "whichever part of a history is repeated, an answer shows each lifetime once" (
+  seed: u32,
+  cut: (u8, u8),
+) {
+  truth = machine.run(seed, 100, offset: noon)
+  all = truth.saved.map(one => one.entry)
+  again = all.last_items(all.size - min(cut.0 % 20, all.size)).first_items(cut.1)
+  times = Set.of(truth.lines.map(line => (line.wall / 1000, line.pid))).keys()
+
+  (once, twice) = (history_of(all).boots, history_of(all + again).boots)
+  (utc, now) = (zone.Zone.new_utc(), Moment.from_ms(noon))
+  (plain, joined) =
+    (Annotator.new(once, utc, none, 0s, now), Annotator.new(twice, utc, none, 0s, now))
+  for (second, pid) in times {
+    noted = joined.printed_note("{second} pid {pid}")
+    shown = lifetimes_in(noted)
+    expect Set.of(shown).size == shown.size and noted.contains("ambiguous") == (shown.size > 1)
+    expect lifetimes_in(plain.printed_note("{second} pid {pid}")).all(one => shown.has(one))
+  }
+}
+
+test "a lifetime that's recorded twice has the programs of both records" {
+  // The older copy ends before the shell runs the worker.
+  older = copy recording()[..2]
+  expect note("Jan  7 12:00:06 pid 7", all: older + recording(), detail: :short)
+    == "7 uncertain: probably sh or worker | something unrecorded"
 }
