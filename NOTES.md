@@ -75,7 +75,10 @@ These hold as far as what's taken on trust below does.
   apart. A kill loses the time since that write, and a power cut up to about 6 s more.
 - A history has one recorder at a time, and can be read meanwhile. A new one is private to its owner.
   Nothing in it expires, and histories of one machine can be joined with `cat`, oldest first. If two
-  were recorded at the same time, that boot's lines then get no identity.
+  were recorded at the same time, that boot's lines then get no identity. The same goes for a history
+  that's joined to its copy. A lifetime that's recorded twice is shown once in an answer, with the
+  programs of both records, and is `uncertain` if it's the only one. `list` shows both records.
+  Two runs of one snapshot look the same, where a process has the same number and start in both.
 - A last line that a crash cut short isn't damage, but one that a power cut left a hole in is. After
   a damaged line, the processes that were then alive have no recorded end, and those that start later
   are recorded as usual.

@@ -9,8 +9,8 @@ import ./mentions
 import ./spans { Span, earliest_set_time }
 import ./stamps { Stamp }
 import ./timeline { Timeline, Window }
-import ./verdicts { Candidate, Verdict }
-import ./wording { Detail }
+import ./verdicts { Candidate, Records, Verdict }
+import ./wording { Detail, Occasion }
 
 pub type Annotator {
   boots: [Boot],
@@ -106,11 +106,15 @@ pub fn Annotator.note_for(self, pids: [Pid], found: Stamp?) -> Text? {
 }
 
 // The word that README.md gives for each kind of verdict.
-spec fn word_for(verdict: Verdict) -> Str {
-  match verdict.candidates.size {
-    0 => "unknown"
-    1 => if verdict.has_gap { "uncertain" } else { "identified" }
-    else => "ambiguous"
+spec fn Annotator.word_for(self, pid: Pid, verdict: Verdict) -> Str {
+  all = verdict.candidates
+  if all.size == 0 { return "unknown" }
+  if all.size == 1 and not verdict.has_gap { return "identified" }
+  first = verdicts.id_of(@boots, pid, all[0])
+  if every one in all { verdicts.id_of(@boots, pid, one) == first } {
+    "uncertain"
+  } else {
+    "ambiguous"
   }
 }
 
@@ -118,18 +122,28 @@ spec fn Annotator.name_of(self, pid: Pid, one: Candidate) -> Text {
   wording.identity(@boots[one.boot], @boots[one.boot].holders(pid)[one.holder])
 }
 
-// What a note says of one candidate, for a line that may be from these windows.
-fn Annotator.summary(self, pid: Pid, one: Candidate, windows: [Window]) -> Text {
-  claim if @detail is :full { result.starts_with("{@name_of(pid, one)} ") }
+// What a note says of the lifetime that has these records, for a line that may be from these
+// windows.
+fn Annotator.summary(self, pid: Pid, records: Records, windows: [Window]) -> Text {
+  claim if @detail is :full { result.starts_with("{@name_of(pid, records.first)} ") }
 
-  uptimes = windows.filter(window => window.boot == one.boot).map(window => window.uptime)
-  boot = @boots[one.boot]
-  wording.summary(boot, boot.holders(pid)[one.holder], uptimes, @detail)
+  var occasions = List<Occasion>()
+  for one in [records.first] + records.others {
+    lifetime = @boots[one.boot].holders(pid)[one.holder]
+    for window in windows {
+      if window.boot == one.boot {
+        occasions.push(Occasion { lifetime, uptimes: window.uptime })
+      }
+    }
+  }
+
+  boot = @boots[records.first.boot]
+  wording.summary(boot, boot.holders(pid)[records.first.holder], occasions, @detail)
 }
 
 fn Annotator.answer(self, pid: Pid, times: [Span]) -> Text {
   // The word that's printed is the one for the verdict on all of the times, whatever the detail.
-  claim result.starts_with("{pid} {word_for(verdicts.judge(@boots, @timeline, pid, times))}")
+  claim result.starts_with("{pid} {@word_for(pid, verdicts.judge(@boots, @timeline, pid, times))}")
 
   // In a full note, an identity is followed by that lifetime's name, and every candidate is named.
   claim if @detail is :full
@@ -141,17 +155,41 @@ fn Annotator.answer(self, pid: Pid, times: [Span]) -> Text {
     if @detail is :full { result.contains(@name_of(pid, one)) }
   }
 
-  // A short note doesn't leave out a candidate either.
-  claim every one in verdicts.judge(@boots, @timeline, pid, times).candidates {
-    if @summary(pid, one, @timeline.windows(times)) returns text { result.contains(text) }
+  // A short note doesn't leave out a lifetime either.
+  spec candidates = verdicts.judge(@boots, @timeline, pid, times).candidates
+  claim every records in verdicts.by_lifetime(@boots, pid, candidates) {
+    if @summary(pid, records, @timeline.windows(times)) returns text { result.contains(text) }
   }
 
   verdict = verdicts.judge(@boots, @timeline, pid, times)
   if verdict.candidates.is_empty() { return "{pid} unknown" }
 
   windows = @timeline.windows(times)
-  var holders = verdict.candidates.map(one => @summary(pid, one, windows))
+  lifetimes = verdicts.by_lifetime(@boots, pid, verdict.candidates)
+  holders = lifetimes.map(records => @summary(pid, records, windows))
   if verdict.identity() is not none { return "{pid} identified: {holders[0]}" }
-  if verdict.has_gap { holders.push("something unrecorded") }
-  "{pid} {if verdict.candidates.size == 1 { "uncertain" } else { "ambiguous" }}: {holders.join(" | ")}"
+
+  prove every one in verdict.candidates {
+    any records in lifetimes { @name_of(pid, one) == @name_of(pid, records.first) }
+  }
+
+  written = answer_without_identity(pid, holders, verdict.has_gap)
+  prove every at, records in lifetimes {
+    if @detail is :full {
+      holders[at].contains(@name_of(pid, records.first))
+        and written.contains(holders[at])
+        and written.contains(@name_of(pid, records.first))
+    }
+  }
+
+  written
+}
+
+fn answer_without_identity(pid: Pid, holders: [Text], has_gap: Bool) -> Text {
+  claim result.starts_with("{pid} {if holders.size == 1 { "uncertain" } else { "ambiguous" }}")
+  claim every holder in holders { result.contains(holder) }
+
+  // Two records of one lifetime may be from two runs of a snapshot, so they leave a doubt too.
+  rest = if has_gap or holders.size == 1 { " | something unrecorded" } else { "" }
+  "{pid} {if holders.size == 1 { "uncertain" } else { "ambiguous" }}: {holders.join(" | ")}{rest}"
 }

@@ -598,7 +598,19 @@ test "whichever part of a history is repeated, an answer shows each lifetime onc
     noted = joined.printed_note("{second} pid {pid}")
     shown = lifetimes_in(noted)
     expect Set.of(shown).size == shown.size and noted.contains("ambiguous") == (shown.size > 1)
-    expect lifetimes_in(plain.printed_note("{second} pid {pid}")).all(one => shown.has(one))
+
+    // A repeated boot passes for a later one, which can cut short another's time after its last
+    // sample.
+    stamp = Span { from: second * 1000, to: second * 1000 + 999 }
+    for window in plain.timeline.windows([stamp]) {
+      boot = once[window.boot]
+      for lifetime in boot.holders(pid) {
+        if lifetime.possible()
+            .overlaps(window.uptime.common(Span { from: 0, to: boot.watched.to })) {
+          expect shown.has(wording.identity(boot, lifetime))
+        }
+      }
+    }
   }
 }
 

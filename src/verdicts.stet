@@ -1,6 +1,7 @@
 // Decides who had a number at the time of a line.
 import ./boots { Boot }
 import ./counter { Pid }
+import ./entries { BootId }
 import ./spans { Span }
 import ./timeline { Timeline, Window }
 
@@ -42,6 +43,8 @@ pub fn judge(boots: [Boot], timeline: Timeline, pid: Pid, stamps: [Span]) -> Ver
       }
     }
   }
+
+  claim every one in result.candidates { is_recorded(boots, pid, one) }
 
   // No candidate is from a boot that the line's view leaves out.
   claim every one in result.candidates {
@@ -91,7 +94,46 @@ fn candidates_in(boots: [Boot], pid: Pid, windows: [Window]) -> List<Candidate> 
   found
 }
 
-spec fn is_recorded(boots: [Boot], pid: Pid, one: Candidate) -> Bool {
+// What tells one lifetime from another. A history that's joined to a copy of itself, or to one that
+// overlaps it, has a boot twice, so two candidates may be records of the same lifetime.
+pub data LifetimeId { started: Int, pid: Pid, boot: BootId }
+
+pub fn id_of(boots: [Boot], pid: Pid, one: Candidate) -> LifetimeId {
+  proved require is_recorded(boots, pid, one)
+
+  lifetime = boots[one.boot].holders(pid)[one.holder]
+  LifetimeId { started: lifetime.started, pid: lifetime.pid, boot: boots[one.boot].id }
+}
+
+// The candidates that are records of one lifetime.
+pub data Records { id: LifetimeId, first: Candidate, others: List<Candidate> = [] }
+
+pub fn by_lifetime(boots: [Boot], pid: Pid, candidates: [Candidate]) -> List<Records> {
+  proved require every one in candidates { is_recorded(boots, pid, one) }
+
+  // Each candidate's lifetime comes exactly once, and no other does.
+  claim every one in candidates {
+    any records in result { records.id == id_of(boots, pid, one) }
+  }
+
+  claim every i in 0..result.size, j in 0..i { result[i].id != result[j].id }
+  claim every records in result {
+    candidates.has(records.first) and records.id == id_of(boots, pid, records.first)
+  }
+
+  var found = List<Records>()
+  for one in candidates {
+    id = id_of(boots, pid, one)
+    match found.find_where(records => records.id == id) {
+      some(at) => found[at].others.push(one)
+      none => found.push(Records { id, first: one })
+    }
+  }
+
+  found
+}
+
+pub spec fn is_recorded(boots: [Boot], pid: Pid, one: Candidate) -> Bool {
   one.boot < boots.size and one.holder < boots[one.boot].holders(pid).size
 }
 

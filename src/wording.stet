@@ -66,11 +66,14 @@ fn ancestry(parents: [Parent]) -> Text {
   parents.map(parent => "{name(parent.name)}[{parent.pid}]").join(" < ")
 }
 
-// A lifetime on one line, with what it was running at these uptimes.
-pub fn summary(boot: Boot, lifetime: Lifetime, uptimes: [Span], detail: Detail) -> Text {
+// One record of a lifetime, and some uptimes at which a line may have been written.
+pub data Occasion { lifetime: read Lifetime, uptimes: Span }
+
+// A lifetime on one line, with what it was running on these occasions.
+pub fn summary(boot: Boot, lifetime: Lifetime, occasions: [Occasion], detail: Detail) -> Text {
   claim if detail is :full { result.starts_with("{identity(boot, lifetime)} ") }
 
-  running = activity(lifetime, uptimes, detail)
+  running = activity(occasions, detail)
   if detail is :short { return running }
 
   var out = "{identity(boot, lifetime)} {running}"
@@ -88,10 +91,11 @@ pub fn summary(boot: Boot, lifetime: Lifetime, uptimes: [Span], detail: Detail) 
 // A process can run another program unseen, before its first sample or after its last. So this is
 // only sure if one program was seen both before and after, each time that the clock showed the
 // line's time.
-fn activity(lifetime: Lifetime, uptimes: [Span], detail: Detail) -> Text {
+fn activity(occasions: [Occasion], detail: Detail) -> Text {
   var programs = Set<Text>(), is_sure = true, previous: read Program? = none
-  for span in uptimes {
-    alive = span.common(lifetime.possible())
+  for occasion in occasions {
+    lifetime = occasion.lifetime
+    alive = occasion.uptimes.common(lifetime.possible())
     if alive.is_empty() { continue }
     for at in lifetime.programs_during(alive) {
       sighting = lifetime.programs[at]
