@@ -205,6 +205,24 @@ def test_script_that_relaunches_itself():
     check(recording.note(line), " identified: ", ' running sh "sh relay.sh 0"')
 
 
+def test_exec_just_before_the_end():
+    script = "read line; exec sh -c 'echo $(date +%s.%N) pid=$$'"
+    shell = subprocess.Popen(["sh", "-c", script], stdin=subprocess.PIPE, stdout=subprocess.PIPE)
+    with Recording("replaced", shell.pid) as recording:
+        time.sleep(0.5)
+
+        # No sample is to see the second program.
+        recording.process.send_signal(signal.SIGSTOP)
+        time.sleep(0.3)
+        shell.stdin.close()
+        line = shell.stdout.read().decode().strip()
+        recording.process.send_signal(signal.SIGCONT)
+        time.sleep(1)
+        shell.wait()
+
+    check(recording.note(line), " identified: ", ' probably running sh "sh -c read line')
+
+
 test_programs_and_ancestry()
 test_hostile_name()
 test_line_at_the_end_of_a_life()
@@ -212,3 +230,4 @@ test_reused_number()
 test_processes_that_end_while_they_are_read()
 test_script_that_records_itself()
 test_script_that_relaunches_itself()
+test_exec_just_before_the_end()
