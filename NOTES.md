@@ -87,6 +87,7 @@ These hold as far as what's taken on trust below does.
 - Without `--format`, a line that isn't JSON is `undated` if a time of day that can't be read comes
   before its timestamp. Outside an IP or MAC address, any digits like `99:99:99` count as one. With no
   seconds, they count up to `24:59`, unless they look like a host and port or a place in a file.
+  `::12:30:00`, `4127::12:30:00` and `12:30:00::` count as times, though they're also IPv6 addresses.
 - In JSON, a string that's just a timestamp may have escapes, and begin with a weekday such as `Thu`.
   Ten digits are only seconds since 1970 in a string under one of the four names for the time.
   The abbreviation after an offset may be one of the tz database's, such as `CET` or `-03`, or any three

@@ -274,7 +274,7 @@ fn Cursor.runs_on(self) -> Bool {
   match @line[@at..] {
     ['=', ..] => true
     [0x80..=0xff, ..] => last is not 'A'..='Z'
-    ['[' | '(' | '\\', ..] | [':', ':', ..] => last is 'a'..='z'
+    ['[' | '(' | '\\', ..] | [':', ':' | '0'..='9', ..] => last is 'a'..='z'
     ['+', '0'..='9', ..] => last.is_digit()  // After a word, it's an offset.
     [mark, next, ..] => not field_ends.has(mark) and is_word_byte(next)
     else => false

@@ -449,7 +449,7 @@ test "a word or a count that only begins like a zone or a PM can't move the time
   start = zone.format("{date.pattern}%T{each("", ",", " UTC")}", Moment.from_seconds(seconds))
   endings: List<Text> = ["=a", `="a"`, "/main.go", "/5", "-20", "_000", "@a", "#2", "'000", "µs"]
   words = ["am", "pm", "p.m", "z", "utc"].flat_map(word => {
-    (endings + ["[7]:", "(7)", "::pool"]).map(ending => word + ending)
+    (endings + ["[7]:", "(7)", "::pool", ":12:"]).map(ending => word + ending)
   })
 
   capitals = ["AM", "PM", "Z", "UTC"].flat_map(word => ["=1", "/a", "_ID"].map(end => word + end))
