@@ -63,8 +63,9 @@ fn with_end(line: [u8], at: Size) -> (Stamp, Size)? {
 // A cursor passes over a stray `.` or `:`, or a table's `,4127`, in case a zone follows.
 fn end_without_separator(passed: [u8], at: Size, stamp: Stamp) -> Size {
   mark = at + (passed[at..].find_last_where(byte => not byte.is_digit()) else return passed.size)
-  is_stray =
-    passed[mark..] is ['.' | ':'] | [',', ..] and with_end(passed[..mark], at) == (stamp, mark)
+  is_stray = passed[..mark] is [.., '0'..='9']
+    and passed[mark..] is ['.' | ':'] | [',', ..]
+    and with_end(passed[..mark], at) == (stamp, mark)
   if is_stray { mark } else { passed.size }
 }
 

@@ -279,6 +279,8 @@ test "a timestamp at a given place is read whole, and no further" {
     "2027-01-07 12:00:01.250",
     "2027-01-07T12:00:01,5+01:00",
     "2027-01-07 1:00:01,123 PM CET",
+    "2027-01-07 1:00:01 p.m.",
+    "2027-01-07 12:00:01 -03",
     "2027 Jan  7 12:00:01",
     "Jan  7 12:00:01",
     "Thu Jan  7 12:00:01 CET 2027",
