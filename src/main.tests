@@ -5,7 +5,7 @@ import server/scenarios {
 import time
 import unix
 import zone
-import ./entries { Birth, Entry, Exec, Parent, Program, header }
+import ./entries { Birth, Entry, Exec, Link, Parent, Program, header }
 import ./fixtures { birth, entry }
 
 fn with_machine(scene: fn()) { with_machine_in("UTC", scene) }
@@ -313,7 +313,7 @@ fn write_old_history() {
     entry(20_000, after: 9000, offset: offset),
   ]
 
-  write_file("history", "{header}\n" + all.map(one => "{one.to_line()}\n").join(""))
+  write_history(all)
 }
 
 test "annotate goes by TZ, --year and --slack" with scenarios {
@@ -419,7 +419,7 @@ fn write_year_long_history() {
     entry(now - offset, after: 1000, offset: offset),
   ]
 
-  write_file("history", "{header}\n" + all.map(one => "{one.to_line()}\n").join(""))
+  write_history(all)
 }
 
 fn syslog_line() -> Text {
@@ -550,7 +550,7 @@ fn write_reuse_history() {
     entry(14_400_000, after: 7_200_000, offset: offset),
   ]
 
-  write_file("history", "{header}\n" + all.map(one => "{one.to_line()}\n").join(""))
+  write_history(all)
 }
 
 const backup = "4127 identified: b1/4127/1000 running backup, started 2027-01-05T09:00:01.000Z"
@@ -797,7 +797,7 @@ fn cron_jobs() -> List<Entry> {
 // Each row has a line of the log, and all that should be added to it.
 fn expect_added(all: [Entry], options: Str, rows: [(Text, Text)], stderr: Str = "") {
   with_machine(() => {
-    write_file("history", "{header}\n" + all.map(one => "{one.to_line()}\n").join(""))
+    write_history(all)
     (between, last) = each(("\n", "\n"), ("\r\n", ""))
     log = rows.map(row => row.0).join(between) + last
     stdout = rows.map(((line, added)) => line + added).join(between) + last
@@ -1019,4 +1019,181 @@ test "a history that's joined to a copy of itself shows a lifetime once" with sc
   expect_added(hourly_holders() + hourly_holders(), "--short", [
     ("2027-01-07 12:30:00 pid=4127", "\t# 4127 uncertain: h12 | something unrecorded"),
   ])
+}
+
+// Number 4127 is a shell under cron from 09:00 on 5 January 2027, a backup from 09:10 and a zombie
+// from 09:20 to 09:30. From 10:00 it's a mailer. The clock may be put back just before that.
+fn morning_jobs(step_back: Int = 0) -> List<Entry> {
+  cron = Birth { ..birth(900, 500, "cron"), parent: Parent { pid: 1, started: 0, name: "init" } }
+  before = [
+    Entry {
+      ..on_the_fifth(5000),
+      in_use: [900, 4127],
+      born: [cron, child_of(cron, 4127, 1000, "sh job.sh")],
+    },
+    Entry {
+      ..on_the_fifth(600_000, after: 5000),
+      ran: [Exec { pid: 4127, program: program("backup --all") }],
+    },
+    Entry {
+      ..on_the_fifth(1_200_000, after: 600_000),
+      ran: [Exec { pid: 4127, program: Program { name: "backup" } }],
+    },
+    Entry { ..on_the_fifth(1_800_000, after: 1_200_000), gone: [4127] },
+    Entry { ..on_the_fifth(1_860_000, after: 1_800_000), released: [4127] },
+  ]
+
+  born = [child_of(cron, 4127, 3_599_900, "mailer -q")]
+  after = [
+    on_the_fifth(3_540_000, after: 1_860_000),
+    Entry { ..on_the_fifth(3_600_000, after: 3_540_000), born },
+    on_the_fifth(7_200_000, after: 3_600_000),
+  ]
+
+  // It was sampled every 200 ms.
+  (before + fixtures.shifted(after, -step_back)).map(one => Entry {
+    ..one,
+    follows: one.follows.map(link => Link { ..link, sample: one.sampled.from - 200 }),
+  })
+}
+
+fn child_of(elder: Birth, pid: Pid, started: Int, command: Str) -> Birth {
+  parent = Parent { pid: elder.pid, started: elder.started, name: elder.program.name }
+  Birth { ..birth(pid, started, ""), parent, program: program(command) }
+}
+
+fn history_text(all: [Entry]) -> Text {
+  "{header}\n" + all.map(one => "{one.to_line()}\n").join("")
+}
+
+fn write_history(all: [Entry]) { write_file("history", history_text(all)) }
+
+const listed_cron =
+  "boot aaaa0001, first sampled 2027-01-05T09:00:05.000Z, last sampled 2027-01-05T11:00:00.000Z\n"
+    + "aaaa0001/900/500\n"
+    + "  started  2027-01-05T09:00:00.500Z\n"
+    + "  under    init[1]\n"
+    + "  ran      cron, seen from 2027-01-05T09:00:05.002Z to 2027-01-05T11:00:00.000Z\n"
+    + "  no end recorded, last seen 2027-01-05T11:00:00.000Z\n"
+
+test "list gives each lifetime's start, ancestors, programs and end" with scenarios {
+  jobs = """
+    aaaa0001/4127/1000
+      started  2027-01-05T09:00:01.000Z
+      under    cron[900] < init[1]
+      ran      sh "sh job.sh", seen from 2027-01-05T09:00:05.002Z to 2027-01-05T09:09:59.800Z
+      ran      backup "backup --all", seen from 2027-01-05T09:10:00.002Z to 2027-01-05T09:19:59.800Z
+      ended    between 2027-01-05T09:29:59.800Z and 2027-01-05T09:30:00.002Z
+    aaaa0001/4127/3599900
+      started  2027-01-05T09:59:59.900Z
+      under    cron[900] < init[1]
+      ran      mailer "mailer -q", seen from 2027-01-05T10:00:00.002Z to 2027-01-05T11:00:00.000Z
+      no end recorded, last seen 2027-01-05T11:00:00.000Z
+    """
+
+  with_machine(() => {
+    write_history(morning_jobs())
+    expect run_command("list history")
+      == CommandResult { exit_code: 0, stdout: "{listed_cron}{jobs}\n" }
+  })
+}
+
+test "list gives just the chosen numbers, in each boot of two joined histories" with scenarios {
+  next_day = entry(5000, offset: 1_799_226_000_000, boot: "bbbb0002")
+  rebooted = [Entry { ..next_day, in_use: [900], born: [birth(900, 500, "cron")] }]
+  second_boot = """
+    boot bbbb0002, first sampled 2027-01-06T09:00:05.000Z, last sampled 2027-01-06T09:00:05.000Z
+    bbbb0002/900/500
+      started  2027-01-06T09:00:00.500Z
+      ran      cron, seen once, at about 2027-01-06T09:00:05.000Z
+      no end recorded, last seen 2027-01-06T09:00:05.000Z
+    """
+
+  with_machine(() => {
+    cut_short = `0badc0de {"boot":`
+    write_file("history", history_text(morning_jobs()) + history_text(rebooted) + cut_short)
+    expect run_command("list history 900 77")
+      == CommandResult { exit_code: 0, stdout: "{listed_cron}{second_boot}\n" }
+  })
+}
+
+test "the lines of nginx, Apache, auditd and PHP need no pattern" with scenarios {
+  expect_added(morning_jobs(), "--short", [
+    ("2027/01/05 09:15:00 [error] 4127#4127: *5 open() failed", "\t# 4127 identified: backup"),
+    (
+      "[Tue Jan 05 09:25:00.123456 2027] [core:error] [pid 4127:tid 99] x",
+      "\t# 4127 identified: probably backup",
+    ),
+    (
+      "type=SYSCALL msg=audit(1799145000.123:45): ppid=900 pid=4127 uid=0",
+      "\t# 900 identified: cron; 4127 identified: mailer",
+    ),
+    (`10.0.0.1 - - [05/Jan/2027:10:05:00 +0100] "GET /" pid=4127`, "\t# 4127 identified: sh"),
+    ("[05-Jan-2027 10:15:00 Europe/Berlin] child 4127 exited", "\t# 4127 identified: backup"),
+    ("2027-01-05 09:45:00 (UTC) pid=4127", "\t# 4127 unknown"),
+    ("2027-01-05 10:15:00 CET pid=4127", "\t# 4127 undated"),
+    ("05 Jan 27 10:15 pid=4127", "\t# 4127 undated"),
+  ])
+}
+
+test "after a step back, a time has the candidates of each moment that showed it" with scenarios {
+  expect_added(morning_jobs(step_back: 3_000_000), "--short", [
+    ("2027-01-05T09:05:00Z pid=4127", "\t# 4127 identified: sh"),
+    ("2027-01-05T09:15:00Z pid=4127", "\t# 4127 ambiguous: backup | mailer"),
+    ("2027-01-05T09:45:00Z pid=4127", "\t# 4127 uncertain: mailer | something unrecorded"),
+    ("2027-01-05T10:05:00Z pid=4127", "\t# 4127 identified: mailer"),
+  ])
+}
+
+test "a damaged line only costs the later identities of the processes then alive" with scenarios {
+  rows = [
+    ("2027-01-05T09:15:00Z pid=4127", "4127 identified: backup"),
+    ("2027-01-05T09:45:00Z pid=4127", "4127 uncertain: probably backup | something unrecorded"),
+    (
+      "2027-01-05T10:30:00Z cron[900]: child 4127 failed",
+      "900 uncertain: probably cron | something unrecorded; 4127 identified: mailer",
+    ),
+  ]
+
+  with_machine(() => {
+    write_file("history", history_text(morning_jobs()).replace(`"gone":[4127]`, `"gone":[4128]`))
+    log = rows.map(row => "{row.0}\n").join("")
+    annotated = run_command("annotate history --short", input: log)
+    expect annotated.stdout == rows.map(((line, note)) => "{line}\t# {note}\n").join("")
+    expect annotated.exit_code == 1 and annotated.stderr.contains("first at line 5")
+  })
+}
+
+test "a full note has three ancestors and 60 bytes of a command line" with scenarios {
+  sshd = child_of(birth(1, 0, "init"), 10, 100, "sshd")
+  bash = child_of(sshd, 11, 200, "bash")
+  make = child_of(bash, 12, 300, "make")
+  born = [sshd, bash, make, child_of(make, 13, 400, "cc {"0123456789".repeat(6)}")]
+  all = [
+    Entry { ..on_the_fifth(5000), in_use: [10, 11, 12, 13], born },
+    on_the_fifth(3_600_000, after: 5000),
+  ]
+
+  expect_added(all, "", [
+    (
+      "2027-01-05T09:30:00Z pid=12",
+      "\t# 12 identified: aaaa0001/12/300 running make \"make\", "
+        + "started 2027-01-05T09:00:00.300Z, under bash[11] < sshd[10] < init[1]",
+    ),
+    (
+      "2027-01-05T09:30:00Z pid=13",
+      "\t# 13 identified: aaaa0001/13/400 running cc "
+        + `"cc 012345678901234567890123456789012345678901234567890123456"..., `
+        + "started 2027-01-05T09:00:00.400Z, under make[12] < bash[11] < sshd[10] < ...",
+    ),
+  ])
+}
+
+test "annotate refuses a log and a history that are the wrong way round" with scenarios {
+  with_machine(() => {
+    write_history(morning_jobs())
+    write_file("app.log", "2027-01-05T09:15:00Z pid=4127\n")
+    expect run_command("annotate app.log history")
+      == refusal(`"app.log" isn't a history of processes`)
+  })
 }
