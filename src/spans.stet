@@ -37,5 +37,7 @@ pub fn Span.covers(self, other: Span) -> Bool { @from <= other.from and other.to
 
 pub fn Span.widened(self, by: Int) -> Span { Span { from: @from - by, to: @to + by } }
 
+pub fn Span.shifted(self, by: Int) -> Span { Span { from: @from + by, to: @to + by } }
+
 // Returns whether this could have come from reading a clock.
 pub fn Span.is_reading(self) -> Bool { -clock_range <= @from <= @to <= clock_range }

@@ -14,9 +14,39 @@ pub type Zone = unstated | seconds_east(Int) | named(Text) | place(Text)
 // open.
 pub data Dated { year: Int?, month: Int, day: Int, time: Span, zone: Zone = :unstated }
 
-// It's `unclear` if what stands beside it may or may not be a part of it. It's `impossible` if a
-// pattern found a time that no day has, like 25:00. Whether a date exists is up to the calendar.
+// It's `unclear` if it could be read in more than one way. It's `impossible` if it has a time that
+// no day has, like 25:00. Whether a date exists is up to the calendar.
 pub type Stamp = dated(Dated) | since_1970(Span) | unclear | impossible
+
+// A date and time as they're written, which may not exist.
+pub data Parts { year: Int?, month: Int, day: Int, time: ClockTime, zone: Zone = :unstated }
+
+// `fraction` is in milliseconds since the second began.
+pub data ClockTime { hour: Int, minute: Int, second: Int? = none, fraction: Span = whole_second }
+
+pub const whole_second = Span { from: 0, to: 999 }
+
+pub fn Parts.stamp(take self) -> Stamp {
+  span = @time.span() else return :impossible
+  :dated(Dated { year: @year, month: @month, day: @day, time: span, zone: @zone })
+}
+
+fn ClockTime.span(self) -> Span? {
+  start = (try time.TimeOfDay.of(@hour, @minute, @second else 0)).ms_since_midnight()
+  open = if @second is none { Span { from: 0, to: 59_999 } } else { @fraction }
+  open.shifted(start)
+}
+
+// Returns the milliseconds of a second that the digits of its fraction leave open.
+pub fn fraction_of(written: [u8]) -> Span {
+  var from = 0, width = 1000
+  for digit in written.first_items(3) {
+    width /= 10
+    from += Int(digit - '0') * width
+  }
+
+  Span { from, to: from + width - 1 }
+}
 
 pub const months: [Str; 12] = [
   "Jan", "Feb", "Mar", "Apr", "May", "Jun", "Jul", "Aug", "Sep", "Oct", "Nov", "Dec",
@@ -47,17 +77,10 @@ pub fn find(line: [u8]) -> Stamp? {
 // Returns the one that begins just there, and its size. Unlike `find`, this reads a time of day
 // that doesn't exist, so that a search stops at it and doesn't go on into the message.
 pub fn read_at(line: [u8], at: Size) -> (Stamp, Size)? {
-  (stamp, end) = try with_end(line, at)
+  reading = try read_with_weekday(line, at)
+  (end, stamp) = (reading.end, reading.stamp())
   size = end_without_separator(line[..end], at, stamp) - at
-  if has_no_such_time(stamp) { return (:impossible, size) }
   (stamp, size)
-}
-
-fn with_end(line: [u8], at: Size) -> (Stamp, Size)? {
-  var cursor = Cursor { line, at, takes_any_time: true }
-  cursor.skip_weekday()
-  stamp = try cursor.stamp()
-  (stamp, cursor.at)
 }
 
 // A cursor passes over a stray `.` or `:`, or a table's `,4127`, in case a zone follows.
@@ -65,7 +88,9 @@ fn end_without_separator(passed: [u8], at: Size, stamp: Stamp) -> Size {
   mark = at + (passed[at..].find_last_where(byte => not byte.is_digit()) else return passed.size)
   is_stray = passed[..mark] is [.., '0'..='9']
     and passed[mark..] is ['.' | ':'] | [',', ..]
-    and with_end(passed[..mark], at) == (stamp, mark)
+    and read_with_weekday(passed[..mark], at) is some(shorter)
+    and shorter.end == mark
+    and shorter.stamp() == stamp
   if is_stray { mark } else { passed.size }
 }
 
@@ -102,14 +127,14 @@ fn may_have_time_member(text: [u8]) -> Bool {
 // Returns none if the text has anything else in it, but for a zone's abbreviation after an offset,
 // as in Go's 12:00:00 +0100 CET.
 fn just_a_stamp(text: [u8]) -> Stamp? {
-  var cursor = Cursor { line: text, at: 0 }
-  cursor.skip_weekday()
-  stamp = try cursor.stamp()
-  if cursor.at == text.size { return stamp }
+  reading = try read_with_weekday(text, 0)
+  if reading.face_value is :impossible { return none }
+  (end, stamp) = (reading.end, reading.stamp())
+  if end == text.size { return stamp }
 
-  name = try (try text[cursor.at..].strip_prefix(" ")).utf8()
+  name = try (try text[end..].strip_prefix(" ")).utf8()
   is_after_offset = stamp is :dated(Dated { zone: :seconds_east(_), .. })
-    and text[..cursor.at].last_where(byte => byte is not ('0'..='9' | ':')) is some('+' | '-')
+    and text[..end].last_where(byte => byte is not ('0'..='9' | ':')) is some('+' | '-')
   if is_after_offset and is_abbreviation(name) { stamp } else { none }
 }
 
@@ -138,24 +163,11 @@ fn uptime(take cursor: Cursor) -> Int? {
 fn first_in_text(line: [u8]) -> Stamp? {
   for at, byte in line {
     if not is_word_byte(byte) or (at > 0 and is_word_byte(line[at - 1])) { continue }
-    var cursor = Cursor { line, at, takes_any_time: true }
-    if cursor.stamp() is some(found) {
-      return if has_no_such_time(found) or times_of_day.is_in(line[..at]) { none } else { found }
-    }
+    stamp = (read(line, at) else continue).stamp()
+    return if stamp is :impossible or times_of_day.is_in(line[..at]) { none } else { stamp }
   }
 
   none
-}
-
-// Reads a timestamp in any form. Each form that fails leaves the cursor wherever it got to.
-fn Cursor.stamp(edit self) -> Stamp? {
-  if not @is_at(digits) { return month_first(edit self) }
-
-  start = @at
-  year_first(edit self)
-    else year_and_month(edit @back_to(start))
-    else day_first(edit @back_to(start))
-    else seconds_since_1970(edit @back_to(start))
 }
 
 fn Cursor.back_to(edit self, at: Size) -> edit Cursor {
@@ -165,82 +177,145 @@ fn Cursor.back_to(edit self, at: Size) -> edit Cursor {
 
 fn is_word_byte(byte: u8) -> Bool { byte.is_digit() or byte.is_letter() }
 
-// 2027-01-07T12:00:00.123+01:00, 2027/01/07 12:00
-fn year_first(edit cursor: Cursor) -> Stamp? {
+// A timestamp that was read as far as `end`. Its `face_value` leaves any doubt aside.
+pub data Reading { face_value: Stamp, end: Size, is_doubtful: Bool = false }
+
+pub fn Reading.stamp(take self) -> Stamp {
+  if @is_doubtful { :unclear } else { @face_value }
+}
+
+// Reads the timestamp that begins just there, in any form.
+pub fn read(line: [u8], at: Size) -> Reading? {
+  var cursor = Cursor { line, at }
+  (form, bare) = date_and_time(edit cursor) else return seconds_since_1970(Cursor { line, at })
+  parts = with_ending(edit cursor, form, bare)
+    else return Reading { face_value: bare.stamp(), end: cursor.at, is_doubtful: true }
+
+  Reading { face_value: parts.stamp(), end: cursor.at }
+}
+
+// Like `read`, but a weekday may come first.
+pub fn read_with_weekday(line: [u8], at: Size) -> Reading? {
+  var cursor = Cursor { line, at }
+  has_weekday = weekdays.any(name => cursor.eat(name)) and (cursor.eat(" ") or cursor.eat(", "))
+  read(line, if has_weekday { cursor.at } else { at })
+}
+
+// How the date is written, which decides what may follow the time of day.
+type Form = full_year | short_year | syslog
+
+// Reads as far as the end of the time of day.
+fn date_and_time(edit cursor: Cursor) -> (Form, Parts)? {
+  if not cursor.is_at(digits) { return month_first(edit cursor, year: none) }
+
+  start = cursor.at
+  year_first(edit cursor)
+    else year_and_month(edit cursor.back_to(start))
+    else day_first(edit cursor.back_to(start))
+}
+
+// 2027-01-07T12:00:00.123, 2027/01/07 12:00
+fn year_first(edit cursor: Cursor) -> (Form, Parts)? {
   year = try cursor.number(4, 4)
   _ = try cursor.one_of("-/")
   month = try cursor.number(2, 2)
   _ = try cursor.one_of("-/")
   day = try cursor.number(2, 2)
   _ = try cursor.one_of("Tt ")
-  cursor.with_suffixes(Dated { year, month, day, time: try cursor.time_of_day() })
+  (:full_year, Parts { year, month, day, time: try time_of_day(edit cursor) })
 }
 
 // 2027 Jan  7 12:00:00
-fn year_and_month(edit cursor: Cursor) -> Stamp? {
+fn year_and_month(edit cursor: Cursor) -> (Form, Parts)? {
   year = try cursor.recent_year()
   _ = try cursor.one_of(" ")
-  :dated(dated) = (try month_first(edit cursor)) else return :unclear
-  :dated(Dated { ..dated, year })
+  month_first(edit cursor, year)
 }
 
-// 07/Jan/2027:12:00:00 +0100, 7 Jan 2027 12:00:00
-fn day_first(edit cursor: Cursor) -> Stamp? {
+// 07/Jan/2027:12:00:00, 7 Jan 2027 12:00:00
+fn day_first(edit cursor: Cursor) -> (Form, Parts)? {
   day = try cursor.number(1, 2)
   _ = try cursor.one_of("-/ ")
   month = try cursor.month()
   _ = try cursor.one_of("-/ ")
   year = try cursor.number(2, 4)
   _ = try cursor.one_of(": ")
-  bare = Dated { year, month, day, time: try cursor.time_of_day() }
-
-  // In 07 Jan 27 12:00, either number could be the day.
-  if year < 1000 { :unclear } else { cursor.with_suffixes(bare) }
+  form: Form = if year < 1000 { :short_year } else { :full_year }
+  (form, Parts { year, month, day, time: try time_of_day(edit cursor) })
 }
 
-// Jan  7 12:00:00, Jan  7 12:00:00 CET 2027, Jan 7 12:00:00 2027 +0100
-fn month_first(edit cursor: Cursor) -> Stamp? {
+// Jan  7 12:00:00
+fn month_first(edit cursor: Cursor, year: Int?) -> (Form, Parts)? {
   month = try cursor.month()
   if not (cursor.eat("  ") or cursor.eat(" ")) { return none }
   day = try cursor.number(1, 2)
   _ = try cursor.one_of(" ")
-  bare = Dated { year: none, month, day, time: try cursor.time_of_day() }
-  if cursor.is_before_host() { return :dated(bare) }
-  if cursor.is_at_final_z() { return cursor.with_suffixes(bare) }
-
-  :dated(dated) = cursor.with_suffixes(bare) else return :unclear
-
-  // Between a time and its year, any word in capitals is a zone.
-  var ahead = copy cursor
-  other_zone = ahead.word(word => word.size >= 3 and word == word.upper_ascii())
-  year = ahead.trailing_year() else return :dated(dated)
-  cursor.at = ahead.at
-  zone: Zone = if dated.zone is not :unstated {
-    dated.zone
-  } else if other_zone is some(name) {
-    :named(name)
-  } else {
-    cursor.zone() else return :unclear
-  }
-
-  :dated(Dated { ..dated, year, zone })
+  (:syslog, Parts { year, month, day, time: try time_of_day(edit cursor) })
 }
 
 // 1799323200.123, but only where a number is sure to be a time.
-fn seconds_since_1970(edit cursor: Cursor) -> Stamp? {
+fn seconds_since_1970(take cursor: Cursor) -> Reading? {
   before = cursor.line[..cursor.at]
   if not (before.is_empty() or before == "[".bytes or before.ends_with("audit(")) { return none }
   second = try cursor.number(10, 10)
   if cursor.is_at(letters) { return none }
-  :since_1970(cursor.within_second(second))
+  span = fraction(edit cursor).shifted(second * 1000)
+  Reading { face_value: :since_1970(span), end: cursor.at }
 }
 
-// If it `takes_any_time`, it reads one like 25:00 as `no_such_time`.
-type Cursor { line: [u8], at: Size, takes_any_time: Bool = false }
+fn time_of_day(edit cursor: Cursor) -> ClockTime? {
+  hour = try cursor.number(1, 2)
+  _ = try cursor.one_of(":")
+  minute = try cursor.number(2, 2)
+  if cursor.eat(":") and cursor.number(2, 2) is some(second) {
+    ClockTime { hour, minute, second, fraction: fraction(edit cursor) }
+  } else {
+    ClockTime { hour, minute }
+  }
+}
 
-const no_such_time = Span { from: 0, to: -1 }
+// Reads the fraction of a second, if there's one.
+fn fraction(edit cursor: Cursor) -> Span {
+  mark = cursor.one_of(".,") else return whole_second
+  start = cursor.at
+  cursor.at = cursor.line.skip(start, digits)
+  written = cursor.line[start..cursor.at]
 
-fn has_no_such_time(stamp: Stamp) -> Bool { stamp is :dated(dated) and dated.time.is_empty() }
+  // A comma may only be what parts the columns of a table.
+  is_column = mark == ',' and (written.size is not (3 | 6 | 9) or cursor.is_at(","))
+  if is_column { whole_second } else { fraction_of(written) }
+}
+
+// Reads what follows the time of day. Returns none if there's a doubt.
+fn with_ending(edit cursor: Cursor, form: Form, take bare: Parts) -> Parts? {
+  match form {
+    :full_year => cursor.with_suffixes(bare)
+    :short_year => none  // In 07 Jan 27 12:00, either number could be the day.
+    :syslog => {
+      if cursor.is_before_host() { return bare }
+      if cursor.is_at_final_z() { return cursor.with_suffixes(bare) }
+      parts = try cursor.with_suffixes(bare)
+      with_trailing_year(edit cursor, parts)
+    }
+  }
+}
+
+// Jan  7 12:00:00 BRT 2027, Jan 7 12:00:00 2027 +0100
+fn with_trailing_year(edit cursor: Cursor, take parts: Parts) -> Parts? {
+  // Between a time and its year, any word in capitals is a zone.
+  var ahead = copy cursor
+  other_zone = ahead.word(word => word.size >= 3 and word == word.upper_ascii())
+  year = ahead.trailing_year() else return parts
+  cursor.at = ahead.at
+  if parts.year is none { parts.year = year }
+  if parts.zone is :unstated {
+    parts.zone = if other_zone is some(name) { :named(name) } else { try cursor.zone() }
+  }
+
+  parts
+}
+
+type Cursor { line: [u8], at: Size }
 
 fn Cursor.eat(edit self, text: Str) -> Bool {
   if not @line[@at..].starts_with(text) { return false }
@@ -314,13 +389,6 @@ fn Cursor.trailing_year(edit self) -> Int? {
 
 fn Cursor.month(edit self) -> Int? { 1 + try months.find_where(name => @eat(name)) }
 
-fn Cursor.skip_weekday(edit self) {
-  var ahead = copy self
-  if weekdays.any(name => ahead.eat(name)) and (ahead.eat(" ") or ahead.eat(", ")) {
-    @at = ahead.at
-  }
-}
-
 // Reads the word after a space, if it's one that `is_wanted`.
 fn Cursor.word(edit self, is_wanted: fn(Str) -> Bool) -> Text? {
   start = if @line.get(@at) == ' ' { @at + 1 } else { @at }
@@ -346,41 +414,21 @@ fn Cursor.is_before_host(self) -> Bool {
   @start_of_name() is some(word) and word is not ("UTC" | "GMT")
 }
 
-fn Cursor.time_of_day(edit self) -> Span? {
-  hour = try @number(1, 2)
-  _ = try @one_of(":")
-  minute = try @number(2, 2)
-  second = if @eat(":") { @number(2, 2) } else { none }
-  if time.TimeOfDay.of(hour, minute, second else 0) is none {
-    if not @takes_any_time { return none }
-    if second is some(seconds) { _ = @within_second(seconds) }
-    return no_such_time
-  }
-
-  start = hour * 3600 + minute * 60
-  match second {
-    some(seconds) => @within_second(start + seconds)
-    none => Span { from: start * 1000, to: start * 1000 + 59_999 }
-  }
-}
-
 // Reads the half of the day and the zone, which may follow a time of day.
-fn Cursor.with_suffixes(edit self, take dated: Dated) -> Stamp {
-  if @is_at_final_z() and @eat("Z") { return :dated(Dated { ..dated, zone: :seconds_east(0) }) }
+fn Cursor.with_suffixes(edit self, take parts: Parts) -> Parts? {
+  if @is_at_final_z() and @eat("Z") { return Parts { ..parts, zone: :seconds_east(0) } }
 
   var ahead = copy self
   half = ahead.half_of_day()
-  if half is not none and @is_at_gap() and ahead.runs_on() { return :unclear }
+  if half is not none and @is_at_gap() and ahead.runs_on() { return none }
   @at = ahead.at
 
-  hour = dated.time.from / 3_600_000
-  if half is some(first_hour) and hour <= 12 {
-    shift = (first_hour + hour % 12 - hour) * 3_600_000
-    dated.time = Span { from: dated.time.from + shift, to: dated.time.to + shift }
+  if half is some(first_hour) and parts.time.hour <= 12 {
+    parts.time.hour = first_hour + parts.time.hour % 12
   }
 
-  dated.zone = @zone() else return :unclear
-  :dated(dated)
+  parts.zone = try @zone()
+  parts
 }
 
 // Returns the hour at which it begins. Java and JavaScript put a narrow space before it.
@@ -398,30 +446,6 @@ fn Cursor.dotted_half_of_day(edit self) -> Text? {
   if not ahead.is_at_joint() { _ = ahead.eat(".") }
   @at = ahead.at
   letter
-}
-
-// Reads the fraction of a second, if there's one.
-fn Cursor.within_second(edit self, second: Int) -> Span {
-  whole = Span { from: second * 1000, to: second * 1000 + 999 }
-  mark = @one_of(".,") else return whole
-  start = @at
-  @at = @line.skip(start, digits)
-  count = @at - start
-
-  // A comma may only be what parts the columns of a table.
-  if mark == ',' and (count is not (3 | 6 | 9) or @line.get(@at) == ',') { return whole }
-  with_fraction(second, @line[start..@at])
-}
-
-// Returns the milliseconds that a second and the digits of its fraction leave open.
-pub fn with_fraction(second: Int, fraction: [u8]) -> Span {
-  var from = second * 1000, width = 1000
-  for digit in fraction.first_items(3) {
-    width /= 10
-    from += Int(digit - '0') * width
-  }
-
-  Span { from, to: from + width - 1 }
 }
 
 // Returns none if what follows may or may not be a part of the time.

@@ -1,7 +1,6 @@
 // Reads the fields of a pattern that give a line's time.
-import time
 import ./spans { Span }
-import ./stamps { Dated, Stamp }
+import ./stamps { ClockTime, Parts, Stamp, Zone }
 
 // A field gives the whole time, or one part of it.
 pub type Part = whole | year | month | day | hour | minute | second | fraction | zone
@@ -24,16 +23,13 @@ pub table TimeField | letter: u8 | part: Part {
   zone              | 'z'        | :zone
 }
 
-// What the fields have read from a line. `fraction` is in milliseconds since the second began.
+// What the fields have read from a line.
 pub type WrittenTime {
   whole: Stamp? = none,
   year: Int? = none,
   month: Int = 0,
   day: Int = 0,
-  hour: Int = 0,
-  minute: Int = 0,
-  second: Int? = none,
-  fraction: Span = Span { from: 0, to: 999 },
+  time: ClockTime = ClockTime { hour: 0, minute: 0 },
   offset: UtcOffset? = none,
 }
 
@@ -57,10 +53,10 @@ pub fn WrittenTime.read(edit self, field: TimeField, line: [u8], at: Size) -> Si
     :month_name => @month = try rest.month()
     :month => @month = try rest.small_number()
     :day => @day = try rest.small_number()
-    :hour => @hour = try rest.small_number()
-    :minute => @minute = try rest.small_number()
-    :second => @second = try rest.small_number()
-    :fraction => @fraction = stamps.with_fraction(0, try rest.digits())
+    :hour => @time.hour = try rest.small_number()
+    :minute => @time.minute = try rest.small_number()
+    :second => @time.second = try rest.small_number()
+    :fraction => @time.fraction = stamps.fraction_of(try rest.digits())
     :zone => @offset = try rest.offset()
   }
 
@@ -73,18 +69,15 @@ fn WrittenTime.read_stamp(edit self, line: [u8], at: Size) -> Size? {
   size
 }
 
-pub fn WrittenTime.stamp(self) -> Stamp { @whole else @stamp_of_parts() else :impossible }
+pub fn WrittenTime.stamp(self) -> Stamp {
+  if @whole is some(stamp) { return stamp }
 
-fn WrittenTime.stamp_of_parts(self) -> Stamp? {
-  start = (try time.TimeOfDay.of(@hour, @minute, @second else 0)).ms_since_midnight()
-  open = if @second is none { Span { from: 0, to: 59_999 } } else { @fraction }
-  :dated(Dated {
-    year: @year,
-    month: @month,
-    day: @day,
-    time: Span { from: start + open.from, to: start + open.to },
-    zone: if @offset is some(offset) { :seconds_east(try offset.seconds()) } else { :unstated },
-  })
+  zone: Zone = match @offset {
+    some(offset) => :seconds_east(offset.seconds() else return :impossible)
+    none => :unstated
+  }
+
+  Parts { year: @year, month: @month, day: @day, time: @time, zone }.stamp()
 }
 
 fn UtcOffset.seconds(self) -> Int? {
@@ -96,7 +89,7 @@ const seconds_to_year_10000 = 253_402_300_800
 fn since_1970(seconds: [u8], fraction: [u8]) -> Stamp {
   match seconds.to_int() {
     some(count) if count < seconds_to_year_10000 =>
-      :since_1970(stamps.with_fraction(count, fraction))
+      :since_1970(stamps.fraction_of(fraction).shifted(count * 1000))
     else => :impossible
   }
 }

@@ -1,3 +1,5 @@
+import time
+
 fn size_of(field: TimeField, text: Str) -> Size? {
   var written = WrittenTime.new()
   written.read(field, "at {text}", 3)
