@@ -1,5 +1,6 @@
 // Matches a pattern against the start of a line, in time that's linear in the line's size.
 import ./counter { Pid }
+import ./cursors { digits }
 import ./patterns { Item, Pattern }
 import ./time_fields { WrittenTime }
 
@@ -17,7 +18,6 @@ pub fn fields(pattern: Pattern, line: [u8]) -> Fields? {
   found
 }
 
-const digits = ascii_set("0123456789")
 const blanks = ascii_set(" \t")
 
 // Returns where the segment ends, if it begins at `start`.

@@ -1,7 +1,7 @@
 // Finds the process numbers that a line of a log mentions.
 import ./counter { Pid }
+import ./cursors { digits }
 
-const digits = ascii_set("0123456789")
 const separators = ascii_set(" =:\"'#(")
 const labels: [Str; 5] = ["pid", "ppid", "tgid", "process", "child"]
 

@@ -2,6 +2,7 @@
 import addr
 import time
 import tzdata
+import ./cursors { Cursor, digits, is_word_byte, letters, word_bytes }
 import ./json_strings { Strings }
 import ./spans { Span }
 import ./times_of_day
@@ -47,10 +48,6 @@ pub fn fraction_of(written: [u8]) -> Span {
 
   Span { from, to: from + width - 1 }
 }
-
-pub const months: [Str; 12] = [
-  "Jan", "Feb", "Mar", "Apr", "May", "Jun", "Jul", "Aug", "Sep", "Oct", "Nov", "Dec",
-]
 
 const weekdays: [Str; 7] = ["Mon", "Tue", "Wed", "Thu", "Fri", "Sat", "Sun"]
 
@@ -151,10 +148,10 @@ fn is_abbreviation(name: Str) -> Bool {
 // Returns the whole seconds of dmesg's [   12.345678], which doesn't say which boot it's from.
 fn uptime(take cursor: Cursor) -> Int? {
   _ = try cursor.one_of("[")
-  cursor.at = cursor.line.skip(cursor.at, " ")
+  _ = cursor.run_of(" ")
   seconds = try cursor.number(1, 9)
-  if not (cursor.eat(".") and cursor.is_at(digits)) { return none }
-  cursor.at = cursor.line.skip(cursor.at, digits)
+  _ = try cursor.one_of(".")
+  _ = try cursor.run_of(digits)
   if cursor.eat("]") { seconds } else { none }
 }
 
@@ -169,13 +166,6 @@ fn first_in_text(line: [u8]) -> Stamp? {
 
   none
 }
-
-fn Cursor.back_to(edit self, at: Size) -> edit Cursor {
-  @at = at
-  self
-}
-
-fn is_word_byte(byte: u8) -> Bool { byte.is_digit() or byte.is_letter() }
 
 // A timestamp that was read as far as `end`. Its `face_value` leaves any doubt aside.
 pub data Reading { face_value: Stamp, end: Size, is_doubtful: Bool = false }
@@ -227,7 +217,7 @@ fn year_first(edit cursor: Cursor) -> (Form, Parts)? {
 
 // 2027 Jan  7 12:00:00
 fn year_and_month(edit cursor: Cursor) -> (Form, Parts)? {
-  year = try cursor.recent_year()
+  year = try recent_year(edit cursor)
   _ = try cursor.one_of(" ")
   month_first(edit cursor, year)
 }
@@ -255,7 +245,7 @@ fn month_first(edit cursor: Cursor, year: Int?) -> (Form, Parts)? {
 
 // 1799323200.123, but only where a number is sure to be a time.
 fn seconds_since_1970(take cursor: Cursor) -> Reading? {
-  before = cursor.line[..cursor.at]
+  before = cursor.passed()
   if not (before.is_empty() or before == "[".bytes or before.ends_with("audit(")) { return none }
   second = try cursor.number(10, 10)
   if cursor.is_at(letters) { return none }
@@ -277,9 +267,7 @@ fn time_of_day(edit cursor: Cursor) -> ClockTime? {
 // Reads the fraction of a second, if there's one.
 fn fraction(edit cursor: Cursor) -> Span {
   mark = cursor.one_of(".,") else return whole_second
-  start = cursor.at
-  cursor.at = cursor.line.skip(start, digits)
-  written = cursor.line[start..cursor.at]
+  written = cursor.run_of(digits) else []
 
   // A comma may only be what parts the columns of a table.
   is_column = mark == ',' and (written.size is not (3 | 6 | 9) or cursor.is_at(","))
@@ -289,12 +277,12 @@ fn fraction(edit cursor: Cursor) -> Span {
 // Reads what follows the time of day. Returns none if there's a doubt.
 fn with_ending(edit cursor: Cursor, form: Form, take bare: Parts) -> Parts? {
   match form {
-    :full_year => cursor.with_suffixes(bare)
+    :full_year => with_suffixes(edit cursor, bare)
     :short_year => none  // In 07 Jan 27 12:00, either number could be the day.
     :syslog => {
-      if cursor.is_before_host() { return bare }
-      if cursor.is_at_final_z() { return cursor.with_suffixes(bare) }
-      parts = try cursor.with_suffixes(bare)
+      if is_before_host(cursor) { return bare }
+      if is_at_final_z(cursor) { return with_suffixes(edit cursor, bare) }
+      parts = try with_suffixes(edit cursor, bare)
       with_trailing_year(edit cursor, parts)
     }
   }
@@ -305,49 +293,23 @@ fn with_trailing_year(edit cursor: Cursor, take parts: Parts) -> Parts? {
   // Between a time and its year, any word in capitals is a zone.
   var ahead = copy cursor
   other_zone = ahead.word(word => word.size >= 3 and word == word.upper_ascii())
-  year = ahead.trailing_year() else return parts
+  year = trailing_year(edit ahead) else return parts
   cursor.at = ahead.at
   if parts.year is none { parts.year = year }
   if parts.zone is :unstated {
-    parts.zone = if other_zone is some(name) { :named(name) } else { try cursor.zone() }
+    parts.zone = if other_zone is some(name) { :named(name) } else { try zone(edit cursor) }
   }
 
   parts
-}
-
-type Cursor { line: [u8], at: Size }
-
-fn Cursor.eat(edit self, text: Str) -> Bool {
-  if not @line[@at..].starts_with(text) { return false }
-  @at += text.size
-  true
-}
-
-fn Cursor.one_of(edit self, choices: Str) -> u8? {
-  byte = try @line.get(@at)
-  if not choices.bytes.has(byte) { return none }
-  @at += 1
-  byte
-}
-
-const digits = ascii_set("0123456789")
-const letters = ascii_set_where(c => c.is_letter())
-const word_bytes = ascii_set_where(is_word_byte)
-
-fn Cursor.is_at(self, set: AsciiSet) -> Bool { @line.get(@at) is some(byte) and set.has(byte) }
-
-// Returns whether more is joined on to what was just read, as in pm-db or 10.5.
-fn Cursor.is_at_joint(self) -> Bool {
-  @line[@at..] is ['-' | '_' | '.', next, ..] and is_word_byte(next)
 }
 
 const field_ends = ascii_set_where(c => c <= ' ' or `:,;|()[]{}<>"\`.bytes.has(c))
 
 // Returns whether what was just read seems to be only the start of something, as in pm=dynamic,
 // pm/main.go or +10/s. After a capital, fewer marks suggest that than in pm[7] or pm::pool.
-fn Cursor.runs_on(self) -> Bool {
-  last = @line[@at - 1]
-  match @line[@at..] {
+fn runs_on(cursor: Cursor) -> Bool {
+  last = cursor.line[cursor.at - 1]
+  match cursor.rest() {
     ['=', ..] => true
     [0x80..=0xff, ..] => last is not 'A'..='Z'
     ['[' | '(' | '\\', ..] | [':', ':' | '0'..='9', ..] => last is 'a'..='z'
@@ -358,156 +320,138 @@ fn Cursor.runs_on(self) -> Bool {
 }
 
 // Returns whether the time ended with a stray mark, as in 12:00:00, or 12:00:.
-fn Cursor.is_after_mark(self) -> Bool { @line[..@at] is [.., '0'..='9', '.' | ',' | ':'] }
+fn is_after_mark(cursor: Cursor) -> Bool { cursor.passed() is [.., '0'..='9', '.' | ',' | ':'] }
 
 // Returns whether anything parts what comes next from the time, so that it could be the message.
-fn Cursor.is_at_gap(self) -> Bool { @line.get(@at) == ' ' or @is_after_mark() }
+fn is_at_gap(cursor: Cursor) -> Bool { cursor.line.get(cursor.at) == ' ' or is_after_mark(cursor) }
 
 // Returns whether a Z is joined to the time. That ends a timestamp, whatever follows.
-fn Cursor.is_at_final_z(self) -> Bool { @line.get(@at) == 'Z' and @line[@at - 1].is_digit() }
-
-// Reads a whole run of digits, if there are this many.
-fn Cursor.number(edit self, fewest: Size, most: Size) -> Int? {
-  end = @line.skip(@at, digits)
-  if not (fewest <= end - @at <= most) { return none }
-  value = @line[@at..end].to_int()
-  @at = end
-  value
+fn is_at_final_z(cursor: Cursor) -> Bool {
+  cursor.line.get(cursor.at) == 'Z' and cursor.line[cursor.at - 1].is_digit()
 }
 
 // Where a number may also be a host's name or a part of the message, it has to look like this.
-fn Cursor.recent_year(edit self) -> Int? {
-  year = try @number(4, 4)
+fn recent_year(edit cursor: Cursor) -> Int? {
+  year = try cursor.number(4, 4)
   if 1970 <= year < 2100 { year } else { none }
 }
 
-fn Cursor.trailing_year(edit self) -> Int? {
-  _ = try @one_of(" ")
-  year = try @recent_year()
-  if @is_at(letters) or @is_at_joint() { none } else { year }
-}
-
-fn Cursor.month(edit self) -> Int? { 1 + try months.find_where(name => @eat(name)) }
-
-// Reads the word after a space, if it's one that `is_wanted`.
-fn Cursor.word(edit self, is_wanted: fn(Str) -> Bool) -> Text? {
-  start = if @line.get(@at) == ' ' { @at + 1 } else { @at }
-  end = @line.skip(start, letters)
-  word = try @line[start..end].utf8()
-  if not is_wanted(word) or @line.get(end) is some('0'..='9') { return none }
-  @at = end
-  word
+fn trailing_year(edit cursor: Cursor) -> Int? {
+  _ = try cursor.one_of(" ")
+  year = try recent_year(edit cursor)
+  if cursor.is_at(letters) or cursor.is_at_joint() { none } else { year }
 }
 
 // Returns the word after a space, if more is joined on to it.
-fn Cursor.start_of_name(self) -> Text? {
-  if @line.get(@at) != ' ' { return none }
-  var ahead = copy self
+fn start_of_name(cursor: Cursor) -> Text? {
+  if cursor.line.get(cursor.at) != ' ' { return none }
+  var ahead = copy cursor
   word = try ahead.word(word => not word.is_empty())
   if ahead.is_at_joint() { word } else { none }
 }
 
 // In syslog's lines, the host's name follows the time, and may begin like a part of it.
-fn Cursor.is_before_host(self) -> Bool {
-  var ahead = copy self
-  if ahead.dotted_half_of_day() is not none { return ahead.is_at_joint() }
-  @start_of_name() is some(word) and word is not ("UTC" | "GMT")
+fn is_before_host(cursor: Cursor) -> Bool {
+  var ahead = copy cursor
+  if dotted_half_of_day(edit ahead) is not none { return ahead.is_at_joint() }
+  start_of_name(cursor) is some(word) and word is not ("UTC" | "GMT")
 }
 
 // Reads the half of the day and the zone, which may follow a time of day.
-fn Cursor.with_suffixes(edit self, take parts: Parts) -> Parts? {
-  if @is_at_final_z() and @eat("Z") { return Parts { ..parts, zone: :seconds_east(0) } }
+fn with_suffixes(edit cursor: Cursor, take parts: Parts) -> Parts? {
+  if is_at_final_z(cursor) and cursor.eat("Z") { return Parts { ..parts, zone: :seconds_east(0) } }
 
-  var ahead = copy self
-  half = ahead.half_of_day()
-  if half is not none and @is_at_gap() and ahead.runs_on() { return none }
-  @at = ahead.at
+  var ahead = copy cursor
+  half = half_of_day(edit ahead)
+  if half is not none and is_at_gap(cursor) and runs_on(ahead) { return none }
+  cursor.at = ahead.at
 
   if half is some(first_hour) and parts.time.hour <= 12 {
     parts.time.hour = first_hour + parts.time.hour % 12
   }
 
-  parts.zone = try @zone()
+  parts.zone = try zone(edit cursor)
   parts
 }
 
 // Returns the hour at which it begins. Java and JavaScript put a narrow space before it.
-fn Cursor.half_of_day(edit self) -> Int? {
-  _ = @eat("\u{202f}")
-  half = try (@word(word => word is "AM" | "PM" | "am" | "pm") else @dotted_half_of_day())
+fn half_of_day(edit cursor: Cursor) -> Int? {
+  _ = cursor.eat("\u{202f}")
+  half = try (cursor.word(word => word is "AM" | "PM" | "am" | "pm")
+    else dotted_half_of_day(edit cursor))
   if half.bytes[0] is 'P' | 'p' { 12 } else { 0 }
 }
 
 // Reads a.m. or P.M., and returns its first letter.
-fn Cursor.dotted_half_of_day(edit self) -> Text? {
-  var ahead = copy self
+fn dotted_half_of_day(edit cursor: Cursor) -> Str? {
+  var ahead = copy cursor
   letter = try ahead.word(word => word is "A" | "P" | "a" | "p")
   if not (ahead.eat(".M") or ahead.eat(".m")) or ahead.is_at(word_bytes) { return none }
   if not ahead.is_at_joint() { _ = ahead.eat(".") }
-  @at = ahead.at
+  cursor.at = ahead.at
   letter
 }
 
 // Returns none if what follows may or may not be a part of the time.
-fn Cursor.zone(edit self) -> Zone? {
-  found = try @adjacent_zone()
-  if found is :unstated and @is_before_detached_suffix() { none } else { found }
+fn zone(edit cursor: Cursor) -> Zone? {
+  found = try adjacent_zone(edit cursor)
+  if found is :unstated and is_before_detached_suffix(cursor) { none } else { found }
 }
 
 // Returns none before something like -5 or Z-db, which is as likely to be a part of the message.
-fn Cursor.adjacent_zone(edit self) -> Zone? {
-  if @place(after: " ") is some(name) { return :place(name) }
-  if @eat(" (UTC)") or @eat(" [UTC]") { return :seconds_east(0) }
+fn adjacent_zone(edit cursor: Cursor) -> Zone? {
+  if place(edit cursor, after: " ") is some(name) { return :place(name) }
+  if cursor.eat(" (UTC)") or cursor.eat(" [UTC]") { return :seconds_east(0) }
 
-  var ahead = copy self
+  var ahead = copy cursor
   utc = ahead.word(word => word is "Z" | "z" | "UTC" | "utc" | "GMT")
   if utc is some(word) {
     // A dash may begin an offset or the next field, as in UTC-03 or UTC-5f3a.101f-LOG.
-    is_before_dash = word is "UTC" | "GMT" and @line.get(ahead.at) == '-'
-    if @is_at_gap() and ahead.runs_on() and not is_before_dash { return none }
-    @at = ahead.at
+    is_before_dash = word is "UTC" | "GMT" and cursor.line.get(ahead.at) == '-'
+    if is_at_gap(cursor) and runs_on(ahead) and not is_before_dash { return none }
+    cursor.at = ahead.at
     if word is "Z" | "z" { return :seconds_east(0) }
   }
 
-  offset = try @utc_offset(is_after_utc: utc is not none)
+  offset = try utc_offset(edit cursor, is_after_utc: utc is not none)
   if offset is not :unstated { return offset }
   if utc is not none { return :seconds_east(0) }
-  if @word(word => zone_names.has(word)) is some(name) { :named(name) } else { :unstated }
+  if cursor.word(word => zone_names.has(word)) is some(name) { :named(name) } else { :unstated }
 }
 
 // Returns whether a zone or a half of the day seems to come a little further on, where the message
 // could have begun: after more digits, as in 12:00:00:123, after a wider gap, or in brackets.
-fn Cursor.is_before_detached_suffix(self) -> Bool {
-  var ahead = copy self
-  while ahead.line[ahead.at..] is [':' | '.', '0'..='9', ..] {
+fn is_before_detached_suffix(cursor: Cursor) -> Bool {
+  var ahead = copy cursor
+  while ahead.rest() is [':' | '.', '0'..='9', ..] {
     ahead.at = ahead.line.skip(ahead.at + 1, digits)
   }
 
   while ahead.eat(" ") or ahead.eat("\t") or ahead.eat("\u{a0}") {}
   is_in_brackets = ahead.one_of("([") is not none
-  if @line[@at..ahead.at] is [] | [' '] { return false }
+  if cursor.line[cursor.at..ahead.at] is [] | [' '] { return false }
 
-  is_suffix = ahead.half_of_day() is not none
-    or ahead.place(after: "") is not none
-    or ahead.adjacent_zone() is not some(:unstated)
+  is_suffix = half_of_day(edit ahead) is not none
+    or place(edit ahead, after: "") is not none
+    or adjacent_zone(edit ahead) is not some(:unstated)
   is_suffix and (not is_in_brackets or ahead.one_of(")] ") is not none)
 }
 
-fn Cursor.place(edit self, after: Str) -> Text? {
-  if not @line[@at..].starts_with(after) { return none }
-  start = @at + after.size
-  end = @line.skip(start, place_bytes)
-  name = try @line[start..end].utf8()
+fn place(edit cursor: Cursor, after: Str) -> Text? {
+  if not cursor.rest().starts_with(after) { return none }
+  start = cursor.at + after.size
+  end = cursor.line.skip(start, place_bytes)
+  name = try cursor.line[start..end].utf8()
   if not places.has(name) { return none }
-  @at = end
+  cursor.at = end
   name
 }
 
 // +01:00, -0500, +01. Where what follows can't be one, this reads nothing and returns `unstated`.
 // It returns none if that may or may not be one.
-fn Cursor.utc_offset(edit self, is_after_utc: Bool) -> Zone? {
-  var ahead = copy self
-  is_apart = ahead.eat(" ") or @is_after_mark()
+fn utc_offset(edit cursor: Cursor, is_after_utc: Bool) -> Zone? {
+  var ahead = copy cursor
+  is_apart = ahead.eat(" ") or is_after_mark(cursor)
   sign = if (ahead.one_of("+-") else return :unstated) == '+' { 1 } else { -1 }
   start = ahead.at
   number = ahead.number(4, 4) else ahead.number(1, 2) else return :unstated
@@ -517,53 +461,53 @@ fn Cursor.utc_offset(edit self, is_after_utc: Bool) -> Zone? {
     (number, 0)
   }
 
-  if not is_offset(hours, minutes) or ahead.is_at_unit() { return :unstated }
+  if not is_offset(hours, minutes) or is_at_unit(ahead) { return :unstated }
 
-  if ahead.at - start < 4 and ahead.pair_after_colon() is some(pair) {
+  if ahead.at - start < 4 and pair_after_colon(edit ahead) is some(pair) {
     minutes = pair
     may_be_host = is_apart and minutes > 0 and ahead.is_at_joint()
-    if not is_offset(hours, minutes) or ahead.is_at_unit() or may_be_host { return none }
+    if not is_offset(hours, minutes) or is_at_unit(ahead) or may_be_host { return none }
   }
 
-  written = @line[start..ahead.at]
-  has_ended = is_after_utc or @is_after_mark()
-  if is_apart and written.size > 1 and ahead.may_follow_amount(written, has_ended) { return none }
+  written = cursor.line[start..ahead.at]
+  has_ended = is_after_utc or is_after_mark(cursor)
+  if is_apart and written.size > 1 and may_follow_amount(ahead, written, has_ended) { return none }
 
-  @at = ahead.at
+  cursor.at = ahead.at
   if written.size == 1 and (is_apart or not is_after_utc) { return none }
   :seconds_east(sign * (hours * 3600 + minutes * 60))
 }
 
 // Returns whether the offset that was just read could as well be a count, like +10,000, or a length
 // of time, like +01:00:07. A plain count only raises a doubt if the time already `has_ended`.
-fn Cursor.may_follow_amount(self, offset: [u8], has_ended: Bool) -> Bool {
-  var ahead = copy self
-  if offset.has(':') { return ahead.pair_after_colon() is not none }
+fn may_follow_amount(cursor: Cursor, offset: [u8], has_ended: Bool) -> Bool {
+  var ahead = copy cursor
+  if offset.has(':') { return pair_after_colon(edit ahead) is not none }
   if offset.starts_with("0") { return false }
-  if has_ended or @runs_on() { return true }
-  if ahead.one_of(",:") is none or ahead.is_at_ipv4() { return false }
+  if has_ended or runs_on(cursor) { return true }
+  if ahead.one_of(",:") is none or is_at_ipv4(ahead) { return false }
   ahead.number(1, 3) is not none
 }
 
 fn is_offset(hours: Int, minutes: Int) -> Bool { hours <= 14 and minutes is 0 | 30 | 45 }
 
 // Returns whether the number that was just read is an amount, as in 10ms, 10% or 10.5.
-fn Cursor.is_at_unit(self) -> Bool {
-  @is_at(letters) or @line[@at..] is ['%', ..] | ['.', '0'..='9', ..]
+fn is_at_unit(cursor: Cursor) -> Bool {
+  cursor.is_at(letters) or cursor.rest() is ['%', ..] | ['.', '0'..='9', ..]
 }
 
 const ipv4_bytes = ascii_set("0123456789.")
 
-fn Cursor.is_at_ipv4(self) -> Bool {
-  addr.parse(@line[@at..@line.skip(@at, ipv4_bytes)]) is not none
+fn is_at_ipv4(cursor: Cursor) -> Bool {
+  addr.parse(cursor.line[cursor.at..cursor.line.skip(cursor.at, ipv4_bytes)]) is not none
 }
 
 // Reads a colon and two digits. A colon may also end a field, as in Postgres's -03:10.0.0.5(5432).
-fn Cursor.pair_after_colon(edit self) -> Int? {
-  var ahead = copy self
+fn pair_after_colon(edit cursor: Cursor) -> Int? {
+  var ahead = copy cursor
   _ = try ahead.one_of(":")
-  if ahead.is_at_ipv4() { return none }
+  if is_at_ipv4(ahead) { return none }
   pair = try ahead.number(2, 2)
-  @at = ahead.at
+  cursor.at = ahead.at
   pair
 }

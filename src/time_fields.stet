@@ -1,4 +1,5 @@
 // Reads the fields of a pattern that give a line's time.
+import ./cursors { Cursor, digits }
 import ./spans { Span }
 import ./stamps { ClockTime, Parts, Stamp, Zone }
 
@@ -39,28 +40,28 @@ pub fn WrittenTime.new() -> WrittenTime { WrittenTime {} }
 
 // Returns the field's size, if it's there. Reading a field again replaces what it gave before.
 pub fn WrittenTime.read(edit self, field: TimeField, line: [u8], at: Size) -> Size? {
-  var rest = Rest { bytes: line[at..] }
+  var cursor = Cursor { line, at }
   match field {
     :stamp => return @read_stamp(line[at..], 0)
     :sought_stamp => return @read_stamp(line, at)
     :seconds => {
-      seconds = try rest.digits()
-      @whole = since_1970(seconds, rest.fraction() else [])
+      seconds = try cursor.run_of(digits)
+      @whole = since_1970(seconds, fraction(edit cursor) else [])
     }
-    :milliseconds => @whole = millisecond_since_1970(try rest.digits(), 1)
-    :microseconds => @whole = millisecond_since_1970(try rest.digits(), 1000)
-    :year => @year = try rest.number(4)
-    :month_name => @month = try rest.month()
-    :month => @month = try rest.small_number()
-    :day => @day = try rest.small_number()
-    :hour => @time.hour = try rest.small_number()
-    :minute => @time.minute = try rest.small_number()
-    :second => @time.second = try rest.small_number()
-    :fraction => @time.fraction = stamps.fraction_of(try rest.digits())
-    :zone => @offset = try rest.offset()
+    :milliseconds => @whole = millisecond_since_1970(try cursor.run_of(digits), 1)
+    :microseconds => @whole = millisecond_since_1970(try cursor.run_of(digits), 1000)
+    :year => @year = try cursor.fixed_width_number(4)
+    :month_name => @month = try cursor.month()
+    :month => @month = try small_number(edit cursor)
+    :day => @day = try small_number(edit cursor)
+    :hour => @time.hour = try small_number(edit cursor)
+    :minute => @time.minute = try small_number(edit cursor)
+    :second => @time.second = try small_number(edit cursor)
+    :fraction => @time.fraction = stamps.fraction_of(try cursor.run_of(digits))
+    :zone => @offset = try utc_offset(edit cursor)
   }
 
-  line.size - at - rest.bytes.size
+  cursor.at - at
 }
 
 fn WrittenTime.read_stamp(edit self, line: [u8], at: Size) -> Size? {
@@ -103,43 +104,23 @@ fn millisecond_since_1970(count: [u8], per_millisecond: Int) -> Stamp {
   }
 }
 
-const digits = ascii_set("0123456789")
-
-// What's left of a line. Each method takes what it reads off the front.
-type Rest { bytes: [u8] }
-
-fn Rest.eat(edit self, text: Str) -> Bool {
-  @bytes = @bytes.strip_prefix(text) else return false
-  true
+// Reads a point and the digits after it, or else nothing.
+fn fraction(edit cursor: Cursor) -> [u8]? {
+  if cursor.rest() is not ['.', '0'..='9', ..] { return none }
+  cursor.at += 1
+  cursor.run_of(digits)
 }
 
-fn Rest.digits(edit self) -> [u8]? {
-  found = @bytes[..@bytes.skip(0, digits)]
-  @bytes = @bytes[found.size..]
-  if found.is_empty() { none } else { found }
+fn small_number(edit cursor: Cursor) -> Int? {
+  cursor.fixed_width_number(2) else cursor.fixed_width_number(1)
 }
-
-fn Rest.fraction(edit self) -> [u8]? {
-  if @bytes is not ['.', '0'..='9', ..] { return none }
-  @bytes = @bytes[1..]
-  @digits()
-}
-
-fn Rest.number(edit self, size: Size) -> Int? {
-  number = try (try @bytes.slice(0, size)).parse_digits(10)
-  @bytes = @bytes[size..]
-  Int(number)
-}
-
-fn Rest.small_number(edit self) -> Int? { @number(2) else @number(1) }
-
-fn Rest.month(edit self) -> Int? { 1 + try stamps.months.find_where(name => @eat(name)) }
 
 // Z, -0500, +01:00, +03
-fn Rest.offset(edit self) -> UtcOffset? {
-  if @eat("Z") { return UtcOffset { sign: 1, hours: 0, minutes: 0 } }
-  sign = if @eat("+") { 1 } else if @eat("-") { -1 } else { return none }
-  hours = try @number(2)
-  if @bytes is [':', '0'..='9', ..] { @bytes = @bytes[1..] }
-  UtcOffset { sign, hours, minutes: if @bytes is ['0'..='9', ..] { try @number(2) } else { 0 } }
+fn utc_offset(edit cursor: Cursor) -> UtcOffset? {
+  if cursor.eat("Z") { return UtcOffset { sign: 1, hours: 0, minutes: 0 } }
+  sign = if cursor.eat("+") { 1 } else if cursor.eat("-") { -1 } else { return none }
+  hours = try cursor.fixed_width_number(2)
+  if cursor.rest() is [':', '0'..='9', ..] { cursor.at += 1 }
+  minutes = if cursor.is_at(digits) { try cursor.fixed_width_number(2) } else { 0 }
+  UtcOffset { sign, hours, minutes }
 }

@@ -1,8 +1,8 @@
 // Notices a time of day, even one that can't be read. Parts of a network address or of a place in a
 // file can look like one, as in 10.0.0.11:22, 00:16:35:01:02:03 or main.c:12:34.
 import addr
+import ./cursors { digits, is_word_byte }
 
-const digits = ascii_set("0123456789")
 const hex_digits = ascii_set("0123456789abcdefABCDEF")
 const ip_bytes = ascii_set("0123456789abcdefABCDEF.:")
 const longest_ip = 45
@@ -13,7 +13,7 @@ pub fn is_in(text: [u8]) -> Bool {
   var at: Size = 0
   while at < text.size {
     (before, rest) = (text[..at], text[at..])
-    if not is_in_word(before.last()) and (ip_size(rest) else mac_size(rest)) is some(size) {
+    if not is_word_byte(before.last()) and (ip_size(rest) else mac_size(rest)) is some(size) {
       at += size
     } else if is_time(before, rest) {
       return true
@@ -24,8 +24,6 @@ pub fn is_in(text: [u8]) -> Bool {
 
   false
 }
-
-fn is_in_word(byte: u8?) -> Bool { byte is some(one) and (one.is_digit() or one.is_letter()) }
 
 // Digits in the shape of 12:30 or 12:30:00, and what follows the minutes.
 data Shape { hour: Int, minute: Int, has_seconds: Bool, rest: [u8] }
@@ -58,14 +56,14 @@ fn is_time(before: [u8], rest: [u8]) -> Bool {
 }
 
 fn ends_with_file_or_host(text: [u8]) -> Bool {
-  name = text[(text.find_last_where(byte => byte != '.' and not is_in_word(byte)) else -1) + 1..]
+  name = text[(text.find_last_where(byte => byte != '.' and not is_word_byte(byte)) else -1) + 1..]
   name.has('.') and (name.any(byte => byte.is_letter()) or addr.parse(name) is not none)
 }
 
 // Returns the size of the longest IP address that the text begins with. A port may follow it.
 fn ip_size(text: [u8]) -> Size? {
   for size in reverse 1..=text.first_items(longest_ip).skip(0, ip_bytes) {
-    if not is_in_word(text.get(size)) and addr.parse(text[..size]) is not none {
+    if not is_word_byte(text.get(size)) and addr.parse(text[..size]) is not none {
       return if is_time_between_fields(text[..size], text[size..]) { none } else { size }
     }
   }
@@ -90,7 +88,7 @@ fn mac_size(text: [u8]) -> Size? {
   var size: Size = 0, start: Size = 0, count = 0
   loop {
     end = text.skip(start, hex_digits)
-    if end - start is not (1 | 2) or is_in_word(text.get(end)) { break }
+    if end - start is not (1 | 2) or is_word_byte(text.get(end)) { break }
     (size, start, count) = (end, end + 1, count + 1)
     if text.get(end) != ':' { break }
   }
