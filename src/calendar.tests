@@ -1,4 +1,5 @@
 import tzdata
+import ./line_stamps
 
 fn ms(text: Str) -> Int { (time.parse(text) else panic("not a time: {text}")).ms() }
 
@@ -11,7 +12,7 @@ fn starts(line: Str, now: Str = "2027-01-07T12:00:00Z", year: time.Year? = none)
     period: Span { from: ms("2026-12-01T00:00:00Z"), to: ms(now) },
   }
 
-  spans = calendar.spans(stamps.find(line) else panic("no stamp in {line}"))
+  spans = calendar.spans(line_stamps.find(line) else panic("no stamp in {line}"))
   expect spans.all(span => span.to == span.from + 999)
   spans.map(span => time.format(Moment.from_ms(span.from)))
 }
@@ -51,7 +52,7 @@ test "a stamp with no year may be from the very second in which the history bega
     period: Span { from: ms("2026-12-01T00:00:00.500Z"), to: ms("2027-12-01T00:00:00.500Z") },
   }
 
-  spans = calendar.spans(stamps.find("Dec  1 00:00:00") else panic("no stamp"))
+  spans = calendar.spans(line_stamps.find("Dec  1 00:00:00") else panic("no stamp"))
   expect spans.map(span => span.from) == [ms("2027-12-01T00:00:00Z"), ms("2026-12-01T00:00:00Z")]
 }
 
@@ -128,5 +129,5 @@ test "a half of the day may be written with full stops" (seconds: u32) {
 test "a line whose year or zone can't be made out is given no time" (seconds: u32) {
   pattern = each("%d %b %y %H:%M", "%d-%b-%y %H:%M:%S", "%a %b %d %H:%M:%S BRT %Y", "%F %T ChST")
   (line, _) = written_at(seconds, "UTC", pattern)
-  expect stamps.find(line) is none or starts(line).is_empty()
+  expect line_stamps.find(line) is none or starts(line).is_empty()
 }

@@ -1,6 +1,7 @@
 import zone
 import ./calendar { Calendar }
 import ./spans { Span }
+import ./line_stamps
 
 fn findings(formats: [Text], line: Str) -> Findings {
   var layout = Layout.new(formats)
@@ -9,7 +10,7 @@ fn findings(formats: [Text], line: Str) -> Findings {
 
 test "the first pattern that matches is used" {
   expect findings(["a%s", "%s %p", "%p %s"], "1799323200 7")
-    == Findings { pids: [7], stamp: stamps.find("1799323200") }
+    == Findings { pids: [7], stamp: line_stamps.find("1799323200") }
 }
 
 test "the numbers at %p come first, and each number comes once" {
@@ -33,8 +34,9 @@ test "a line that matches nothing has no time, and is counted" {
 test "a line that matches a format begins an entry, even if it could continue one" {
   var layout = Layout.new(["%s %p"], ["%*"])
   _ = layout.read("1799323200 7\n")
-  expect layout.read("1799323201 8\n") == Findings { pids: [8], stamp: stamps.find("1799323201") }
-  expect layout.read("\n") == Findings { pids: [], stamp: stamps.find("1799323201") }
+  expect layout.read("1799323201 8\n")
+    == Findings { pids: [8], stamp: line_stamps.find("1799323201") }
+  expect layout.read("\n") == Findings { pids: [], stamp: line_stamps.find("1799323201") }
   expect layout.unmatched is none
 }
 

@@ -1,6 +1,8 @@
 import random
 import ./spans { Span }
 import ./stamps { Stamp }
+import ./line_stamps
+import ./stamp_forms
 
 fn matched(pattern: Str, line: Str) -> (List<Pid>, Stamp)? {
   found = try fields(Pattern.parse(pattern, :format), line)
@@ -35,9 +37,10 @@ test "a search for a time stops at the first, even if it doesn't exist" {
 
 test "a search for a time passes over ten digits, unless they're sure to be one" {
   date = "2027-01-05 12:00:00"
-  expect matched(each("%*%t", "%* %t"), "sent 1799141400 at {date}")?.1 == stamps.find(date)
-  expect matched(each("%*%t", "%*(%t"), "audit(1799141400) {date}")?.1 == stamps.find("1799141400")
-  expect matched("%*ts=%t", "a ts=1799141400")?.1 == stamps.find("1799141400")
+  expect matched(each("%*%t", "%* %t"), "sent 1799141400 at {date}")?.1 == line_stamps.find(date)
+  expect matched(each("%*%t", "%*(%t"), "audit(1799141400) {date}")?.1
+    == line_stamps.find("1799141400")
+  expect matched("%*ts=%t", "a ts=1799141400")?.1 == line_stamps.find("1799141400")
 }
 
 test "nothing is kept from a place where only a part of the pattern fitted" {
@@ -78,7 +81,7 @@ fn model(pattern: Str, line: Str, at: Size) -> (List<Pid>, Stamp?)? {
       ((try model(pattern[2..], line, at + digit_count)).0, stamp)
     }
     ['%', 't', ..] => {
-      (stamp, size) = try stamps.read_at(line, at)
+      (stamp, size) = try stamp_forms.read_at(line, at)
       ((try model(pattern[2..], line, at + size)).0, stamp)
     }
     [' ', ..] if blank_count > 0 => {

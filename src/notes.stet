@@ -11,6 +11,7 @@ import ./stamps { Stamp }
 import ./timeline { Timeline, Window }
 import ./verdicts { Candidate, Records, Verdict }
 import ./wording { Detail, Occasion }
+import ./line_stamps
 
 pub type Annotator {
   boots: [Boot],
@@ -72,7 +73,7 @@ pub fn Annotator.note(self, line: [u8]) -> Text? {
 
   // A number is only answered for all the times that the line may be from, slack included.
   claim before Annotator.answer(_, _, times) {
-    stamps.find(line) is some(stamp) and every span in @calendar.spans(stamp) {
+    line_stamps.find(line) is some(stamp) and every span in @calendar.spans(stamp) {
       any wide in times {
         wide.from == span.from - @slack.ms() and wide.to == span.to + @slack.ms()
       }
@@ -80,7 +81,7 @@ pub fn Annotator.note(self, line: [u8]) -> Text? {
   }
 
   pids = mentions.find(line)
-  if pids.is_empty() { none } else { @note_for(pids, stamps.find(line)) }
+  if pids.is_empty() { none } else { @note_for(pids, line_stamps.find(line)) }
 }
 
 // Returns the note for a line that has these numbers and this timestamp.

@@ -1,5 +1,7 @@
 import json
 import zone
+import ./line_stamps { find }
+import ./stamp_forms { read_at }
 
 // The stamp's date, its earliest time, how many milliseconds it covers, and its zone.
 fn shown(line: Str) -> Text {

@@ -2,6 +2,7 @@
 import ./cursors { Cursor, digits }
 import ./spans { Span }
 import ./stamps { ClockTime, Parts, Stamp, Zone }
+import ./stamp_forms
 
 // A field gives the whole time, or one part of it.
 pub type Part = whole | year | month | day | hour | minute | second | fraction | zone
@@ -65,7 +66,7 @@ pub fn WrittenTime.read(edit self, field: TimeField, line: [u8], at: Size) -> Si
 }
 
 fn WrittenTime.read_stamp(edit self, line: [u8], at: Size) -> Size? {
-  (stamp, size) = try stamps.read_at(line, at)
+  (stamp, size) = try stamp_forms.read_at(line, at)
   @whole = stamp
   size
 }

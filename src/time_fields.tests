@@ -1,4 +1,5 @@
 import time
+import ./line_stamps
 
 fn size_of(field: TimeField, text: Str) -> Size? {
   var written = WrittenTime.new()
@@ -53,7 +54,7 @@ test "parts give what a timestamp of the same precision does" {
     ("1 7 9 5 1 5 2027 -0330", "2027-01-07T09:05:01.5-03:30"),
   )
 
-  expect stamps.find(same) == stamp_of(parts, words)
+  expect line_stamps.find(same) == stamp_of(parts, words)
 }
 
 test "a time of day or an offset that doesn't exist is read, and is impossible" {
