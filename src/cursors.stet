@@ -49,7 +49,11 @@ pub fn Cursor.run_of(edit self, set: AsciiSet) -> [u8]? {
 // Reads a whole run of digits, if there are this many.
 pub fn Cursor.number(edit self, fewest: Size, most: Size) -> Int? {
   end = @line.skip(@at, digits)
-  if fewest <= end - @at <= most { @fixed_width_number(end - @at) } else { none }
+  if not (fewest <= end - @at <= most) { return none }
+  var value = 0
+  for digit in @line[@at..end] { value = value * 10 + Int(digit - '0') }
+  @at = end
+  value
 }
 
 // Reads just this many digits, even if more follow.
@@ -63,7 +67,11 @@ const months: [Str; 12] = [
   "Jan", "Feb", "Mar", "Apr", "May", "Jun", "Jul", "Aug", "Sep", "Oct", "Nov", "Dec",
 ]
 
-pub fn Cursor.month(edit self) -> Int? { 1 + try months.find_where(name => @eat(name)) }
+pub fn Cursor.month(edit self) -> Int? {
+  // This is tried at every word of a line, so it's worth ruling most of them out at once.
+  if @rest() is not ['A'..='Z', ..] { return none }
+  1 + try months.find_where(name => @eat(name))
+}
 
 // Reads the next word, and any one space before it, if it's one that `is_wanted`.
 pub fn Cursor.word(edit self, is_wanted: fn(Str) -> Bool) -> Str? {

@@ -106,6 +106,7 @@ fn month_first(edit cursor: Cursor, year: Int?) -> (Form, Parts)? {
 
 // 1799323200.123, but only where a number is sure to be a time.
 fn seconds_since_1970(take cursor: Cursor) -> Reading? {
+  if not cursor.is_at(digits) { return none }
   before = cursor.passed()
   if not (before.is_empty() or before == "[".bytes or before.ends_with("audit(")) { return none }
   second = try cursor.number(10, 10)
