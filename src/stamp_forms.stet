@@ -159,7 +159,11 @@ fn with_trailing_year(edit cursor: Cursor, take parts: Parts) -> Parts {
   cursor.at = ahead.at
   if parts.year is none { parts.year = year }
   if parts.zone is :unstated {
-    parts.zone = if other_zone is some(name) { :named(name) } else { suffixes.zone(edit cursor) }
+    parts.zone = if other_zone is some(name) {
+      :named(name)
+    } else {
+      suffixes.read_zone(edit cursor)
+    }
   }
 
   parts

@@ -18,7 +18,7 @@ pub fn read(edit cursor: Cursor, take parts: Parts) -> Parts {
     parts.time.hour = first_hour + parts.time.hour % 12
   }
 
-  parts.zone = zone(edit cursor)
+  parts.zone = read_zone(edit cursor)
   parts
 }
 
@@ -36,7 +36,7 @@ fn half_of_day(edit cursor: Cursor) -> Int? {
   none
 }
 
-pub fn zone(edit cursor: Cursor) -> Zone {
+pub fn read_zone(edit cursor: Cursor) -> Zone {
   if adjacent_zone(edit cursor) is some(stated) { return stated }
 
   var after = copy cursor
