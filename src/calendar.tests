@@ -1,13 +1,11 @@
 import tzdata
+import ./fixtures { berlin, ms }
 import ./line_stamps
-
-fn ms(text: Str) -> Int { (time.parse(text) else panic("not a time: {text}")).ms() }
 
 // Reads a line in Berlin, with a history that began in December 2026.
 fn starts(line: Str, now: Str = "2027-01-07T12:00:00Z", year: time.Year? = none) -> List<Text> {
-  local = zone.parse_posix("CET-1CEST,M3.5.0,M10.5.0/3") else panic("not a zone")
   calendar = Calendar {
-    local,
+    local: berlin(),
     year,
     period: Span { from: ms("2026-12-01T00:00:00Z"), to: ms(now) },
   }

@@ -1,10 +1,18 @@
-// Samples, entries and a /proc for tests, written in short.
+// Times, samples, entries and a /proc for tests, written in short.
 import system { FakeDisk }
+import time
+import zone
 import ./counter { Pid, Reading }
-import ./entries { Birth, BootId, Entry, Link, Program }
+import ./entries { Birth, BootId, Entry, Link, Parent, Program }
 import ./history { Builder, History }
 import ./samples { Process, Sample }
 import ./spans { Millis, Span }
+
+pub fn ms(text: Str) -> Int { (time.parse(text) else panic("not a time: {text}")).ms() }
+
+pub const berlin_rule = "CET-1CEST,M3.5.0,M10.5.0/3"
+
+pub fn berlin() -> zone.Zone { zone.parse_posix(berlin_rule) else panic("not a zone") }
 
 // A sample that takes 2 ms. Each row has a process's number, its start, its parent and its name.
 // The counter stands at `last`, and has started a task at each step, in `laps` whole laps too.
@@ -56,6 +64,52 @@ pub fn birth(pid: Pid, started: Millis, name: Str, alone_from: Millis? = none) -
     parent: none,
     program: Program { name },
   }
+}
+
+pub fn program(command: Str) -> Program {
+  Program { name: command.cut(' ').0, command: command.words().map(word => copy word) }
+}
+
+pub fn child_of(elder: Birth, pid: Pid, started: Int, command: Str) -> Birth {
+  parent = Parent { pid: elder.pid, started: elder.started, name: elder.program.name }
+  Birth { ..birth(pid, started, ""), parent, program: program(command) }
+}
+
+// An entry of a boot that was at 09:00 on 5 January 2027.
+pub fn on_the_fifth(at: Int, after: Int? = none) -> Entry {
+  entry(at, after, offset: 1_799_139_600_000, boot: "aaaa0001")
+}
+
+// That boot, recorded until 13:00. Under cron, `pid` is a backup until just before 11:00, and then
+// a mailer. Number 5200 is a worker throughout, and two others have names that need quotes.
+pub fn backup_then_mailer(pid: Pid = 4127) -> List<Entry> {
+  cron = birth(900, 500, "cron")
+  first = [
+    cron,
+    child_of(cron, pid, 1000, "backup --all"),
+    birth(5200, 2000, "worker"),
+    birth(5300, 2100, "Web Content"),
+    birth(5400, 2200, "a\tb\""),
+  ]
+
+  second = Birth { ..child_of(cron, pid, 7_199_900, "mailer -q"), alone_from: 7_199_810 }
+  [
+    Entry { ..on_the_fifth(5000), born: first },
+    Entry { ..on_the_fifth(7_199_600, after: 5000), gone: [pid] },
+    Entry { ..on_the_fifth(7_200_000, after: 7_199_600), released: [pid], born: [second] },
+    on_the_fifth(14_400_000, after: 7_200_000),
+  ]
+}
+
+// How a full note gives those two lifetimes.
+pub fn the_backup(pid: Pid = 4127, verb: Str = "running") -> Text {
+  "aaaa0001/{pid}/1000 {verb} backup \"backup --all\", "
+    + "started 2027-01-05T09:00:01.000Z, under cron[900]"
+}
+
+pub fn the_mailer(pid: Pid = 4127, verb: Str = "running") -> Text {
+  "aaaa0001/{pid}/7199900 {verb} mailer \"mailer -q\", "
+    + "started 2027-01-05T10:59:59.900Z, under cron[900]"
 }
 
 pub fn history_of(all: [Entry]) -> History {

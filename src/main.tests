@@ -6,7 +6,10 @@ import time
 import unix
 import zone
 import ./entries { Birth, Entry, Exec, Link, Parent, Program, header }
-import ./fixtures { birth, entry }
+import ./fixtures {
+  backup_then_mailer, berlin_rule, birth, child_of, entry, on_the_fifth, program, the_backup,
+  the_mailer,
+}
 
 fn with_machine(scene: fn()) { with_machine_in("UTC", scene) }
 
@@ -317,7 +320,7 @@ fn write_old_history() {
 }
 
 test "annotate goes by TZ, --year and --slack" with scenarios {
-  with_machine_in("CET-1CEST,M3.5.0,M10.5.0/3", () => {
+  with_machine_in(berlin_rule, () => {
     write_old_history()
     expect answer("2026-03-01 12:00:05 pid 7") == "identified: mailer"
 
@@ -533,44 +536,25 @@ test "the recorder goes on if the sample that was to be its last finds a process
   })
 }
 
-// The boot was at 09:00 on 5 January 2027, and was recorded until 13:00. Number 4127 is a backup
-// until just before 11:00, and then a mailer. Number 5200 is a worker throughout.
-fn write_reuse_history() {
-  offset = 1_799_139_600_000
-  first = [birth(4127, 1000, "backup"), birth(5200, 2000, "worker")]
-  second = birth(4127, 7_199_900, "mailer", alone_from: 7_199_810)
-  all = [
-    Entry { ..entry(5000, offset: offset), born: first },
-    Entry { ..entry(7_199_600, after: 5000, offset: offset), gone: [4127] },
-    Entry {
-      ..entry(7_200_000, after: 7_199_600, offset: offset),
-      released: [4127],
-      born: [second],
-    },
-    entry(14_400_000, after: 7_200_000, offset: offset),
-  ]
+const backup: Text = "4127 identified: {the_backup()}"
+const mailer: Text = "4127 identified: {the_mailer()}"
 
-  write_history(all)
-}
+const worker =
+  "5200 identified: aaaa0001/5200/2000 running worker, started 2027-01-05T09:00:02.000Z"
 
-const backup = "4127 identified: b1/4127/1000 running backup, started 2027-01-05T09:00:01.000Z"
-const mailer = "4127 identified: b1/4127/7199900 running mailer, started 2027-01-05T10:59:59.900Z"
-const worker = "5200 identified: b1/5200/2000 running worker, started 2027-01-05T09:00:02.000Z"
+const either: Text = "4127 ambiguous: {the_backup(verb: "probably running")}"
+  + " | {the_mailer(verb: "probably running")} | something unrecorded"
 
-const either =
-  "4127 ambiguous: b1/4127/1000 probably running backup, started 2027-01-05T09:00:01.000Z"
-    + " | b1/4127/7199900 probably running mailer, started 2027-01-05T10:59:59.900Z"
-    + " | something unrecorded"
-
-// Each row has a line of the log, and the note that it should get from that history.
-fn expect_notes(options: Str, rows: [(Text, Text)], unmatched: Str = "") {
+// Each row has a line of the log and the note that it should get, which is "" if it's left bare.
+fn expect_notes(all: [Entry], options: Str, rows: [(Text, Text)], unmatched: Str = "") {
   with_machine(() => {
-    write_reuse_history()
+    write_history(all)
     (between, last) = each(("\n", "\n"), ("\r\n", ""))
     log = rows.map(row => row.0).join(between) + last
+    noted = rows.map(((line, note)) => if note == "" { copy line } else { "{line}\t# {note}" })
     expect run_command("annotate history {options}", input: log) == CommandResult {
       exit_code: 0,
-      stdout: rows.map(((line, note)) => "{line}\t# {note}").join(between) + last,
+      stdout: noted.join(between) + last,
       stderr: if unmatched == "" {
         ""
       } else {
@@ -582,7 +566,7 @@ fn expect_notes(options: Str, rows: [(Text, Text)], unmatched: Str = "") {
 
 test "patterns find the numbers and the time in each kind of line" with scenarios {
   options = "--format '%p:%* %t' --format '<%*>1 %t %* %* %p ' --format '%t %* %p ---'"
-  expect_notes(options, [
+  expect_notes(backup_then_mailer(), options, [
     (
       "4127:M 05 Jan 2027 12:00:00.123 * Background saving started by pid 5200",
       "{mailer}; {worker}",
@@ -600,7 +584,7 @@ test "patterns find the numbers and the time in each kind of line" with scenario
 test "a time may be given in parts" with scenarios {
   options = "--format '%d.%m.%Y %H:%M:%S,%p' --format '%b %d, %Y %H:%M %z %p'"
     + " --format 'E%m%d %H:%M:%S.%f %p ' --year 2027"
-  expect_notes(options, [
+  expect_notes(backup_then_mailer(), options, [
     ("5.1.2027 9:30:00,4127,saved", backup),
     ("05.01.2027 10:59:59,4127,whole second", either),
     ("04.01.2027 12:00:00,4127,the day before", "4127 unknown"),
@@ -613,7 +597,7 @@ test "a time may be given in parts" with scenarios {
 test "a time may be a count since 1970, in JSON too" with scenarios {
   options = `--format '%*"time":%L' --format '%*"ts":%s'`
     + ` --format '%*"__REALTIME_TIMESTAMP":"%U"' --format '%p %s'`
-  expect_notes(options, [
+  expect_notes(backup_then_mailer(), options, [
     (`{"level":50,"time":1799146799123,"pid":4127,"msg":"failed"}`, backup),
     (`{"pid":4127,"ts":1799146799.1}`, backup),
     (`{"pid":4127,"ts":1799146799}`, either),
@@ -627,6 +611,7 @@ test "a time may be a count since 1970, in JSON too" with scenarios {
 test "a line that matches nothing is undated, and is reported at the end" with scenarios {
   options = `--format '%*" time=%t'`
   expect_notes(
+    backup_then_mailer(),
     options,
     [
       (`msg="no snapshot since 2027-01-05T09:30:00Z" time=2027-01-05T12:00:00Z pid=4127`, mailer),
@@ -641,6 +626,7 @@ test "a line that matches nothing is undated, and is reported at the end" with s
 test "%* takes the fewest bytes that it can, and never splits a number" with scenarios {
   options = "--format '%*%Y%m%d-%H%M%S %*%% %p>%p' --slack 2s"
   expect_notes(
+    backup_then_mailer(),
     options,
     [
       ("job 20270105-120000 cpu 97% 5200>4127", "{worker}; {mailer}"),
@@ -673,6 +659,7 @@ test "unmatched lines don't change the exit code for a damaged history" with sce
 test "an entry's later lines have the time of its first" with scenarios {
   options = "--format '%Y-%m-%d %H:%M:%S UTC [%p-' --continues ' ' --continues HINT:"
   expect_notes(
+    backup_then_mailer(),
     options,
     [
       ("\tProcess 4127: the end of an entry in another file", "4127 undated"),
@@ -707,7 +694,7 @@ fn from_readme(options: Str) -> Str {
 }
 
 test "README.md's pattern reads Redis" with scenarios {
-  expect_notes(from_readme("--format '%p:%* %t'"), [
+  expect_notes(backup_then_mailer(), from_readme("--format '%p:%* %t'"), [
     (
       "4127:M 05 Jan 2027 12:00:00.123 * Background saving started by pid 5200",
       "{mailer}; {worker}",
@@ -717,29 +704,33 @@ test "README.md's pattern reads Redis" with scenarios {
 }
 
 test "README.md's patterns read RFC 5424" with scenarios {
-  expect_notes(from_readme("--format '<%*>1 %t %* %* %p ' --format '<%*>1 %t '"), [
-    (`<165>1 2027-01-05T10:30:00.000003+01:00 10.0.0.1 app 4127 ID47 [a@1 b="3"] done`, backup),
-    ("<3>1 2027-01-05T12:00:00Z web1 kernel - - - oom-kill:task=mailer,pid=4127", mailer),
-  ])
+  expect_notes(
+    backup_then_mailer(),
+    from_readme("--format '<%*>1 %t %* %* %p ' --format '<%*>1 %t '"),
+    [
+      (`<165>1 2027-01-05T10:30:00.000003+01:00 10.0.0.1 app 4127 ID47 [a@1 b="3"] done`, backup),
+      ("<3>1 2027-01-05T12:00:00Z web1 kernel - - - oom-kill:task=mailer,pid=4127", mailer),
+    ],
+  )
 }
 
 test "README.md's patterns read glog" with scenarios {
   info = from_readme("--format 'I%m%d %H:%M:%S.%f %p '")
   options = ["I", "W", "E", "F"].map(level => info.replace("I", level)).join(" ")
-  expect_notes(options, [
+  expect_notes(backup_then_mailer(), options, [
     ("I0105 09:30:00.123456    4127 main.go:7] next at 2027-01-05 12:00:00", backup),
     ("F0105 12:00:00.123456 4127 main.cc:7] failed", mailer),
   ])
 }
 
 test "README.md's pattern reads pino" with scenarios {
-  expect_notes(from_readme(`--format '{"level":%*,"time":%L,"pid":%p'`), [
+  expect_notes(backup_then_mailer(), from_readme(`--format '{"level":%*,"time":%L,"pid":%p'`), [
     (`{"level":50,"time":1799150400123,"pid":4127,"job":{"time":1799141400000}}`, mailer),
   ])
 }
 
 test "README.md's pattern reads the journal's JSON" with scenarios {
-  expect_notes(from_readme(`--format '%*"__REALTIME_TIMESTAMP":"%U"'`), [
+  expect_notes(backup_then_mailer(), from_readme(`--format '%*"__REALTIME_TIMESTAMP":"%U"'`), [
     (
       `{"_PID":"4127","MESSAGE":"2027-01-05 09:30","__REALTIME_TIMESTAMP":"1799150400123456"}`,
       mailer,
@@ -749,7 +740,7 @@ test "README.md's pattern reads the journal's JSON" with scenarios {
 }
 
 test "README.md's patterns read a deadlock report from Postgres" with scenarios {
-  expect_notes(from_readme("--format '%t [%p] ' --continues ' '"), [
+  expect_notes(backup_then_mailer(), from_readme("--format '%t [%p] ' --continues ' '"), [
     ("2027-01-05 12:00:00.123 UTC [5200] ERROR:  deadlock detected", worker),
     ("2027-01-05 12:00:00.123 UTC [5200] DETAIL:  Process 5200 waits for ShareLock", worker),
     ("\tProcess 4127 waits for ShareLock; blocked by process 5200.", "{mailer}; {worker}"),
@@ -758,78 +749,30 @@ test "README.md's patterns read a deadlock report from Postgres" with scenarios 
   ])
 }
 
-// An entry of a boot that was at 09:00 on 5 January 2027.
-fn on_the_fifth(at: Int, after: Int? = none) -> Entry {
-  entry(at, after, offset: 1_799_139_600_000, boot: "aaaa0001")
-}
-
-fn program(command: Str) -> Program {
-  Program { name: command.cut(' ').0, command: command.words().map(word => copy word) }
-}
-
-// As in `write_reuse_history`, but with command lines, a parent and names that need quotes.
-fn cron_jobs() -> List<Entry> {
-  parent = Parent { pid: 900, started: 500, name: "cron" }
-  first = [
-    birth(900, 500, "cron"),
-    Birth { pid: 4127, started: 1000, alone_from: 1010, parent, program: program("backup --all") },
-    birth(5200, 2000, "worker"),
-    birth(5300, 2100, "Web Content"),
-    birth(5400, 2200, "a\tb\""),
-  ]
-
-  second = Birth {
-    pid: 4127,
-    started: 7_199_900,
-    alone_from: 7_199_810,
-    parent,
-    program: program("mailer -q"),
-  }
-
-  [
-    Entry { ..on_the_fifth(5000), born: first },
-    Entry { ..on_the_fifth(7_199_600, after: 5000), gone: [4127] },
-    Entry { ..on_the_fifth(7_200_000, after: 7_199_600), released: [4127], born: [second] },
-    on_the_fifth(14_400_000, after: 7_200_000),
-  ]
-}
-
-// Each row has a line of the log, and all that should be added to it.
-fn expect_added(all: [Entry], options: Str, rows: [(Text, Text)], stderr: Str = "") {
-  with_machine(() => {
-    write_history(all)
-    (between, last) = each(("\n", "\n"), ("\r\n", ""))
-    log = rows.map(row => row.0).join(between) + last
-    stdout = rows.map(((line, added)) => line + added).join(between) + last
-    expect run_command("annotate history {options}", input: log)
-      == CommandResult { exit_code: 0, stdout, stderr }
-  })
-}
-
 test "--short gives a lifetime by its program's name alone" with scenarios {
-  expect_added(cron_jobs(), "--short", [
-    ("2027-01-05T10:00:00Z backup[4127]: started", "\t# 4127 identified: backup"),
+  expect_notes(backup_then_mailer(), "--short", [
+    ("2027-01-05T10:00:00Z backup[4127]: started", "4127 identified: backup"),
     (
       "2027-01-05T12:00:00Z cron[900]: child 4127 failed, pid=300 too",
-      "\t# 900 identified: cron; 4127 identified: mailer; 300 unknown",
+      "900 identified: cron; 4127 identified: mailer; 300 unknown",
     ),
-    ("process 5200 is slow", "\t# 5200 undated"),
+    ("process 5200 is slow", "5200 undated"),
     (
       "2027-01-05 10:59 pid=4127 failed",
-      "\t# 4127 ambiguous: probably backup | probably mailer | something unrecorded",
+      "4127 ambiguous: probably backup | probably mailer | something unrecorded",
     ),
     (
       "2027-01-05T14:00:00Z pid=4127 failed",
-      "\t# 4127 uncertain: probably mailer | something unrecorded",
+      "4127 uncertain: probably mailer | something unrecorded",
     ),
   ])
 }
 
 test "--short quotes and escapes names" with scenarios {
-  expect_added(cron_jobs(), "--short --year 2027 --slack 1s", [
+  expect_notes(backup_then_mailer(), "--short --year 2027 --slack 1s", [
     (
       "Jan  5 12:00:00 web1 app[5300]: killed process 5400",
-      "\t# " + `5300 identified: "Web Content"; 5400 identified: "a\u0009b\""`,
+      `5300 identified: "Web Content"; 5400 identified: "a\u0009b\""`,
     ),
   ])
 }
@@ -855,30 +798,30 @@ test "--short doesn't repeat a name, and counts those after the third" with scen
     after = at
   }
 
-  expect_added(all, "--short", [
-    ("2027-01-05 09:30 pid=610", "\t# 610 identified: postgres"),
-    ("2027-01-05 10:00 pid=610", "\t# 610 identified: probably postgres"),
-    ("2027-01-05 10:00 pid=620", "\t# 620 identified: probably sh or env or rsync"),
-    ("2027-01-05 10:00 pid=630", "\t# 630 identified: probably sh or env or nice or 2 more"),
+  expect_notes(all, "--short", [
+    ("2027-01-05 09:30 pid=610", "610 identified: postgres"),
+    ("2027-01-05 10:00 pid=610", "610 identified: probably postgres"),
+    ("2027-01-05 10:00 pid=620", "620 identified: probably sh or env or rsync"),
+    ("2027-01-05 10:00 pid=630", "630 identified: probably sh or env or nice or 2 more"),
   ])
 }
 
 test "without --short, every line gets its note in full" with scenarios {
-  expect_added(cron_jobs(), "", [
+  expect_notes(backup_then_mailer(), "", [
     (
       "2027-01-05T12:00:00Z pid=4127 failed",
-      "\t# 4127 identified: aaaa0001/4127/7199900 running mailer \"mailer -q\", "
+      "4127 identified: aaaa0001/4127/7199900 running mailer \"mailer -q\", "
         + "started 2027-01-05T10:59:59.900Z, under cron[900]",
     ),
-    ("  in send, line 8", "\t# -"),
-    ("", "\t# -"),
-    ("done", "\t# -"),
+    ("  in send, line 8", "-"),
+    ("", "-"),
+    ("done", "-"),
   ])
 }
 
 test "--short leaves a line with no number bare" with scenarios {
   with_machine(() => {
-    write_reuse_history()
+    write_history(backup_then_mailer())
     before = "2027-01-05T12:00:00Z starting up\r\n\n2027-01-05T12:00:01Z pid=5200 failed"
     after = "\r\n\tat Worker.run(Worker.java:41)\ndone"
     expect run_command("annotate history --short", input: before + after)
@@ -887,26 +830,26 @@ test "--short leaves a line with no number bare" with scenarios {
 }
 
 test "a bare line still counts as matched, continued or unmatched" with scenarios {
-  expect_added(
-    cron_jobs(),
+  expect_notes(
+    backup_then_mailer(),
     "--format '%t %p ' --continues ' ' --short",
     [
-      ("2027-01-05 12:00:00,123 5200 ERROR job failed", "\t# 5200 identified: worker"),
+      ("2027-01-05 12:00:00,123 5200 ERROR job failed", "5200 identified: worker"),
       ("  in send, line 8", ""),
-      ("  child 4127 exited", "\t# 4127 identified: mailer"),
+      ("  child 4127 exited", "4127 identified: mailer"),
       ("-- restart --", ""),
-      ("  child 4127 exited", "\t# 4127 undated"),
+      ("  child 4127 exited", "4127 undated"),
       ("2027-01-05 10:00:00,123 0 ERROR job failed", ""),
-      ("  child 4127 exited", "\t# 4127 identified: backup"),
+      ("  child 4127 exited", "4127 identified: backup"),
     ],
-    stderr: "who-had-that-number: unmatched lines: 1, first at line 4\n",
+    unmatched: "1, first at line 4",
   )
 }
 
 test "with --short, a line whose own text ends like a note still gets one" with scenarios {
-  expect_added(cron_jobs(), "--short", [
-    ("make all\t# rebuild", "\t# -"),
-    ("2027-01-05T12:00:00Z pid=5200 make all\t# rebuild", "\t# 5200 identified: worker"),
+  expect_notes(backup_then_mailer(), "--short", [
+    ("make all\t# rebuild", "-"),
+    ("2027-01-05T12:00:00Z pid=5200 make all\t# rebuild", "5200 identified: worker"),
   ])
 }
 
@@ -922,11 +865,11 @@ fn hourly_holders() -> List<Entry> {
 
 // Each row has a line, and the one of those holders that it's given to, or none if it's undated.
 fn expect_holders(options: Str, rows: [(Text, Text?)]) {
-  added = rows.map(((line, holder)) => {
-    (copy line, "\t# 4127 {holder.map(name => "identified: {name}") else "undated"}")
+  noted = rows.map(((line, holder)) => {
+    (copy line, "4127 {holder.map(name => "identified: {name}") else "undated"}")
   })
 
-  expect_added(hourly_holders(), "--short {options}", added)
+  expect_notes(hourly_holders(), "--short {options}", noted)
 }
 
 test "a zone or a PM that a line states isn't ignored" with scenarios {
@@ -1016,8 +959,8 @@ test "in JSON, a zone's abbreviation may follow an offset" with scenarios {
 }
 
 test "a history that's joined to a copy of itself shows a lifetime once" with scenarios {
-  expect_added(hourly_holders() + hourly_holders(), "--short", [
-    ("2027-01-07 12:30:00 pid=4127", "\t# 4127 uncertain: h12 | something unrecorded"),
+  expect_notes(hourly_holders() + hourly_holders(), "--short", [
+    ("2027-01-07 12:30:00 pid=4127", "4127 uncertain: h12 | something unrecorded"),
   ])
 }
 
@@ -1055,11 +998,6 @@ fn morning_jobs(step_back: Int = 0) -> List<Entry> {
     ..one,
     follows: one.follows.map(link => Link { ..link, sample: one.sampled.from - 200 }),
   })
-}
-
-fn child_of(elder: Birth, pid: Pid, started: Int, command: Str) -> Birth {
-  parent = Parent { pid: elder.pid, started: elder.started, name: elder.program.name }
-  Birth { ..birth(pid, started, ""), parent, program: program(command) }
 }
 
 fn history_text(all: [Entry]) -> Text {
@@ -1118,30 +1056,30 @@ test "list gives just the chosen numbers, in each boot of two joined histories" 
 }
 
 test "the lines of nginx, Apache, auditd and PHP need no pattern" with scenarios {
-  expect_added(morning_jobs(), "--short", [
-    ("2027/01/05 09:15:00 [error] 4127#4127: *5 open() failed", "\t# 4127 identified: backup"),
+  expect_notes(morning_jobs(), "--short", [
+    ("2027/01/05 09:15:00 [error] 4127#4127: *5 open() failed", "4127 identified: backup"),
     (
       "[Tue Jan 05 09:25:00.123456 2027] [core:error] [pid 4127:tid 99] x",
-      "\t# 4127 identified: probably backup",
+      "4127 identified: probably backup",
     ),
     (
       "type=SYSCALL msg=audit(1799145000.123:45): ppid=900 pid=4127 uid=0",
-      "\t# 900 identified: cron; 4127 identified: mailer",
+      "900 identified: cron; 4127 identified: mailer",
     ),
-    (`10.0.0.1 - - [05/Jan/2027:10:05:00 +0100] "GET /" pid=4127`, "\t# 4127 identified: sh"),
-    ("[05-Jan-2027 10:15:00 Europe/Berlin] child 4127 exited", "\t# 4127 identified: backup"),
-    ("2027-01-05 09:45:00 (UTC) pid=4127", "\t# 4127 unknown"),
-    ("2027-01-05 10:15:00 CET pid=4127", "\t# 4127 undated"),
-    ("05 Jan 27 10:15 pid=4127", "\t# 4127 undated"),
+    (`10.0.0.1 - - [05/Jan/2027:10:05:00 +0100] "GET /" pid=4127`, "4127 identified: sh"),
+    ("[05-Jan-2027 10:15:00 Europe/Berlin] child 4127 exited", "4127 identified: backup"),
+    ("2027-01-05 09:45:00 (UTC) pid=4127", "4127 unknown"),
+    ("2027-01-05 10:15:00 CET pid=4127", "4127 undated"),
+    ("05 Jan 27 10:15 pid=4127", "4127 undated"),
   ])
 }
 
 test "after a step back, a time has the candidates of each moment that showed it" with scenarios {
-  expect_added(morning_jobs(step_back: 3_000_000), "--short", [
-    ("2027-01-05T09:05:00Z pid=4127", "\t# 4127 identified: sh"),
-    ("2027-01-05T09:15:00Z pid=4127", "\t# 4127 ambiguous: backup | mailer"),
-    ("2027-01-05T09:45:00Z pid=4127", "\t# 4127 uncertain: mailer | something unrecorded"),
-    ("2027-01-05T10:05:00Z pid=4127", "\t# 4127 identified: mailer"),
+  expect_notes(morning_jobs(step_back: 3_000_000), "--short", [
+    ("2027-01-05T09:05:00Z pid=4127", "4127 identified: sh"),
+    ("2027-01-05T09:15:00Z pid=4127", "4127 ambiguous: backup | mailer"),
+    ("2027-01-05T09:45:00Z pid=4127", "4127 uncertain: mailer | something unrecorded"),
+    ("2027-01-05T10:05:00Z pid=4127", "4127 identified: mailer"),
   ])
 }
 
@@ -1174,15 +1112,15 @@ test "a full note has three ancestors and 60 bytes of a command line" with scena
     on_the_fifth(3_600_000, after: 5000),
   ]
 
-  expect_added(all, "", [
+  expect_notes(all, "", [
     (
       "2027-01-05T09:30:00Z pid=12",
-      "\t# 12 identified: aaaa0001/12/300 running make \"make\", "
+      "12 identified: aaaa0001/12/300 running make \"make\", "
         + "started 2027-01-05T09:00:00.300Z, under bash[11] < sshd[10] < init[1]",
     ),
     (
       "2027-01-05T09:30:00Z pid=13",
-      "\t# 13 identified: aaaa0001/13/400 running cc "
+      "13 identified: aaaa0001/13/400 running cc "
         + `"cc 012345678901234567890123456789012345678901234567890123456"..., `
         + "started 2027-01-05T09:00:00.400Z, under make[12] < bash[11] < sshd[10] < ...",
     ),

@@ -1,5 +1,7 @@
 import ./entries { Birth, BootId, Entry, Exec, Parent, Program }
-import ./fixtures { birth, entry, history_of, sample }
+import ./fixtures {
+  backup_then_mailer, berlin, birth, entry, history_of, ms, sample, the_backup, the_mailer,
+}
 import ./machine
 import ./spans { Millis }
 import ./tracker { Tracker }
@@ -124,7 +126,7 @@ test "a note is brief about a long command, a deep tree and a changing title" {
 
 // Number 7 is "first" around `boot` + 5 s, and "second" as long after that as `apart` says.
 fn twice(boot: Str, apart: Millis) -> List<Entry> {
-  offset = (time.parse(boot) else panic("not a time: {boot}")).ms()
+  offset = ms(boot)
   [
     Entry { ..entry(1000, offset: offset), born: [birth(7, 500, "first")] },
     Entry { ..entry(9000, after: 1000, offset: offset), gone: [7], released: [7] },
@@ -135,11 +137,12 @@ fn twice(boot: Str, apart: Millis) -> List<Entry> {
 
 // The kind of answer that a line gets in Berlin in July 2028, and the programs that it names.
 fn gist(all: [Entry], line: Str, year: time.Year? = none) -> Text {
-  berlin = zone.parse_posix("CET-1CEST,M3.5.0,M10.5.0/3") else panic("not a zone")
-  now = time.parse("2028-07-01T00:00:00Z") else panic("not a time")
+  now = Moment.from_ms(ms("2028-07-01T00:00:00Z"))
   recorded = history_of(all).boots
-  words =
-    Annotator.new(recorded, berlin, year, 0s, now).printed_note(line).words().map(word => copy word)
+  words = Annotator.new(recorded, berlin(), year, 0s, now)
+    .printed_note(line)
+    .words()
+    .map(word => copy word)
   words.filter(word => word is "first," | "second," | "unrecorded" or word.ends_with(":")).join(" ")
 }
 
@@ -160,7 +163,7 @@ test "a line with no year lists the holder in each year of the history" {
 }
 
 test "a line with no year may also be from a year that the clock showed before it was corrected" {
-  right = (time.parse("2027-12-31T23:59:00Z") else panic("not a time")).ms()
+  right = ms("2027-12-31T23:59:00Z")
   all = [
     Entry { ..entry(1000, offset: 0), born: [birth(7, 500, "first")] },
     Entry { ..entry(9000, after: 1000, offset: 0), gone: [7], released: [7] },
@@ -199,28 +202,14 @@ test "a number in brackets is found at the end of a line" {
 
 const hour = 3_600_000
 
-fn ms(text: Str) -> Int { (time.parse(text) else panic("not a time: {text}")).ms() }
-
-// The boot was at 09:00 on 5 January. Number 7 is a backup until 10:00, and a mailer from 11:00
-// until the recording ends at 13:00.
-fn backup_then_mailer() -> List<Entry> {
-  offset = ms("2027-01-05T09:00:00Z")
-  [
-    Entry { ..entry(5000, offset: offset), born: [birth(7, 1000, "backup")] },
-    Entry { ..entry(hour, after: 5000, offset: offset), gone: [7], released: [7] },
-    Entry { ..entry(2 * hour, after: hour, offset: offset), born: [birth(7, 7_199_900, "mailer")] },
-    entry(4 * hour, after: 2 * hour, offset: offset),
-  ]
-}
-
-const as_backup = "7 identified: b1/7/1000 running backup, started 2027-01-05T09:00:01.000Z"
-const as_mailer = "7 identified: b1/7/7199900 running mailer, started 2027-01-05T10:59:59.900Z"
+const as_backup: Text = "7 identified: {the_backup(7)}"
+const as_mailer: Text = "7 identified: {the_mailer(7)}"
 
 // In these lines, EARLY is a time of the backup's, and NOON is one of the mailer's.
 fn dated_note(line: Str) -> Text {
   note(
     line.replace("EARLY", "2027-01-05T09:30:00Z").replace("NOON", "2027-01-05T12:00:00Z"),
-    all: backup_then_mailer(),
+    all: backup_then_mailer(7),
   )
 }
 
@@ -385,7 +374,7 @@ test "a pause after the clock has settled changes no answer for a line from befo
 // at 09:00 on 6 January.
 fn with_flat_battery() -> List<Entry> {
   next_day = ms("2027-01-06T09:00:00Z")
-  backup_then_mailer()
+  backup_then_mailer(7)
     + run_of("b2", "early", [(5000, 0), (30_000, 0)])
     + run_of("b3", "web", [(5000, next_day), (4 * hour, next_day)])
 }
@@ -395,8 +384,7 @@ test "a boot in 1970 doesn't take away the identities of the boots before it" {
   expect note("2027-01-05T09:30:00Z pid 7", all: all) == as_backup
   expect note(each("2027-01-05T12:00:00Z pid 7", "Jan  5 12:00:00 a[7]: x"), all: all) == as_mailer
   expect note("2027-01-05T20:00:00Z pid 7", all: all)
-    == "7 uncertain: b1/7/7199900 probably running mailer, started 2027-01-05T10:59:59.900Z"
-      + " | something unrecorded"
+    == "7 uncertain: {the_mailer(7, "probably running")} | something unrecorded"
   expect note("2027-01-06T12:00:00Z pid 7", all: all)
     == "7 identified: b3/7/1000 running web, started 2027-01-06T09:00:01.000Z"
   expect note("1970-01-01T00:00:20Z pid 7", all: all)
@@ -464,7 +452,7 @@ test "a line with no year isn't from 2020 just because an unset clock could have
   // Nothing was sampled between these two recordings.
   all = run_of("b0", "early", [(5000, ms("2019-12-31T23:00:00Z"))])
     + run_of("b0", "early", [(9 * day, 100 * day)])
-  expect note("Jan  5 12:00:00 a[7]: x", all: all + backup_then_mailer()) == as_mailer
+  expect note("Jan  5 12:00:00 a[7]: x", all: all + backup_then_mailer(7)) == as_mailer
 }
 
 test "a short note shows each lifetime, even if they have one name" {

@@ -1,4 +1,4 @@
-import time
+import ./fixtures { ms }
 import ./line_stamps
 
 fn size_of(field: TimeField, text: Str) -> Size? {
@@ -69,7 +69,7 @@ test "a count since 1970 is a time up to the end of the year 9999" {
     (TimeField.microseconds, "999999", "000000"),
   )
 
-  last = (time.parse("9999-12-31T23:59:59.999Z") else panic("not a time")).ms()
+  last = ms("9999-12-31T23:59:59.999Z")
   expect stamp_of([field], "{"0".repeat(each(0, 30))}253402300799{nines}")
     == :since_1970(Span { from: last, to: last })
   expect stamp_of([field], "253402300800{zeros}") == :impossible
