@@ -6,6 +6,10 @@ import ./machine
 import ./spans { Millis }
 import ./tracker { Tracker }
 
+const minute = 60_000
+const hour = 60 * minute
+const day = 24 * hour
+
 // The clock is set so that the boot was at noon.
 const noon = 1_799_323_200_000
 
@@ -45,23 +49,32 @@ fn note(
   Annotator.new(recorded, zone.Zone.new_utc(), none, slack, now, detail).printed_note(line)
 }
 
-const first_holder = "started 2027-01-07T12:00:01.500Z, under init[1]"
+const shell_origin = "started 2027-01-07T12:00:01.500Z, under init[1]"
 const backup = "b1/7/20000 probably running backup, started 2027-01-07T12:00:20.000Z"
 
-test "a line gets the program that its process was running then" {
-  expect note("Jan  7 12:00:03 a[7]: x") == "7 identified: b1/7/1500 running sh, {first_holder}"
-  expect note("Jan  7 12:00:06 a[7]: x")
-    == "7 identified: b1/7/1500 running worker \"./worker -q\", {first_holder}"
+// The numbers on a line
+
+test "each number on a line gets its own answer" {
+  expect note("Jan  7 12:00:03 init[1]: process 7 is slow")
+    == "1 unknown; 7 identified: b1/7/1500 running sh, {shell_origin}"
 }
 
-test "at the edges of a program, the process is sure and the program isn't" {
-  expect note("Jan  7 12:00:01 a[7]: x")
-    == "7 identified: b1/7/1500 probably running sh, {first_holder}"
-  expect note("Jan  7 12:00:05 a[7]: x")
-    == "7 identified: b1/7/1500 probably running sh or worker \"./worker -q\", {first_holder}"
-  expect note("Jan  7 12:00:08 process 7 failed")
-    == "7 identified: b1/7/1500 probably running worker \"./worker -q\", {first_holder}"
+test "no number is left out of a line that has many" {
+  expect note("Jan  7 12:00:03 pid 5 pid 4 pid 3 pid 2")
+    == "5 unknown; 4 unknown; 3 unknown; 2 unknown"
 }
+
+test "a number in brackets is found at the end of a line" {
+  expect note("Jan  7 12:00:03 started worker[7]\n").starts_with("7 identified: ")
+}
+
+test "a line with no number or no time says so" {
+  expect note("Jan  7 12:00:03 all is well") == "-"
+  expect note("process 7 failed") == "7 undated"
+  expect note("2027-01-07 12:00:03 EST process 7 failed") == "7 undated"
+}
+
+// Which lifetimes fit
 
 test "a line that a gap could hide another holder of has no identity" {
   expect note("Jan  7 12:00:31 a[7]: x") == "7 uncertain: {backup} | something unrecorded"
@@ -69,7 +82,7 @@ test "a line that a gap could hide another holder of has no identity" {
 
 test "a coarse timestamp lists its candidates" {
   expect note("Jan  7 12:00 a[7]: x")
-    == "7 ambiguous: b1/7/1500 probably running sh or worker \"./worker -q\", {first_holder}"
+    == "7 ambiguous: b1/7/1500 probably running sh or worker \"./worker -q\", {shell_origin}"
       + " | {backup} | something unrecorded"
 }
 
@@ -79,14 +92,21 @@ test "slack lets a line come after the event that it tells of" {
   expect note("Jan  7 12:00:09 process 7 failed", slack: forever).starts_with("7 ambiguous: ")
 }
 
-test "each number on a line gets its own answer" {
-  expect note("Jan  7 12:00:03 init[1]: process 7 is slow")
-    == "1 unknown; 7 identified: b1/7/1500 running sh, {first_holder}"
+// Which program a process was running
+
+test "a line gets the program that its process was running then" {
+  expect note("Jan  7 12:00:03 a[7]: x") == "7 identified: b1/7/1500 running sh, {shell_origin}"
+  expect note("Jan  7 12:00:06 a[7]: x")
+    == "7 identified: b1/7/1500 running worker \"./worker -q\", {shell_origin}"
 }
 
-test "no number is left out of a line that has many" {
-  expect note("Jan  7 12:00:03 pid 5 pid 4 pid 3 pid 2")
-    == "5 unknown; 4 unknown; 3 unknown; 2 unknown"
+test "at the edges of a program, the process is sure and the program isn't" {
+  expect note("Jan  7 12:00:01 a[7]: x")
+    == "7 identified: b1/7/1500 probably running sh, {shell_origin}"
+  expect note("Jan  7 12:00:05 a[7]: x")
+    == "7 identified: b1/7/1500 probably running sh or worker \"./worker -q\", {shell_origin}"
+  expect note("Jan  7 12:00:08 process 7 failed")
+    == "7 identified: b1/7/1500 probably running worker \"./worker -q\", {shell_origin}"
 }
 
 test "a candidate's program goes by its own boot's uptime" {
@@ -96,13 +116,7 @@ test "a candidate's program goes by its own boot's uptime" {
   ]
   all = if each(true, false) { recording() + other } else { other + recording() }
   expect note("Jan  7 12:00:03 a[7]: x", all: all)
-    == "7 uncertain: b1/7/1500 running sh, {first_holder} | something unrecorded"
-}
-
-test "a line with no number or no time says so" {
-  expect note("Jan  7 12:00:03 all is well") == "-"
-  expect note("process 7 failed") == "7 undated"
-  expect note("2027-01-07 12:00:03 EST process 7 failed") == "7 undated"
+    == "7 uncertain: b1/7/1500 running sh, {shell_origin} | something unrecorded"
 }
 
 test "a note is brief about a long command, a deep tree and a changing title" {
@@ -123,6 +137,63 @@ test "a note is brief about a long command, a deep tree and a changing title" {
       + "under sh[8] < sh[9] < sh[10] < ... | something unrecorded"
   )
 }
+
+// What a sample may show of a process. It has no command line as a zombie, or during an exec.
+table Guise | program: Program {
+  first     | Program { name: "py", command: ["first"] }
+  second    | Program { name: "py", command: ["second"] }
+  blank     | Program { name: "py" }
+  renamed   | Program { name: "sh", command: ["first"] }
+}
+
+// Records number 7 once a second from 12:00:01. The clock goes back to then every `lap` samples.
+fn recording_of(guises: [Guise], lap: Int) -> List<Entry> {
+  taken = List.filled_by(guises.size, at => {
+    var one = sample(1000 + at * 1000, 400, [(7, 10, 1, "py")])
+    offset = noon - at / lap * lap * 1000
+    one.offset = Span { from: offset, to: offset }
+    one.programs[7] = guises[at].program
+    one
+  })
+
+  var (following, first) = Tracker.start(BootId { id: "b1", init_started: 0 }, taken[0])
+  var all: List<Entry> = [first]
+  for at in 1..taken.size {
+    if following.observe(taken[at], is_last: at == taken.size - 1) is some(made) { all.push(made) }
+  }
+
+  all
+}
+
+test "a note is only sure of a program that was seen both before and after the line" (
+  guises: [Guise; 8],
+) {
+  lap = each(8, 4)
+  all = recording_of(guises, lap)
+  for next in 1..8 {
+    if next == lap { continue }
+    noted = note("Jan  7 12:00:0{next % lap}.500 pid 7", all: all)
+    expect noted.contains(" probably running ") or guises[..next].any(guise => {
+      command = guise.program.command.map(word => " \"{word}\"").join("")
+      guises[next..].has(guise) and noted.contains(" running {guise.program.name}{command}, ")
+    })
+  }
+}
+
+test "a note is sure of a program if the nearest samples with a command line agree" (
+  guises: [Guise; 8],
+) {
+  all = recording_of(guises, lap: 8)
+  for next in 1..8 {
+    before = guises[..next].last_where(guise => guise is not :blank)
+    after = guises[next..].first_where(guise => guise is not :blank)
+    if before is some(:first) and after is some(:first) {
+      expect note("Jan  7 12:00:0{next}.500 pid 7", all: all, detail: :short) == "7 identified: py"
+    }
+  }
+}
+
+// Zones and years
 
 // Number 7 is "first" around `boot` + 5 s, and "second" as long after that as `apart` says.
 fn twice(boot: Str, apart: Millis) -> List<Entry> {
@@ -154,6 +225,22 @@ test "a line from the hour that's repeated when summer time ends lists the holde
   expect gist(all[..2], "2026-10-25 02:30:05 a[7]: x") == "uncertain: first, unrecorded"
 }
 
+test "a host's name isn't taken for a half of the day or a zone" {
+  all = twice("2026-12-01T01:00:00Z", apart: 12 * 3_600_000)
+  expect gist(all, "Dec  1 02:00:05 {each("pm-db", "pm1", "Z440")} a[7]: x", year: 2026)
+    == "identified: first,"
+}
+
+test "a zone after the year isn't ignored" {
+  all = twice("2026-12-01T01:00:00Z", apart: 6 * 3_600_000)
+  expect gist(all, "Tue Dec 1 02:00:05 2026 -0500 a[7]: x") == "identified: second,"
+}
+
+test "a year before the month isn't ignored" {
+  all = twice("2026-12-01T11:00:00Z", apart: 3_600_000)
+  expect gist(all, "2025 Dec  1 12:00:05 a[7]: x") == ""
+}
+
 test "a line with no year lists the holder in each year of the history" {
   all = twice("2026-12-01T11:00:00Z", apart: 365 * 86_400_000)
   expect gist(all, "Dec  1 12:00:05 a[7]: x") == "ambiguous: second, first,"
@@ -176,31 +263,7 @@ test "a line with no year may also be from a year that the clock showed before i
   expect gist(all, "Jan  1 01:00:05 a[7]: x", year: 2028) == "identified: second,"
 }
 
-test "a line whose own time can't be read isn't dated by a time in its message" {
-  expect note("I0107 12:00:25.123456 pid 7 has a lease from 2027-01-07 12:00:03") == "7 undated"
-}
-
-test "a host's name isn't taken for a half of the day or a zone" {
-  all = twice("2026-12-01T01:00:00Z", apart: 12 * 3_600_000)
-  expect gist(all, "Dec  1 02:00:05 {each("pm-db", "pm1", "Z440")} a[7]: x", year: 2026)
-    == "identified: first,"
-}
-
-test "a zone after the year isn't ignored" {
-  all = twice("2026-12-01T01:00:00Z", apart: 6 * 3_600_000)
-  expect gist(all, "Tue Dec 1 02:00:05 2026 -0500 a[7]: x") == "identified: second,"
-}
-
-test "a year before the month isn't ignored" {
-  all = twice("2026-12-01T11:00:00Z", apart: 3_600_000)
-  expect gist(all, "2025 Dec  1 12:00:05 a[7]: x") == ""
-}
-
-test "a number in brackets is found at the end of a line" {
-  expect note("Jan  7 12:00:03 started worker[7]\n").starts_with("7 identified: ")
-}
-
-const hour = 3_600_000
+// Which time is the line's
 
 const as_backup: Text = "7 identified: {the_backup(7)}"
 const as_mailer: Text = "7 identified: {the_mailer(7)}"
@@ -211,6 +274,10 @@ fn dated_note(line: Str) -> Text {
     line.replace("EARLY", "2027-01-05T09:30:00Z").replace("NOON", "2027-01-05T12:00:00Z"),
     all: backup_then_mailer(7),
   )
+}
+
+test "a line whose own time can't be read isn't dated by a time in its message" {
+  expect note("I0107 12:00:25.123456 pid 7 has a lease from 2027-01-07 12:00:03") == "7 undated"
 }
 
 test "a line of JSON is dated by its member for the time" {
@@ -238,7 +305,7 @@ test "a line that begins with an uptime is undated" {
   expect dated_note("[7] NOON lease from EARLY has run out") == as_mailer
 }
 
-const day = 24 * hour
+// Pauses and corrections of the clock
 
 // A boot in which number 7 is `name` throughout. Each sample has an uptime, and the time at which
 // the clock then said that the boot began.
@@ -289,7 +356,7 @@ test "a step in a boot's first ten minutes is a correction" {
   expect note("2027-01-04T12:00:00Z pid 7", all: all) == "7 identified: {web}"
 }
 
-test "so is a later one, if the clock had settled on a time before the last boot's end" {
+test "a late step is a correction, if the clock had settled on a time before the last boot's end" {
   slow = new_year - 2 * day
 
   // A boot with an unset clock doesn't count as the last.
@@ -299,8 +366,6 @@ test "so is a later one, if the clock had settled on a time before the last boot
   expect note("2027-01-01T12:00:00Z pid 7", all: all)
     == "7 identified: b2/7/1000 running web, started 2026-12-30T09:00:01.000Z"
 }
-
-const minute = 60_000
 
 // A boot that comes some minutes after the last one's end, and is sampled for three hours. Its
 // clock may be wrong for its first minute, and it may be paused for some minutes after its second
@@ -370,6 +435,8 @@ test "a pause after the clock has settled changes no answer for a line from befo
     .all(one => one.starts_with("7 identified: b{before.size}/"))
 }
 
+// Unset clocks
+
 // After the backup and the mailer, a boot that's recorded for half a minute in 1970, and then one
 // at 09:00 on 6 January.
 fn with_flat_battery() -> List<Entry> {
@@ -389,6 +456,28 @@ test "a boot in 1970 doesn't take away the identities of the boots before it" {
     == "7 identified: b3/7/1000 running web, started 2027-01-06T09:00:01.000Z"
   expect note("1970-01-01T00:00:20Z pid 7", all: all)
     == "7 uncertain: b2/7/1000 running early, started 1970-01-01T00:00:01.000Z | something unrecorded"
+}
+
+test "a line with no year is only from before 2020 if a boot was sampled then, or --year says so" {
+  all = with_flat_battery()
+  early = "b2/7/1000 running early, started 1970-01-01T00:00:01.000Z"
+  expect note("Jan  1 00:00:20 a[7]: x", all: all) == "7 uncertain: {early} | something unrecorded"
+  expect note("Jan  1 00:00:40 a[7]: x", all: all) == "7 unknown"
+  expect gist(all, "Jan  1 01:00:40 a[7]: x", year: 1970) == "uncertain: unrecorded"
+
+  // Nor is it from the last year before the history, if that's 2019.
+  recorded = history_of(run_of("b1", "web", [(5000, ms("2020-01-05T00:00:00Z"))])).boots
+  now = Moment.from_ms(ms("2020-01-06T00:00:00Z"))
+  annotator = Annotator.new(recorded, zone.Zone.new_utc(), none, 0s, now)
+  expect annotator.note("Jan  1 00:00:00 a[7]: x") == "7 unknown"
+  expect annotator.note("Dec 31 23:59:59 a[7]: x") == "7 undated"
+}
+
+test "a line with no year isn't from 2020 just because an unset clock could have run on into it" {
+  // Nothing was sampled between these two recordings.
+  all = run_of("b0", "early", [(5000, ms("2019-12-31T23:00:00Z"))])
+    + run_of("b0", "early", [(9 * day, 100 * day)])
+  expect note("Jan  5 12:00:00 a[7]: x", all: all + backup_then_mailer(7)) == as_mailer
 }
 
 // A boot that's only sampled with an unset clock, which may step once. It comes before the boot
@@ -424,7 +513,7 @@ test "a boot with an unset clock changes no answer for a line from 2020 or later
   expect notes_at(times, with_unset(boots, unset), slack) == notes_at(times, boots.join([]), slack)
 }
 
-test "nor does it for a line from the first second of 2020, whose slack reaches into 2019" (
+test "a boot with an unset clock changes no answer for a line of 2020 whose slack reaches 2019" (
   unset: List<Unset>,
 ) {
   eve = ms("2019-12-31T23:00:00Z")
@@ -433,136 +522,13 @@ test "nor does it for a line from the first second of 2020, whose slack reaches 
     == "7 identified: b1/7/1000 running web, started 2019-12-31T23:00:01.000Z"
 }
 
-test "a line with no year is only from before 2020 if a boot was sampled then, or --year says so" {
-  all = with_flat_battery()
-  early = "b2/7/1000 running early, started 1970-01-01T00:00:01.000Z"
-  expect note("Jan  1 00:00:20 a[7]: x", all: all) == "7 uncertain: {early} | something unrecorded"
-  expect note("Jan  1 00:00:40 a[7]: x", all: all) == "7 unknown"
-  expect gist(all, "Jan  1 01:00:40 a[7]: x", year: 1970) == "uncertain: unrecorded"
+// A lifetime that the history has twice
 
-  // Nor is it from the last year before the history, if that's 2019.
-  recorded = history_of(run_of("b1", "web", [(5000, ms("2020-01-05T00:00:00Z"))])).boots
-  now = Moment.from_ms(ms("2020-01-06T00:00:00Z"))
-  annotator = Annotator.new(recorded, zone.Zone.new_utc(), none, 0s, now)
-  expect annotator.note("Jan  1 00:00:00 a[7]: x") == "7 unknown"
-  expect annotator.note("Dec 31 23:59:59 a[7]: x") == "7 undated"
-}
-
-test "a line with no year isn't from 2020 just because an unset clock could have run on into it" {
-  // Nothing was sampled between these two recordings.
-  all = run_of("b0", "early", [(5000, ms("2019-12-31T23:00:00Z"))])
-    + run_of("b0", "early", [(9 * day, 100 * day)])
-  expect note("Jan  5 12:00:00 a[7]: x", all: all + backup_then_mailer(7)) == as_mailer
-}
-
-test "a short note shows each lifetime, even if they have one name" {
-  all = ["b1", "b2"].flat_map(boot => run_of(boot, "web", [(5000, new_year), (4 * hour, new_year)]))
-  expect note("2027-01-01T12:00:00Z pid 7", all: all, detail: :short) == "7 ambiguous: web | web"
-}
-
-test "with short notes, a line with no number is bare unless sed would take its end for a note" {
-  ending = each("", "\r", "\n", "\r\n")
-  bare = each("", "\t", "# a", "a # -", "\tat a", "a\t #b", "a\t#b\tc", "a\t#b\rc") + ending
-  expect annotated(bare, none, :short) == bare.bytes
-
-  kept = each("\t#", "a\t# -", "\t#0 main ()", "a\r\tb\t#c", "a\t# 7 identified: sh") + ending
-  expect annotated(kept, none, :short) == annotated(kept, none, :full)
-}
-
-expect annotated("a\t#b\r\r\n", none, :short) == "a\t#b\r\r\n".bytes
-
-// Each answer's number and word, in order.
-fn verdicts_in(text: Str) -> List<Text> { text.split(';').map(one => copy one.cut(':').0) }
-
-test "a short note has the same numbers, words and count of lifetimes as the full one" (
-  plans: List<Plan>,
-  unset: List<Unset>,
-  numbers: [u8; 3],
-) {
-  all = with_unset(boots_of(plans), unset.first_items(2)) + recording()
-  recorded = history_of(all).boots
-  (utc, now, slack) = (zone.Zone.new_utc(), Moment.from_ms(noon), each(100ms, 100_000h))
-  full = Annotator.new(recorded, utc, none, slack, now, :full)
-  short = Annotator.new(recorded, utc, none, slack, now, :short)
-
-  pids = numbers.map(number => "pid {7 + number % 3}").join(", ")
-  for stamp in times_around(all).map(wall => time.format(Moment.from_ms(wall))) + [""] {
-    (long, brief) = (full.printed_note("{stamp} {pids}"), short.printed_note("{stamp} {pids}"))
-    expect verdicts_in(brief) == verdicts_in(long)
-    for part in [" | ", "probably ", "something unrecorded"] {
-      expect brief.count(part) == long.count(part)
-    }
-  }
-}
-
-test "a short note has each name once, in order, and counts those after the third" (
-  drawn: List<u8>,
-) {
-  var all: List<Entry> = [Entry { ..entry(1000, offset: noon), born: [birth(7, 100, "job0")] }]
-  var names: List<Text> = ["job0"]
-  for at, number in drawn {
-    program = Program { name: "job{number % 6}", command: ["step {at}"] }
-    next = entry(1200 + at * 200, after: 1000 + at * 200, offset: noon)
-    all.push(Entry { ..next, ran: [Exec { pid: 7, program }] })
-    names.push_unique(program.name)
-  }
-
-  others = if names.size > 3 { " or {names.size - 3} more" } else { "" }
-  expect note("Jan  7 12:00 pid 7", slack: forever, all: all, detail: :short)
-    == "7 uncertain: probably {names.first_items(3).join(" or ")}{others} | something unrecorded"
-}
-
-// What a sample may show of a process. It has no command line as a zombie, or during an exec.
-table Guise | program: Program {
-  first     | Program { name: "py", command: ["first"] }
-  second    | Program { name: "py", command: ["second"] }
-  blank     | Program { name: "py" }
-  renamed   | Program { name: "sh", command: ["first"] }
-}
-
-// Records number 7 once a second from 12:00:01. The clock goes back to then every `lap` samples.
-fn recording_of(guises: [Guise], lap: Int) -> List<Entry> {
-  taken = List.filled_by(guises.size, at => {
-    var one = sample(1000 + at * 1000, 400, [(7, 10, 1, "py")])
-    offset = noon - at / lap * lap * 1000
-    one.offset = Span { from: offset, to: offset }
-    one.programs[7] = guises[at].program
-    one
-  })
-
-  var (following, first) = Tracker.start(BootId { id: "b1", init_started: 0 }, taken[0])
-  var all: List<Entry> = [first]
-  for at in 1..taken.size {
-    if following.observe(taken[at], is_last: at == taken.size - 1) is some(made) { all.push(made) }
-  }
-
-  all
-}
-
-test "a note is only sure of a program that was seen both before and after the line" (
-  guises: [Guise; 8],
-) {
-  lap = each(8, 4)
-  all = recording_of(guises, lap)
-  for next in 1..8 {
-    if next == lap { continue }
-    noted = note("Jan  7 12:00:0{next % lap}.500 pid 7", all: all)
-    expect noted.contains(" probably running ") or guises[..next].any(guise => {
-      command = guise.program.command.map(word => " \"{word}\"").join("")
-      guises[next..].has(guise) and noted.contains(" running {guise.program.name}{command}, ")
-    })
-  }
-}
-
-test "it is sure if the nearest samples with a command line agree" (guises: [Guise; 8]) {
-  all = recording_of(guises, lap: 8)
-  for next in 1..8 {
-    before = guises[..next].last_where(guise => guise is not :blank)
-    after = guises[next..].first_where(guise => guise is not :blank)
-    if before is some(:first) and after is some(:first) {
-      expect note("Jan  7 12:00:0{next}.500 pid 7", all: all, detail: :short) == "7 identified: py"
-    }
-  }
+test "a lifetime that's recorded twice has the programs of both records" {
+  // The older copy ends before the shell runs the worker.
+  older = copy recording()[..2]
+  expect note("Jan  7 12:00:06 pid 7", all: older + recording(), detail: :short)
+    == "7 uncertain: probably sh or worker | something unrecorded"
 }
 
 fn lifetimes_in(text: Str) -> List<Text> {
@@ -602,9 +568,61 @@ test "whichever part of a history is repeated, an answer shows each lifetime onc
   }
 }
 
-test "a lifetime that's recorded twice has the programs of both records" {
-  // The older copy ends before the shell runs the worker.
-  older = copy recording()[..2]
-  expect note("Jan  7 12:00:06 pid 7", all: older + recording(), detail: :short)
-    == "7 uncertain: probably sh or worker | something unrecorded"
+// Short notes
+
+test "a short note shows each lifetime, even if they have one name" {
+  all = ["b1", "b2"].flat_map(boot => run_of(boot, "web", [(5000, new_year), (4 * hour, new_year)]))
+  expect note("2027-01-01T12:00:00Z pid 7", all: all, detail: :short) == "7 ambiguous: web | web"
 }
+
+test "a short note has each name once, in order, and counts those after the third" (
+  drawn: List<u8>,
+) {
+  var all: List<Entry> = [Entry { ..entry(1000, offset: noon), born: [birth(7, 100, "job0")] }]
+  var names: List<Text> = ["job0"]
+  for at, number in drawn {
+    program = Program { name: "job{number % 6}", command: ["step {at}"] }
+    next = entry(1200 + at * 200, after: 1000 + at * 200, offset: noon)
+    all.push(Entry { ..next, ran: [Exec { pid: 7, program }] })
+    names.push_unique(program.name)
+  }
+
+  others = if names.size > 3 { " or {names.size - 3} more" } else { "" }
+  expect note("Jan  7 12:00 pid 7", slack: forever, all: all, detail: :short)
+    == "7 uncertain: probably {names.first_items(3).join(" or ")}{others} | something unrecorded"
+}
+
+// Each answer's number and word, in order.
+fn verdicts_in(text: Str) -> List<Text> { text.split(';').map(one => copy one.cut(':').0) }
+
+test "a short note has the same numbers, words and count of lifetimes as the full one" (
+  plans: List<Plan>,
+  unset: List<Unset>,
+  numbers: [u8; 3],
+) {
+  all = with_unset(boots_of(plans), unset.first_items(2)) + recording()
+  recorded = history_of(all).boots
+  (utc, now, slack) = (zone.Zone.new_utc(), Moment.from_ms(noon), each(100ms, 100_000h))
+  full = Annotator.new(recorded, utc, none, slack, now, :full)
+  short = Annotator.new(recorded, utc, none, slack, now, :short)
+
+  pids = numbers.map(number => "pid {7 + number % 3}").join(", ")
+  for stamp in times_around(all).map(wall => time.format(Moment.from_ms(wall))) + [""] {
+    (long, brief) = (full.printed_note("{stamp} {pids}"), short.printed_note("{stamp} {pids}"))
+    expect verdicts_in(brief) == verdicts_in(long)
+    for part in [" | ", "probably ", "something unrecorded"] {
+      expect brief.count(part) == long.count(part)
+    }
+  }
+}
+
+test "with short notes, a line with no number is bare unless sed would take its end for a note" {
+  ending = each("", "\r", "\n", "\r\n")
+  bare = each("", "\t", "# a", "a # -", "\tat a", "a\t #b", "a\t#b\tc", "a\t#b\rc") + ending
+  expect annotated(bare, none, :short) == bare.bytes
+
+  kept = each("\t#", "a\t# -", "\t#0 main ()", "a\r\tb\t#c", "a\t# 7 identified: sh") + ending
+  expect annotated(kept, none, :short) == annotated(kept, none, :full)
+}
+
+expect annotated("a\t#b\r\r\n", none, :short) == "a\t#b\r\r\n".bytes
