@@ -280,15 +280,15 @@ fn Boot.add_birth(edit self, birth: Birth, sampled: Span) {
     }
   }
 
-  edit holders = @lifetimes.get_or_insert(birth.pid, [])
-  if edit holders.last() is some(known) and known.started == birth.started {
+  edit of_pid = @lifetimes.get_or_insert(birth.pid, [])
+  if edit of_pid.last() is some(known) and known.started == birth.started {
     known.gone_by = none
   } else {
-    if edit holders.last() is some(last) {
+    if edit of_pid.last() is some(last) {
       last.gone_by = min(last.possible().to, birth.alone_from - 1)
     }
 
-    holders.push(Lifetime {
+    of_pid.push(Lifetime {
       pid: birth.pid,
       started: birth.started,
       last_seen: sampled.from,
@@ -304,8 +304,8 @@ fn Boot.add_birth(edit self, birth: Birth, sampled: Span) {
 }
 
 fn newest(edit lifetimes: Map<Pid, List<Lifetime>>, pid: Pid) -> edit Lifetime {
-  edit holders = lifetimes.get(pid) else panic("only a recorded number is looked up")
-  holders[holders.size - 1]
+  edit of_pid = lifetimes.get(pid) else panic("only a recorded number is looked up")
+  of_pid[of_pid.size - 1]
 }
 
 fn Lifetime.see_until(edit self, time: Int) {
@@ -329,7 +329,7 @@ fn Lifetime.add_program(edit self, program: Program, sampled: Span) {
   @programs.push(Sighting { program, seen: Span { from: sampled.to, to: sampled.from } })
 }
 
-pub fn Boot.holders(self, pid: Pid) -> [Lifetime] { @lifetimes.get(pid) else [] }
+pub fn Boot.lifetimes_of(self, pid: Pid) -> [Lifetime] { @lifetimes.get(pid) else [] }
 
 // Returns at most `limit`, nearest first. The last is the first one that wasn't itself recorded.
 pub fn Boot.ancestors(self, lifetime: Lifetime, limit: Int = Int.max_value()) -> List<Parent> {
@@ -338,7 +338,7 @@ pub fn Boot.ancestors(self, lifetime: Lifetime, limit: Int = Int.max_value()) ->
     if visited.has((parent.pid, parent.started)) { break }
     visited.add((parent.pid, parent.started))
     found.push(parent)
-    next = @holders(parent.pid).first_where(one => one.started == parent.started)?.parent
+    next = @lifetimes_of(parent.pid).first_where(one => one.started == parent.started)?.parent
   }
 
   found

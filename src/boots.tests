@@ -13,9 +13,9 @@ fn boot_of(all: [Entry]) -> Boot {
 
 fn first() -> Entry { Entry { ..entry(1000), born: [birth(7, 50, "sh")] } }
 
-// When each holder of number 7 started, was last seen and was gone by, and when it was alone.
+// When each lifetime of number 7 started, was last seen and was gone by, and when it was alone.
 fn edges(boot: Boot) -> List<(Int, Int, Int?, (Int, Int))> {
-  boot.holders(7)
+  boot.lifetimes_of(7)
     .map(one => (one.started, one.last_seen, one.gone_by, (one.alone.from, one.alone.to)))
 }
 
@@ -33,7 +33,7 @@ test "a lifetime ends between two samples, and its number is its own until it's 
 test "a change of program comes between two samples" {
   ran = [Exec { pid: 7, program: Program { name: "cat" } }]
   boot = boot_of([first(), Entry { ..entry(2000, after: 1000), ran }, entry(3000, after: 2000)])
-  expect boot.holders(7)[0].programs.map(one => (one.program.name, one.seen.from, one.seen.to))
+  expect boot.lifetimes_of(7)[0].programs.map(one => (one.program.name, one.seen.from, one.seen.to))
     == [("sh", 1002, 1900), ("cat", 2002, 3000)]
 }
 
@@ -45,7 +45,8 @@ test "a zombie keeps its program and its number, but the program is no longer se
     Entry { ..entry(3000, after: 2000), gone: [7] },
   ])
 
-  expect boot.holders(7)[0].programs.map(one => (one.program, one.seen.to)) == [(program, 1900)]
+  expect boot.lifetimes_of(7)[0].programs.map(one => (one.program, one.seen.to))
+    == [(program, 1900)]
   expect edges(boot) == [(50, 2900, 3002, (60, 3000))]
 }
 
@@ -97,7 +98,7 @@ test "around a step, the clock may have had either setting" {
 test "after a lost entry, a program isn't given to the number's last recorded holder" {
   ran = [Exec { pid: 7, program: Program { name: "cat" } }]
   boot = boot_of([first(), Entry { ..entry(3000, after: 2000), ran }])
-  expect boot.holders(7)[0].programs.map(one => one.program.name) == ["sh"]
+  expect boot.lifetimes_of(7)[0].programs.map(one => one.program.name) == ["sh"]
 }
 
 test "an ancestor isn't mistaken for another holder of its number" {
@@ -105,7 +106,7 @@ test "an ancestor isn't mistaken for another holder of its number" {
   other = Birth { ..birth(8, 30, "other"), parent: Parent { pid: 1, started: 0, name: "init" } }
   boot =
     boot_of([Entry { ..entry(1000), born: [other, Birth { ..birth(7, 50, "sh"), parent: under }] }])
-  expect boot.ancestors(boot.holders(7)[0]) == [under]
+  expect boot.ancestors(boot.lifetimes_of(7)[0]) == [under]
 }
 
 test "the settled setting is the first that's read ten minutes or more after the first sample" {

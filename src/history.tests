@@ -9,7 +9,7 @@ fn from_lines(lines: [Text]) -> History {
 test "the same number and start in two boots are two lifetimes" {
   born = [birth(7, 50, "sh")]
   found = history_of([Entry { ..entry(1000), born }, Entry { ..entry(2000, boot: "b2"), born }])
-  expect found.boots.map(boot => boot.holders(7).map(one => one.last_seen)) == [[1000], [2000]]
+  expect found.boots.map(boot => boot.lifetimes_of(7).map(one => one.last_seen)) == [[1000], [2000]]
 }
 
 test "a restarted container is another boot" {

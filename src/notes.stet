@@ -120,7 +120,7 @@ spec fn Annotator.word_for(self, pid: Pid, verdict: Verdict) -> Str {
 }
 
 spec fn Annotator.name_of(self, pid: Pid, one: Candidate) -> Text {
-  wording.identity(@boots[one.boot], @boots[one.boot].holders(pid)[one.holder])
+  wording.identity(@boots[one.boot], @boots[one.boot].lifetimes_of(pid)[one.index])
 }
 
 // What a note says of the lifetime that has these records, for a line that may be from these
@@ -130,7 +130,7 @@ fn Annotator.summary(self, pid: Pid, records: Records, windows: [Window]) -> Tex
 
   var occasions = List<Occasion>()
   for one in [records.first] + records.others {
-    lifetime = @boots[one.boot].holders(pid)[one.holder]
+    lifetime = @boots[one.boot].lifetimes_of(pid)[one.index]
     for window in windows {
       if window.boot == one.boot {
         occasions.push(Occasion { lifetime, uptimes: window.uptime })
@@ -139,7 +139,7 @@ fn Annotator.summary(self, pid: Pid, records: Records, windows: [Window]) -> Tex
   }
 
   boot = @boots[records.first.boot]
-  wording.summary(boot, boot.holders(pid)[records.first.holder], occasions, @detail)
+  wording.summary(boot, boot.lifetimes_of(pid)[records.first.index], occasions, @detail)
 }
 
 fn Annotator.answer(self, pid: Pid, times: [Span]) -> Text {
@@ -167,18 +167,18 @@ fn Annotator.answer(self, pid: Pid, times: [Span]) -> Text {
 
   windows = @timeline.windows(times)
   lifetimes = verdicts.by_lifetime(@boots, pid, verdict.candidates)
-  holders = lifetimes.map(records => @summary(pid, records, windows))
-  if verdict.identity() is not none { return "{pid} identified: {holders[0]}" }
+  summaries = lifetimes.map(records => @summary(pid, records, windows))
+  if verdict.identity() is not none { return "{pid} identified: {summaries[0]}" }
 
   prove every one in verdict.candidates {
     any records in lifetimes { @name_of(pid, one) == @name_of(pid, records.first) }
   }
 
-  written = answer_without_identity(pid, holders, verdict.has_gap)
+  written = answer_without_identity(pid, summaries, verdict.has_gap)
   prove every at, records in lifetimes {
     if @detail is :full {
-      holders[at].contains(@name_of(pid, records.first))
-        and written.contains(holders[at])
+      summaries[at].contains(@name_of(pid, records.first))
+        and written.contains(summaries[at])
         and written.contains(@name_of(pid, records.first))
     }
   }
@@ -186,11 +186,11 @@ fn Annotator.answer(self, pid: Pid, times: [Span]) -> Text {
   written
 }
 
-fn answer_without_identity(pid: Pid, holders: [Text], has_gap: Bool) -> Text {
-  claim result.starts_with("{pid} {if holders.size == 1 { "uncertain" } else { "ambiguous" }}")
-  claim every holder in holders { result.contains(holder) }
+fn answer_without_identity(pid: Pid, summaries: [Text], has_gap: Bool) -> Text {
+  claim result.starts_with("{pid} {if summaries.size == 1 { "uncertain" } else { "ambiguous" }}")
+  claim every one in summaries { result.contains(one) }
 
   // Two records of one lifetime may be from two runs of a snapshot, so they leave a doubt too.
-  rest = if has_gap or holders.size == 1 { " | something unrecorded" } else { "" }
-  "{pid} {if holders.size == 1 { "uncertain" } else { "ambiguous" }}: {holders.join(" | ")}{rest}"
+  rest = if has_gap or summaries.size == 1 { " | something unrecorded" } else { "" }
+  "{pid} {if summaries.size == 1 { "uncertain" } else { "ambiguous" }}: {summaries.join(" | ")}{rest}"
 }

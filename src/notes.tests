@@ -558,7 +558,7 @@ test "whichever part of a history is repeated, an answer shows each lifetime onc
     stamp = Span { from: second * 1000, to: second * 1000 + 999 }
     for window in plain.timeline.windows([stamp]) {
       boot = once[window.boot]
-      for lifetime in boot.holders(pid) {
+      for lifetime in boot.lifetimes_of(pid) {
         if lifetime.possible()
             .overlaps(window.uptime.common(Span { from: 0, to: boot.watched.to })) {
           expect shown.has(wording.identity(boot, lifetime))

@@ -29,11 +29,13 @@ pub fn Timeline.of(boots: [Boot]) -> Timeline {
   }
 }
 
-// This goes by the stamp's middle, which slack doesn't move.
-pub fn is_before_2020(stamp: Span) -> Bool { stamp.from + stamp.to < 2 * earliest_set_time }
+// This goes by the span's middle, which slack doesn't move.
+pub fn is_before_2020(wall_span: Span) -> Bool {
+  wall_span.from + wall_span.to < 2 * earliest_set_time
+}
 
-pub fn Timeline.view(self, stamp: Span) -> read View {
-  if is_before_2020(stamp) { @before_2020 } else { @since_2020 }
+pub fn Timeline.view(self, wall_span: Span) -> read View {
+  if is_before_2020(wall_span) { @before_2020 } else { @since_2020 }
 }
 
 // A boot's place in the history, and the wall time by which it had begun.
@@ -168,78 +170,80 @@ fn Stretch.wall_times(self) -> Span {
   Span { from: @uptime.from + @offset.from, to: @uptime.to + @offset.to }
 }
 
-pub fn Stretch.window(self, stamp: Span) -> Window {
-  // No instant at which the clock may have shown the stamp is left out.
+pub fn Stretch.window(self, wall_span: Span) -> Window {
+  // No instant at which the clock may have shown a time in the span is left out.
   claim result.boot == @boot
   claim every uptime: Int, offset: Int {
-    if @shows(stamp, uptime, offset) { result.uptime.has(uptime) }
+    if @shows(wall_span, uptime, offset) { result.uptime.has(uptime) }
   }
 
-  uptimes = Span { from: stamp.from - @offset.to, to: stamp.to - @offset.from }
+  uptimes = Span { from: wall_span.from - @offset.to, to: wall_span.to - @offset.from }
   Window { boot: @boot, uptime: uptimes.common(@uptime) }
 }
 
-// Whether this stretch has that uptime and offset, and the clock then showed a time in the stamp.
-pub spec fn Stretch.shows(self, stamp: Span, uptime: Int, offset: Int) -> Bool {
+// Whether this stretch has that uptime and offset, and the clock then showed a time in the span.
+pub spec fn Stretch.shows(self, wall_span: Span, uptime: Int, offset: Int) -> Bool {
   @uptime.from <= uptime <= @uptime.to
     and @offset.from <= offset <= @offset.to
-    and stamp.from <= uptime + offset <= stamp.to
+    and wall_span.from <= uptime + offset <= wall_span.to
 }
 
-// `stamps` are the wall times that a line's timestamp may stand for.
-pub fn Timeline.windows(self, stamps: [Span]) -> List<Window> {
+// `wall_spans` have the times that a line's timestamp may stand for.
+pub fn Timeline.windows(self, wall_spans: [Span]) -> List<Window> {
   claim every window in result { not window.uptime.is_empty() }
   claim every window in result {
-    any stamp in stamps { @view(stamp).has_boot(window.boot) }
+    any wall_span in wall_spans { @view(wall_span).has_boot(window.boot) }
   }
 
-  claim every stamp in stamps, stretch in @view(stamp).stretches, uptime: Int, offset: Int {
-    if stretch.shows(stamp, uptime, offset) {
+  claim every wall_span in wall_spans, stretch in @view(
+    wall_span
+  ).stretches, uptime: Int, offset: Int {
+    if stretch.shows(wall_span, uptime, offset) {
       any window in result { window.boot == stretch.boot and window.uptime.has(uptime) }
     }
   }
 
   var found = List<Window>()
-  for stamp in stamps { @view(stamp).add_windows(stamp, edit found) }
+  for wall_span in wall_spans { @view(wall_span).add_windows(wall_span, edit found) }
   found
 }
 
-fn View.add_windows(self, stamp: Span, edit found: List<Window>) {
+fn View.add_windows(self, wall_span: Span, edit found: List<Window>) {
   claim every window in found {
     (old found).has(window) or (not window.uptime.is_empty() and @has_boot(window.boot))
   }
 
   claim every window in old found { found.has(window) }
   claim every stretch in @stretches, uptime: Int, offset: Int {
-    if stretch.shows(stamp, uptime, offset) {
+    if stretch.shows(wall_span, uptime, offset) {
       any window in found { window.boot == stretch.boot and window.uptime.has(uptime) }
     }
   }
 
-  near = @stretches_near(stamp)
+  near = @stretches_near(wall_span)
   for done, stretch in near {
     invariant every earlier in near[..done], uptime: Int, offset: Int {
-      if earlier.shows(stamp, uptime, offset) {
+      if earlier.shows(wall_span, uptime, offset) {
         any window in found { window.boot == earlier.boot and window.uptime.has(uptime) }
       }
     }
 
-    window = stretch.window(stamp)
+    window = stretch.window(wall_span)
     if not window.uptime.is_empty() { found.push(window) }
   }
 }
 
-fn View.stretches_near(self, stamp: Span) -> List<Stretch> {
+fn View.stretches_near(self, wall_span: Span) -> List<Stretch> {
   claim every stretch in result { @has_boot(stretch.boot) }
   claim every stretch in @stretches, uptime: Int, offset: Int {
-    if stretch.shows(stamp, uptime, offset) { result.has(stretch) }
+    if stretch.shows(wall_span, uptime, offset) { result.has(stretch) }
   }
 
-  @shown.overlapping(stamp).map(at => @stretches[at])
+  @shown.overlapping(wall_span).map(at => @stretches[at])
 }
 
-pub fn Timeline.is_watched(self, stamps: [Span]) -> Bool {
-  stamps.all(stamp => @view(stamp).unwatched.overlapping(stamp).is_empty())
+pub fn Timeline.is_watched(self, wall_spans: [Span]) -> Bool {
+  wall_spans.all(wall_span => @view(wall_span).unwatched.overlapping(wall_span).is_empty())
 }
 
 // The wall times from the first sample until now, or until the latest that a sampled clock showed.

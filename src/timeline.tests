@@ -10,10 +10,10 @@ fn place(all: [Entry], time: Int) -> (List<(Int, Int)>, Bool) {
 
 fn place_once(all: [Entry], time: Int) -> (List<(Int, Int)>, Bool) {
   timeline = Timeline.of(history_of(all).boots)
-  stamps = [Span { from: time, to: time }]
+  wall_spans = [Span { from: time, to: time }]
   (
-    timeline.windows(stamps).map(one => (Int(one.boot), one.uptime.from)),
-    timeline.is_watched(stamps),
+    timeline.windows(wall_spans).map(one => (Int(one.boot), one.uptime.from)),
+    timeline.is_watched(wall_spans),
   )
 }
 

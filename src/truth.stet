@@ -7,8 +7,9 @@ import ./entries { tick }
 import ./samples { Sample }
 import ./spans { Span, end_of_time }
 
-// `started` is what /proc would say, `held` is the uptimes at which it had its number, and `place`
-// is where the counter was when it gave that out (see `counter.moved`).
+// A real process, of which the history may have a `Lifetime`. `started` is what /proc would say,
+// `held` is the uptimes at which it had its number, and `place` is where the counter was when it
+// gave that out (see `counter.moved`).
 pub data Holder { pid: Pid, started: Int, held: Span, place: Int }
   where started <= held.from <= held.to <= end_of_time
 

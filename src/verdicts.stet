@@ -5,8 +5,8 @@ import ./entries { BootId }
 import ./spans { Span }
 import ./timeline { Timeline, Window }
 
-// One of a number's lifetimes: its boot's place in the history, and its place among the holders.
-pub data Candidate { boot: Size, holder: Size }
+// One of a number's lifetimes: its boot's place in the history, and its own in `lifetimes_of`.
+pub data Candidate { boot: Size, index: Size }
 
 // `has_gap` says that a process that wasn't recorded may have had the number too.
 pub data Verdict { candidates: List<Candidate>, has_gap: Bool }
@@ -15,31 +15,36 @@ pub fn Verdict.identity(self) -> Candidate? {
   if @candidates.size == 1 and not @has_gap { @candidates[0] } else { none }
 }
 
-// `stamps` are the wall times that the line's timestamp may stand for.
-pub fn judge(boots: [Boot], timeline: Timeline, pid: Pid, stamps: [Span]) -> Verdict {
+// `wall_spans` have the times that the line's timestamp may stand for.
+pub fn judge(boots: [Boot], timeline: Timeline, pid: Pid, wall_spans: [Span]) -> Verdict {
   proved require timeline.is_of(boots)
 
-  // An identity is only given if, whenever the clock may have shown the stamp, it was being
-  // watched, it was in that lifetime's boot, and no other process can have had the number.
+  // An identity is only given if, whenever the clock may have shown one of those times, it was
+  // being watched, it was in that lifetime's boot, and no other process can have had the number.
   claim if result.identity() is some(only) {
-    every stamp in stamps, stretch in timeline.view(stamp).stretches, uptime: Int, offset: Int {
-      if stretch.shows(stamp, uptime, offset) {
-        stretch.boot == only.boot and boots[only.boot].holders(pid)[only.holder].alone.has(uptime)
+    every wall_span in wall_spans, stretch in timeline.view(
+      wall_span
+    ).stretches, uptime: Int, offset: Int {
+      if stretch.shows(wall_span, uptime, offset) {
+        stretch.boot == only.boot
+          and boots[only.boot].lifetimes_of(pid)[only.index].alone.has(uptime)
       }
     }
   }
 
   claim if result.identity() is not none {
-    every stamp in stamps, span in timeline.view(stamp).unwatched.spans, time: Int {
-      not (stamp.has(time) and span.has(time))
+    every wall_span in wall_spans, span in timeline.view(wall_span).unwatched.spans, time: Int {
+      not (wall_span.has(time) and span.has(time))
     }
   }
 
   // Every lifetime that may have had the number at such a time is a candidate.
-  claim every stamp in stamps, stretch in timeline.view(stamp).stretches, uptime: Int, offset: Int {
-    every holder, lifetime in boots[stretch.boot].holders(pid) {
-      if stretch.shows(stamp, uptime, offset) and lifetime.possible().has(uptime) {
-        result.candidates.has(Candidate { boot: stretch.boot, holder })
+  claim every wall_span in wall_spans, stretch in timeline.view(
+    wall_span
+  ).stretches, uptime: Int, offset: Int {
+    every index, lifetime in boots[stretch.boot].lifetimes_of(pid) {
+      if stretch.shows(wall_span, uptime, offset) and lifetime.possible().has(uptime) {
+        result.candidates.has(Candidate { boot: stretch.boot, index })
       }
     }
   }
@@ -48,10 +53,10 @@ pub fn judge(boots: [Boot], timeline: Timeline, pid: Pid, stamps: [Span]) -> Ver
 
   // No candidate is from a boot that the line's view leaves out.
   claim every one in result.candidates {
-    any stamp in stamps { timeline.view(stamp).has_boot(one.boot) }
+    any wall_span in wall_spans { timeline.view(wall_span).has_boot(one.boot) }
   }
 
-  judge_windows(boots, pid, timeline.windows(stamps), timeline.is_watched(stamps))
+  judge_windows(boots, pid, timeline.windows(wall_spans), timeline.is_watched(wall_spans))
 }
 
 fn judge_windows(boots: [Boot], pid: Pid, windows: [Window], is_watched: Bool) -> Verdict {
@@ -72,7 +77,8 @@ fn judge_windows(boots: [Boot], pid: Pid, windows: [Window], is_watched: Bool) -
 
   candidates = candidates_in(boots, pid, windows)
   is_covered = windows.all(window => candidates.any(one => {
-    one.boot == window.boot and boots[one.boot].holders(pid)[one.holder].alone.covers(window.uptime)
+    one.boot == window.boot
+      and boots[one.boot].lifetimes_of(pid)[one.index].alone.covers(window.uptime)
   }))
 
   Verdict { candidates, has_gap: not (is_watched and is_covered) }
@@ -84,9 +90,9 @@ fn candidates_in(boots: [Boot], pid: Pid, windows: [Window]) -> List<Candidate> 
 
   var found = List<Candidate>()
   for window in windows {
-    for holder, lifetime in boots[window.boot].holders(pid) {
+    for index, lifetime in boots[window.boot].lifetimes_of(pid) {
       if lifetime.possible().overlaps(window.uptime) {
-        found.push_unique(Candidate { boot: window.boot, holder })
+        found.push_unique(Candidate { boot: window.boot, index })
       }
     }
   }
@@ -101,7 +107,7 @@ pub data LifetimeId { started: Int, pid: Pid, boot: BootId }
 pub fn id_of(boots: [Boot], pid: Pid, one: Candidate) -> LifetimeId {
   proved require is_recorded(boots, pid, one)
 
-  lifetime = boots[one.boot].holders(pid)[one.holder]
+  lifetime = boots[one.boot].lifetimes_of(pid)[one.index]
   LifetimeId { started: lifetime.started, pid: lifetime.pid, boot: boots[one.boot].id }
 }
 
@@ -134,18 +140,18 @@ pub fn by_lifetime(boots: [Boot], pid: Pid, candidates: [Candidate]) -> List<Rec
 }
 
 pub spec fn is_recorded(boots: [Boot], pid: Pid, one: Candidate) -> Bool {
-  one.boot < boots.size and one.holder < boots[one.boot].holders(pid).size
+  one.boot < boots.size and one.index < boots[one.boot].lifetimes_of(pid).size
 }
 
 spec fn fits(boots: [Boot], pid: Pid, windows: [Window], one: Candidate) -> Bool {
   is_recorded(boots, pid, one) and any window in windows {
     window.boot == one.boot
-      and boots[one.boot].holders(pid)[one.holder].possible().overlaps(window.uptime)
+      and boots[one.boot].lifetimes_of(pid)[one.index].possible().overlaps(window.uptime)
   }
 }
 
 spec fn is_alone_in(boots: [Boot], pid: Pid, window: Window, one: Candidate) -> Bool {
   is_recorded(boots, pid, one)
     and window.boot == one.boot
-    and boots[one.boot].holders(pid)[one.holder].alone.covers(window.uptime)
+    and boots[one.boot].lifetimes_of(pid)[one.index].alone.covers(window.uptime)
 }

@@ -7,10 +7,10 @@ import ./machine
 // the entries are both moved on to 2027.
 fn who(all: [Entry], from: Int, to: Int) -> Text {
   recorded = history_of(shifted(all, in_2027)).boots
-  stamp = Span { from: in_2027 + from, to: in_2027 + to }
-  verdict = judge(recorded, Timeline.of(recorded), 7, [stamp])
+  wall_span = Span { from: in_2027 + from, to: in_2027 + to }
+  verdict = judge(recorded, Timeline.of(recorded), 7, [wall_span])
   names = verdict.candidates.map(
-    one => copy recorded[one.boot].holders(7)[one.holder].programs[0].program.name
+    one => copy recorded[one.boot].lifetimes_of(7)[one.index].programs[0].program.name
   )
   answer = names.join(" ") + if verdict.has_gap { "?" } else { "" }
   expect (verdict.identity() is not none) == (names.size == 1 and not answer.ends_with("?"))
@@ -102,8 +102,8 @@ fn check_against_truth(seed: u32, precision: Int, offset: Int) -> Tally {
 
 fn recorded_writer(recorded: [Boot], line: machine.Line) -> Candidate? {
   boot = try recorded.find_where(one => one.id.id == "{line.boot}")
-  holder = try recorded[boot].holders(line.pid).find_where(one => one.started == line.started)
-  Candidate { boot, holder }
+  index = try recorded[boot].lifetimes_of(line.pid).find_where(one => one.started == line.started)
+  Candidate { boot, index }
 }
 
 test "no line is given to another process, and its writer is a candidate if it was recorded" (
@@ -132,11 +132,12 @@ test "entries that are repeated or out of order neither misname a writer nor hid
   recorded = history_of(all).boots
   timeline = Timeline.of(recorded)
   for line in truth.lines {
-    stamp = Span { from: line.wall, to: line.wall }
-    verdict = judge(recorded, timeline, line.pid, [stamp])
-    starts = verdict.candidates.map(one => recorded[one.boot].holders(line.pid)[one.holder].started)
+    wall_span = Span { from: line.wall, to: line.wall }
+    verdict = judge(recorded, timeline, line.pid, [wall_span])
+    starts =
+      verdict.candidates.map(one => recorded[one.boot].lifetimes_of(line.pid)[one.index].started)
     is_recorded =
-      recorded.any(boot => boot.holders(line.pid).any(one => one.started == line.started))
+      recorded.any(boot => boot.lifetimes_of(line.pid).any(one => one.started == line.started))
     expect starts.has(line.started) or (verdict.identity() is none and not is_recorded)
   }
 }
@@ -149,13 +150,13 @@ test "with a steady clock, a line is identified if its writer was seen before an
   timeline = Timeline.of(recorded)
   for line in truth.lines {
     writer = recorded_writer(recorded, line) else continue
-    lifetime = recorded[0].holders(line.pid)[writer.holder]
+    lifetime = recorded[0].lifetimes_of(line.pid)[writer.index]
 
     // Allow 6 ms for the reading of the clock, and a tick for each start that the kernel rounds
     // down: this lifetime's, and that of the number's next holder.
     if line.uptime < max(lifetime.started + 10, recorded[0].watched.from) + 6 { continue }
     if line.uptime > lifetime.last_seen - 10 - 6 { continue }
-    stamp = Span { from: line.wall, to: line.wall }
-    expect judge(recorded, timeline, line.pid, [stamp]).identity() == writer
+    wall_span = Span { from: line.wall, to: line.wall }
+    expect judge(recorded, timeline, line.pid, [wall_span]).identity() == writer
   }
 }

@@ -124,12 +124,12 @@ pub fn listing<E>(recorded: History, pids: [Pid], add: fn([u8]) fails E) {
     add("boot {name(boot.id.id)}, first sampled {first}, last sampled {last}\n")
 
     var places = List<(Int, Pid, Int)>()
-    for pid, holders in boot.lifetimes {
+    for pid, lifetimes in boot.lifetimes {
       if not (pids.is_empty() or pids.has(pid)) { continue }
-      for at, lifetime in holders { places.push((lifetime.started, pid, at)) }
+      for at, lifetime in lifetimes { places.push((lifetime.started, pid, at)) }
     }
 
-    for (_, pid, at) in places.sorted() { add(details(boot, boot.holders(pid)[at])) }
+    for (_, pid, at) in places.sorted() { add(details(boot, boot.lifetimes_of(pid)[at])) }
   }
 }
 

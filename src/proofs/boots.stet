@@ -13,7 +13,7 @@ pub spec fn Lifetime.agrees_with(self, who: Holder) -> Bool {
 }
 
 pub spec fn Boot.lifetimes_agree_with(self, who: Holder) -> Bool {
-  every lifetime in @holders(who.pid) { lifetime.agrees_with(who) }
+  every lifetime in @lifetimes_of(who.pid) { lifetime.agrees_with(who) }
 }
 
 // The same, counting an `alone` whose end isn't filled in yet.
@@ -34,7 +34,7 @@ pub const unrecorded = State { started: none, is_live: false, is_alone: false }
 
 pub spec fn Boot.state_of(self, pid: Pid) -> State {
   State {
-    started: @holders(pid).last()?.started,
+    started: @lifetimes_of(pid).last()?.started,
     is_live: @live.has(pid),
     is_alone: @alone.has(pid),
   }
