@@ -1,5 +1,6 @@
-// Finds the numbers and the time of each line in a log that its user has described.
+// Finds the numbers and the time of each line in a log, by its user's patterns if there are any.
 import ./counter { Pid }
+import ./line_stamps
 import ./lines
 import ./matching { Fields }
 import ./mentions
@@ -16,9 +17,10 @@ pub type Layout {
 
 pub data Unmatched { count: Int, first_line: Int }
 
-// What was found in one line.
+// What was found in one line. If it has no number, its timestamp may not have been looked for.
 pub data Findings { pids: List<Pid>, stamp: Stamp? }
 
+// With no formats, each line is searched for the usual forms.
 pub fn Layout.new(formats: [Text], continuations: [Text] = []) -> Layout {
   if formats.is_empty() and continuations.first() is some(pattern) {
     fail Refusal { purpose: :continues, pattern, fault: :nothing_to_continue }
@@ -32,29 +34,37 @@ pub fn Layout.new(formats: [Text], continuations: [Text] = []) -> Layout {
 
 // Call this for each of the log's lines in turn.
 pub fn Layout.read(edit self, line: [u8]) -> Findings {
+  spec has_formats = not (old @formats).is_empty()
   spec own = first_match(old @formats, lines.without_break(line))
   spec is_unmatched =
     own is none and first_match(old @continuations, lines.without_break(line)) is none
 
-  // A line's time is its format's, or that of the line above. Nothing else in the line gives it
-  // one.
+  // With formats, a line's time is its format's, or that of the line above. Nothing else in the
+  // line gives it one.
   claim match own {
     some(fields) => result.stamp == fields.time.stamp()
+    none if not has_formats => result.pids.is_empty() or result.stamp == line_stamps.find(line)
     none => if is_unmatched { result.stamp is none } else { result.stamp == old @stamp }
   }
 
   // No time outlasts its entry, as the next line only has this one's to go by.
-  claim @stamp == result.stamp
+  claim if has_formats { @stamp == result.stamp }
   claim @formats == old @formats and @continuations == old @continuations
 
   // No number is lost or made up.
+  claim if not has_formats { result.pids == mentions.find(line) }
   claim every pid: Pid {
     result.pids.has(pid)
       == (mentions.find(line).has(pid) or (own is some(fields) and fields.pids.has(pid)))
   }
 
-  @line_count += 1
   mentioned = mentions.find(line)
+  if @formats.is_empty() {
+    stamp = if mentioned.is_empty() { none } else { line_stamps.find(line) }
+    return Findings { pids: mentioned, stamp }
+  }
+
+  @line_count += 1
   text = lines.without_break(line)
   if first_match(@formats, text) is some(fields) {
     @stamp = fields.time.stamp()

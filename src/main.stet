@@ -74,13 +74,7 @@ fn annotate(history: Path, log: Path?, options: Annotate) -> u8 {
     Annotator.new(recorded.boots, local, options.year, options.slack, Clock.now(), detail)
   io.with_stdout(add => lines.for_each(io.reader_or_stdin(log), line => {
     annotator.catch_up(Clock.now())
-    note = if formats.is_empty() {
-      annotator.note(line)
-    } else {
-      found = layout.read(line)
-      annotator.note_for(found.pids, found.stamp)
-    }
-
+    note = annotator.note(layout.read(line))
     add(notes.annotated(line, note, detail))
   }))
 

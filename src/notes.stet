@@ -4,14 +4,12 @@ import zone
 import ./boots { Boot }
 import ./calendar { Calendar, Sampled }
 import ./counter { Pid }
+import ./layouts { Findings }
 import ./lines
-import ./mentions
 import ./spans { Span, earliest_set_time }
-import ./stamps { Stamp }
 import ./timeline { Timeline, Window }
 import ./verdicts { Candidate, Records, Verdict }
 import ./wording { Detail, Occasion }
-import ./line_stamps
 
 pub type Annotator {
   boots: [Boot],
@@ -68,42 +66,26 @@ pub fn annotated(line: [u8], note: Str?, detail: Detail) -> List<u8> {
   lines.with_note(line, note else "-")
 }
 
-pub fn Annotator.note(self, line: [u8]) -> Text? {
-  claim (result is none) == mentions.find(line).is_empty()
+// Returns the note for a line in which these numbers and this timestamp were found.
+pub fn Annotator.note(self, found: Findings) -> Text? {
+  claim (result is none) == found.pids.is_empty()
 
   // A number is only answered for all the times that the line may be from, slack included.
-  claim before Annotator.answer(_, _, times) {
-    line_stamps.find(line) is some(stamp) and every span in @calendar.spans(stamp) {
-      any wide in times {
+  claim before Annotator.answer(_, _, wall_spans) {
+    found.stamp is some(stamp) and every span in @calendar.spans(stamp) {
+      any wide in wall_spans {
         wide.from == span.from - @slack.ms() and wide.to == span.to + @slack.ms()
       }
     }
   }
 
-  pids = mentions.find(line)
-  if pids.is_empty() { none } else { @note_for(pids, line_stamps.find(line)) }
-}
+  if found.pids.is_empty() { return none }
 
-// Returns the note for a line that has these numbers and this timestamp.
-pub fn Annotator.note_for(self, pids: [Pid], found: Stamp?) -> Text? {
-  claim (result is none) == pids.is_empty()
+  exact = found.stamp.map(stamp => @calendar.spans(stamp)) else []
+  if exact.is_empty() { return found.pids.map(pid => "{pid} undated").join("; ") }
 
-  // As for `note`.
-  claim before Annotator.answer(_, _, times) {
-    found is some(stamp) and every span in @calendar.spans(stamp) {
-      any wide in times {
-        wide.from == span.from - @slack.ms() and wide.to == span.to + @slack.ms()
-      }
-    }
-  }
-
-  if pids.is_empty() { return none }
-
-  exact = found.map(stamp => @calendar.spans(stamp)) else []
-  if exact.is_empty() { return pids.map(pid => "{pid} undated").join("; ") }
-
-  times = exact.map(span => span.widened(@slack.ms()))
-  pids.map(pid => @answer(pid, times)).join("; ")
+  wall_spans = exact.map(span => span.widened(@slack.ms()))
+  found.pids.map(pid => @answer(pid, wall_spans)).join("; ")
 }
 
 // The word that README.md gives for each kind of verdict.
@@ -142,30 +124,32 @@ fn Annotator.summary(self, pid: Pid, records: Records, windows: [Window]) -> Tex
   wording.summary(boot, boot.lifetimes_of(pid)[records.first.index], occasions, @detail)
 }
 
-fn Annotator.answer(self, pid: Pid, times: [Span]) -> Text {
+fn Annotator.answer(self, pid: Pid, wall_spans: [Span]) -> Text {
   // The word that's printed is the one for the verdict on all of the times, whatever the detail.
-  claim result.starts_with("{pid} {@word_for(pid, verdicts.judge(@boots, @timeline, pid, times))}")
+  claim result.starts_with(
+    "{pid} {@word_for(pid, verdicts.judge(@boots, @timeline, pid, wall_spans))}"
+  )
 
   // In a full note, an identity is followed by that lifetime's name, and every candidate is named.
   claim if @detail is :full
-      and verdicts.judge(@boots, @timeline, pid, times).identity() is some(only) {
+      and verdicts.judge(@boots, @timeline, pid, wall_spans).identity() is some(only) {
     result.starts_with("{pid} identified: {@name_of(pid, only)} ")
   }
 
-  claim every one in verdicts.judge(@boots, @timeline, pid, times).candidates {
+  claim every one in verdicts.judge(@boots, @timeline, pid, wall_spans).candidates {
     if @detail is :full { result.contains(@name_of(pid, one)) }
   }
 
   // A short note doesn't leave out a lifetime either.
-  spec candidates = verdicts.judge(@boots, @timeline, pid, times).candidates
+  spec candidates = verdicts.judge(@boots, @timeline, pid, wall_spans).candidates
   claim every records in verdicts.by_lifetime(@boots, pid, candidates) {
-    if @summary(pid, records, @timeline.windows(times)) returns text { result.contains(text) }
+    if @summary(pid, records, @timeline.windows(wall_spans)) returns text { result.contains(text) }
   }
 
-  verdict = verdicts.judge(@boots, @timeline, pid, times)
+  verdict = verdicts.judge(@boots, @timeline, pid, wall_spans)
   if verdict.candidates.is_empty() { return "{pid} unknown" }
 
-  windows = @timeline.windows(times)
+  windows = @timeline.windows(wall_spans)
   lifetimes = verdicts.by_lifetime(@boots, pid, verdict.candidates)
   summaries = lifetimes.map(records => @summary(pid, records, windows))
   if verdict.identity() is not none { return "{pid} identified: {summaries[0]}" }

@@ -33,9 +33,14 @@ fn recording() -> List<Entry> {
   ]
 }
 
+fn findings(line: Str) -> Findings {
+  var layout = layouts.Layout.new([])
+  layout.read(line)
+}
+
 // The note as it's printed, which is `-` for a line with no number.
 fn Annotator.printed_note(self, line: Str) -> Text {
-  annotated("", @note(line), @detail).utf8_lossy().trim_prefix("\t# ")
+  annotated("", @note(findings(line)), @detail).utf8_lossy().trim_prefix("\t# ")
 }
 
 fn note(
@@ -469,8 +474,8 @@ test "a line with no year is only from before 2020 if a boot was sampled then, o
   recorded = history_of(run_of("b1", "web", [(5000, ms("2020-01-05T00:00:00Z"))])).boots
   now = Moment.from_ms(ms("2020-01-06T00:00:00Z"))
   annotator = Annotator.new(recorded, zone.Zone.new_utc(), none, 0s, now)
-  expect annotator.note("Jan  1 00:00:00 a[7]: x") == "7 unknown"
-  expect annotator.note("Dec 31 23:59:59 a[7]: x") == "7 undated"
+  expect annotator.note(findings("Jan  1 00:00:00 a[7]: x")) == "7 unknown"
+  expect annotator.note(findings("Dec 31 23:59:59 a[7]: x")) == "7 undated"
 }
 
 test "a line with no year isn't from 2020 just because an unset clock could have run on into it" {
