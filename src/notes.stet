@@ -11,6 +11,8 @@ import ./timeline { Timeline, Window }
 import ./verdicts { Candidate, Records, Verdict }
 import ./wording { Detail, Occasion }
 
+part proofs/notes
+
 pub type Annotator {
   boots: [Boot],
   timeline: Timeline,
@@ -88,21 +90,50 @@ pub fn Annotator.note(self, found: Findings) -> Text? {
   found.pids.map(pid => @answer(pid, wall_spans)).join("; ")
 }
 
-// The word that README.md gives for each kind of verdict.
-spec fn Annotator.word_for(self, pid: Pid, verdict: Verdict) -> Str {
-  all = verdict.candidates
-  if all.size == 0 { return "unknown" }
-  if all.size == 1 and not verdict.has_gap { return "identified" }
-  first = verdicts.id_of(@boots, pid, all[0])
-  if every one in all { verdicts.id_of(@boots, pid, one) == first } {
-    "uncertain"
-  } else {
-    "ambiguous"
+fn Annotator.answer(self, pid: Pid, wall_spans: [Span]) -> Text {
+  spec judged = verdicts.judge(@boots, @timeline, pid, wall_spans)
+
+  // The word that's printed is the one for the verdict on all of the times, whatever the detail.
+  claim result.starts_with("{pid} {@word_for(pid, judged)}")
+
+  // In a full note, an identity is followed by that lifetime's name, and every candidate is named.
+  claim if @detail is :full and judged.identity() is some(only) {
+    result.starts_with("{pid} identified: {@name_of(pid, only)} ")
+  }
+
+  claim every one in judged.candidates {
+    if @detail is :full { result.contains(@name_of(pid, one)) }
+  }
+
+  // A short note doesn't leave out a lifetime either.
+  claim every records in verdicts.by_lifetime(@boots, pid, judged.candidates) {
+    if @summary(pid, records, @timeline.windows(wall_spans)) returns text { result.contains(text) }
+  }
+
+  verdict = verdicts.judge(@boots, @timeline, pid, wall_spans)
+  lifetimes = verdicts.by_lifetime(@boots, pid, verdict.candidates)
+  summaries = @summaries(pid, lifetimes, wall_spans)
+  worded(pid, verdict, summaries)
+}
+
+// `summaries` has one for each lifetime among the verdict's candidates.
+fn worded(pid: Pid, verdict: Verdict, summaries: [Text]) -> Text {
+  claim every summary in summaries { result.contains(summary) }
+
+  match summaries {
+    [] => "{pid} unknown"
+    [only] if verdict.identity() is not none => "{pid} identified: {only}"
+    // There's a gap, or the lifetime has two records, which may be from two runs of a snapshot.
+    [only] => "{pid} uncertain: {only} | something unrecorded"
+    _ if verdict.has_gap => "{pid} ambiguous: {summaries.join(" | ")} | something unrecorded"
+    else => "{pid} ambiguous: {summaries.join(" | ")}"
   }
 }
 
-spec fn Annotator.name_of(self, pid: Pid, one: Candidate) -> Text {
-  wording.identity(@boots[one.boot], @boots[one.boot].lifetimes_of(pid)[one.index])
+fn Annotator.summaries(self, pid: Pid, lifetimes: [Records], wall_spans: [Span]) -> List<Text> {
+  if lifetimes.is_empty() { return [] }  // This saves looking for the windows.
+  windows = @timeline.windows(wall_spans)
+  lifetimes.map(records => @summary(pid, records, windows))
 }
 
 // What a note says of the lifetime that has these records, for a line that may be from these
@@ -122,59 +153,4 @@ fn Annotator.summary(self, pid: Pid, records: Records, windows: [Window]) -> Tex
 
   boot = @boots[records.first.boot]
   wording.summary(boot, boot.lifetimes_of(pid)[records.first.index], occasions, @detail)
-}
-
-fn Annotator.answer(self, pid: Pid, wall_spans: [Span]) -> Text {
-  // The word that's printed is the one for the verdict on all of the times, whatever the detail.
-  claim result.starts_with(
-    "{pid} {@word_for(pid, verdicts.judge(@boots, @timeline, pid, wall_spans))}"
-  )
-
-  // In a full note, an identity is followed by that lifetime's name, and every candidate is named.
-  claim if @detail is :full
-      and verdicts.judge(@boots, @timeline, pid, wall_spans).identity() is some(only) {
-    result.starts_with("{pid} identified: {@name_of(pid, only)} ")
-  }
-
-  claim every one in verdicts.judge(@boots, @timeline, pid, wall_spans).candidates {
-    if @detail is :full { result.contains(@name_of(pid, one)) }
-  }
-
-  // A short note doesn't leave out a lifetime either.
-  spec candidates = verdicts.judge(@boots, @timeline, pid, wall_spans).candidates
-  claim every records in verdicts.by_lifetime(@boots, pid, candidates) {
-    if @summary(pid, records, @timeline.windows(wall_spans)) returns text { result.contains(text) }
-  }
-
-  verdict = verdicts.judge(@boots, @timeline, pid, wall_spans)
-  if verdict.candidates.is_empty() { return "{pid} unknown" }
-
-  windows = @timeline.windows(wall_spans)
-  lifetimes = verdicts.by_lifetime(@boots, pid, verdict.candidates)
-  summaries = lifetimes.map(records => @summary(pid, records, windows))
-  if verdict.identity() is not none { return "{pid} identified: {summaries[0]}" }
-
-  prove every one in verdict.candidates {
-    any records in lifetimes { @name_of(pid, one) == @name_of(pid, records.first) }
-  }
-
-  written = answer_without_identity(pid, summaries, verdict.has_gap)
-  prove every at, records in lifetimes {
-    if @detail is :full {
-      summaries[at].contains(@name_of(pid, records.first))
-        and written.contains(summaries[at])
-        and written.contains(@name_of(pid, records.first))
-    }
-  }
-
-  written
-}
-
-fn answer_without_identity(pid: Pid, summaries: [Text], has_gap: Bool) -> Text {
-  claim result.starts_with("{pid} {if summaries.size == 1 { "uncertain" } else { "ambiguous" }}")
-  claim every one in summaries { result.contains(one) }
-
-  // Two records of one lifetime may be from two runs of a snapshot, so they leave a doubt too.
-  rest = if has_gap or summaries.size == 1 { " | something unrecorded" } else { "" }
-  "{pid} {if summaries.size == 1 { "uncertain" } else { "ambiguous" }}: {summaries.join(" | ")}{rest}"
 }
