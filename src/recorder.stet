@@ -35,45 +35,62 @@ pub fn record(path: Path, roots: [Pid], interval: Duration, stop: sockets.Signal
     last procfs.take_sample returned sample and every pid in roots { sample.programs.has(pid) }
   }
 
-  boot = procfs.identify_boot()
-  var first = sample_trees(roots)
-  var history = Writer.open(path)
-
-  // Another recorder may have added to it since that sample, and entries have to be in order.
-  if history.has_entries() { first = sample_trees(roots) }
-
-  var (tracker, first_entry) = Tracker.start(boot, first)
-  history.add(first_entry)
-
-  own = unix.Process.pid()
-  var stop_at: MonotonicTime? = none, is_last = false
+  var (history, tracker) = start(path, roots)
+  var countdown = Countdown { own: unix.Process.pid() }, is_last = false
   while not is_last {
-    is_signaled = stop.next(wait: interval) is not none
-    has_lingered = stop_at is some(time) and Clock.monotonic() >= time
-    procfs.wait_past(tracker.latest.taken.from)
-    sample = procfs.take_sample(processes => tracker.members(processes))
-
-    // A sample can miss a job that keeps relaunching itself, or only find a step that has ended.
-    if sample.has_live_member(own) {
-      stop_at = none
-    } else if stop_at is none or sample.has_new_member(tracker.latest) {
-      stop_at = Clock.monotonic() + linger
-    } else if has_lingered {
-      is_last = true
-    }
-
-    if is_signaled { is_last = true }
+    signal = stop.next(wait: interval)
+    began = Clock.monotonic()
+    sample = next_sample(tracker)
+    countdown.update(sample, tracker.latest, Clock.monotonic())
+    is_last = signal is not none or countdown.has_run_out(began)
     if tracker.observe(sample, is_last) is some(entry) { history.add(entry) }
   }
 
   history.sync()
 }
 
-fn sample_trees(roots: [Pid]) -> Sample {
+// The rule for when a recorder, whose number is `own`, stops by itself.
+type Countdown { own: Int, deadline: MonotonicTime? = none }
+
+// It only runs while there's no process to wait for. A sample can miss a job that keeps relaunching
+// itself, or only find a step that has ended, so even a new zombie starts it again.
+fn Countdown.update(edit self, sample: Sample, earlier: Sample, now: MonotonicTime) {
+  if sample.has_live_member(@own) {
+    @deadline = none
+  } else if @deadline is none or sample.has_new_member(earlier) {
+    @deadline = now + linger
+  }
+}
+
+// The last sample has to have begun at the deadline or later, so that all before it is covered.
+fn Countdown.has_run_out(self, sample_began: MonotonicTime) -> Bool {
+  @deadline is some(time) and sample_began >= time
+}
+
+// Takes the first sample, and saves the recording's first entry.
+fn start(path: Path, roots: [Pid]) -> (Writer, Tracker) {
+  boot = procfs.identify_boot()
+  var first = first_sample(roots)
+  var history = Writer.open(path)
+
+  // Another recorder may have added to it since that sample, and entries have to be in order.
+  if history.has_entries() { first = first_sample(roots) }
+
+  (tracker, first_entry) = Tracker.start(boot, first)
+  history.add(first_entry)
+  (history, tracker)
+}
+
+fn first_sample(roots: [Pid]) -> Sample {
   sample = procfs.take_sample(processes => samples.trees(processes, roots))
   for pid in roots {
     if not sample.programs.has(pid) { fail NoSuchProcess { pid } }
   }
 
   sample
+}
+
+fn next_sample(tracker: Tracker) -> Sample {
+  procfs.wait_past(tracker.latest.taken.from)
+  procfs.take_sample(processes => tracker.members(processes))
 }
