@@ -1,6 +1,6 @@
 // The lifetimes and clock settings of one boot, rebuilt from its entries. All times are uptimes.
 import ./counter { Pid }
-import ./entries { Birth, BootId, Entry, Exec, Parent, Program }
+import ./entries { Birth, BootId, Entry, Parent, Program, ProgramChange }
 import ./spans { Span, earliest_set_time, end_of_time }
 import ./truth { Holder }
 
@@ -167,7 +167,7 @@ fn Boot.apply(edit self, entry: Entry, previous: Int) {
   if entry.in_use is some(numbers) { @end_all_but(numbers, entry.sampled.to) }
   @end_gone(entry.gone, previous, entry.sampled.to)
   @release(entry.released, previous)
-  @add_execs(entry.ran, previous, entry.sampled)
+  @add_program_changes(entry.ran, previous, entry.sampled)
   @add_births(entry.born, entry.sampled)
 }
 
@@ -223,15 +223,15 @@ fn Boot.release(edit self, released: [Pid], alone_until: Int) {
   }
 }
 
-fn Boot.add_execs(edit self, ran: [Exec], previous: Int, sampled: Span) {
+fn Boot.add_program_changes(edit self, changes: [ProgramChange], previous: Int, sampled: Span) {
   claim every pid: Pid { @state_of(pid) == (old self).state_of(pid) }
   claim every who: Holder { @keeps_true(old self, who) }
 
-  for exec in ran {
-    if not @live.has(exec.pid) { continue }
-    edit lifetime = newest(edit @lifetimes, exec.pid)
+  for change in changes {
+    if not @live.has(change.pid) { continue }
+    edit lifetime = newest(edit @lifetimes, change.pid)
     lifetime.see_until(previous)
-    lifetime.see_change(exec.program, sampled)
+    lifetime.see_change(change.program, sampled)
   }
 }
 

@@ -1,4 +1,4 @@
-import ./entries { Exec }
+import ./entries { ProgramChange }
 import ./fixtures { birth, entry }
 
 fn boot_of(all: [Entry]) -> Boot {
@@ -31,7 +31,7 @@ test "a lifetime ends between two samples, and its number is its own until it's 
 }
 
 test "a change of program comes between two samples" {
-  ran = [Exec { pid: 7, program: Program { name: "cat" } }]
+  ran = [ProgramChange { pid: 7, program: Program { name: "cat" } }]
   boot = boot_of([first(), Entry { ..entry(2000, after: 1000), ran }, entry(3000, after: 2000)])
   expect boot.lifetimes_of(7)[0].programs.map(one => (one.program.name, one.seen.from, one.seen.to))
     == [("sh", 1002, 1900), ("cat", 2002, 3000)]
@@ -41,7 +41,10 @@ test "a zombie keeps its program and its number, but the program is no longer se
   program = Program { name: "sh", command: ["sh", "job"] }
   boot = boot_of([
     Entry { ..entry(1000), born: [Birth { ..birth(7, 50, "sh"), program }] },
-    Entry { ..entry(2000, after: 1000), ran: [Exec { pid: 7, program: Program { name: "sh" } }] },
+    Entry {
+      ..entry(2000, after: 1000),
+      ran: [ProgramChange { pid: 7, program: Program { name: "sh" } }],
+    },
     Entry { ..entry(3000, after: 2000), gone: [7] },
   ])
 
@@ -96,7 +99,7 @@ test "around a step, the clock may have had either setting" {
 }
 
 test "after a lost entry, a program isn't given to the number's last recorded holder" {
-  ran = [Exec { pid: 7, program: Program { name: "cat" } }]
+  ran = [ProgramChange { pid: 7, program: Program { name: "cat" } }]
   boot = boot_of([first(), Entry { ..entry(3000, after: 2000), ran }])
   expect boot.lifetimes_of(7)[0].programs.map(one => one.program.name) == ["sh"]
 }

@@ -32,8 +32,9 @@ pub data Birth {
   program: Program,
 }
 
-// A process shows another name or command line than it did, if only by losing its command line.
-pub data Exec { pid: Pid, program: Program }
+// A process shows another name or command line than it did. It may have run a new program, or only
+// lost its command line or got it back. `Lifetime.see_change` tells which.
+pub data ProgramChange { pid: Pid, program: Program }
 
 // The uptimes at which the entry before this one and the sample before this one began. They differ
 // if samples in between found nothing new.
@@ -42,13 +43,13 @@ pub data Link { entry: Millis, sample: Millis }
 // The lists take effect in the order that they're declared.
 pub data Entry {
   boot: BootId,
-  sampled: Span,              // the uptimes between which the sample was taken
-  offset: Span,               // where the clock's offset lay at that time
-  follows: Link? = none,      // none in a recording's first entry
+  sampled: Span,  // the uptimes between which the sample was taken
+  offset: Span,  // where the clock's offset lay at that time
+  follows: Link? = none,  // none in a recording's first entry
   in_use: List<Pid>? = none,  // every process number on the machine, in a recording's first entry
-  gone: List<Pid> = [],       // processes that have ended since the sample before
-  released: List<Pid> = [],   // numbers of ended processes that are no longer known to be unused
-  ran: List<Exec> = [],
+  gone: List<Pid> = [],  // processes that have ended since the sample before
+  released: List<Pid> = [],  // numbers of ended processes that are no longer known to be unused
+  ran: List<ProgramChange> = [],  // the file's name for them, though not all are new programs
   born: List<Birth> = [],
 } where sampled.is_reading() and offset.is_reading()
 

@@ -8,7 +8,7 @@ fn sample_entry() -> Entry {
     follows: Link { entry: 1000, sample: 4900 },
     gone: [7],
     released: [6],
-    ran: [Exec { pid: 8, program: Program { name: "sh" } }],
+    ran: [ProgramChange { pid: 8, program: Program { name: "sh" } }],
     born: [
       Birth {
         pid: 9,
@@ -27,7 +27,7 @@ test "the saved form of an entry stays the same" {
 }
 
 test "an entry takes one line and reads back, whatever its program is called" (program: Program) {
-  entry = Entry { ..sample_entry(), ran: [Exec { pid: 8, program }] }
+  entry = Entry { ..sample_entry(), ran: [ProgramChange { pid: 8, program }] }
   expect not entry.to_line().has('\n')
   expect Entry.from_line(entry.to_line()) == entry
 }

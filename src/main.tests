@@ -5,7 +5,7 @@ import unix
 import server/scenarios {
   CommandResult, HostProcess, main_host, read_file, run_command, start_command, wait, write_file,
 }
-import ./entries { Birth, Entry, Exec, Link, Parent, Program, header }
+import ./entries { Birth, Entry, Link, Parent, Program, ProgramChange, header }
 import ./fixtures { birth, child_of, entry, on_the_fifth, program }
 
 // The machine
@@ -130,11 +130,11 @@ pub fn morning_jobs(step_back: Int = 0) -> List<Entry> {
     },
     Entry {
       ..on_the_fifth(600_000, after: 5000),
-      ran: [Exec { pid: 4127, program: program("backup --all") }],
+      ran: [ProgramChange { pid: 4127, program: program("backup --all") }],
     },
     Entry {
       ..on_the_fifth(1_200_000, after: 600_000),
-      ran: [Exec { pid: 4127, program: Program { name: "backup" } }],
+      ran: [ProgramChange { pid: 4127, program: Program { name: "backup" } }],
     },
     Entry { ..on_the_fifth(1_800_000, after: 1_200_000), gone: [4127] },
     Entry { ..on_the_fifth(1_860_000, after: 1_800_000), released: [4127] },

@@ -1,4 +1,4 @@
-import ./entries { Birth, BootId, Entry, Exec, Parent, Program }
+import ./entries { Birth, BootId, Entry, Parent, Program, ProgramChange }
 import ./fixtures {
   backup_then_mailer, berlin, birth, entry, history_of, ms, sample, the_backup, the_mailer,
 }
@@ -21,7 +21,11 @@ fn recording() -> List<Entry> {
     parent: Parent { pid: 1, started: 0, name: "init" },
   }
 
-  worker = Exec { pid: 7, program: Program { name: "worker", command: ["./worker", "-q"] } }
+  worker = ProgramChange {
+    pid: 7,
+    program: Program { name: "worker", command: ["./worker", "-q"] },
+  }
+
   [
     entry(500, offset: noon),
     Entry { ..entry(1600, after: 500, offset: noon), born: [shell] },
@@ -130,7 +134,7 @@ test "a note is brief about a long command, a deep tree and a changing title" {
   })
 
   titles = List.filled_by(5, at => {
-    ran = [Exec { pid: 7, program: Program { name: "db", command: ["{at}".repeat(61)] } }]
+    ran = [ProgramChange { pid: 7, program: Program { name: "db", command: ["{at}".repeat(61)] } }]
     Entry { ..entry(1100 + at * 100, after: 1000 + at * 100, offset: noon), ran }
   })
 
@@ -588,7 +592,7 @@ test "a short note has each name once, in order, and counts those after the thir
   for at, number in drawn {
     program = Program { name: "job{number % 6}", command: ["step {at}"] }
     next = entry(1200 + at * 200, after: 1000 + at * 200, offset: noon)
-    all.push(Entry { ..next, ran: [Exec { pid: 7, program }] })
+    all.push(Entry { ..next, ran: [ProgramChange { pid: 7, program }] })
     names.push_unique(program.name)
   }
 

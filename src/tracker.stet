@@ -1,7 +1,7 @@
 // Turns one recording's samples into the entries of a history.
 import ./boots { State }
 import ./counter { Pid }
-import ./entries { Birth, BootId, Entry, Exec, Link, Parent, Program }
+import ./entries { Birth, BootId, Entry, Link, Parent, Program, ProgramChange }
 import ./reuse { Watch }
 import ./samples { Processes, Sample, find_elder, is_still_there }
 import ./spans { Span }
@@ -135,7 +135,8 @@ fn Tracker.update_offset(edit self) -> Bool {
   true
 }
 
-// Adds the latest sample's new processes and new programs to the entry.
+// Adds to the entry the latest sample's new processes, and each change in an old one's name or
+// command line, even if it has only lost that.
 fn Tracker.note_programs(edit self, edit entry: Entry) {
   proved require entry.born.is_empty()
   claim identical(self, Tracker { ..old self, followed: @followed })
@@ -150,7 +151,7 @@ fn Tracker.note_programs(edit self, edit entry: Entry) {
   for pid, program in @latest.programs {
     if @followed.get(pid) is some(known) {
       if program == known { continue }
-      entry.ran.push(Exec { pid, program })
+      entry.ran.push(ProgramChange { pid, program })
     } else {
       entry.born.push(birth(@latest.processes, @watch, pid, program))
     }

@@ -35,7 +35,7 @@ test "a child is born, runs another program and ends" {
   parent = Parent { pid: 350, started: 10, name: "sh" }
   expect born == [Birth { pid: 401, started: 150, alone_from: 102, parent, program: program("sh") }]
   expect tracker.observe(sample(300, 401, [shell, (401, 150, 350, "cat")]))?.ran
-    == [Exec { pid: 401, program: program("cat") }]
+    == [ProgramChange { pid: 401, program: program("cat") }]
   expect tracker.observe(sample(400, 401, [shell]))?.gone == [401]
 }
 
@@ -49,7 +49,7 @@ test "a number with a new start is a new lifetime, even if it runs the same prog
 test "the loss of a command line is told of, once" {
   var tracker = started(), next = sample(200, 400, [shell])
   next.programs[350] = Program { name: "sh" }
-  expect tracker.observe(next)?.ran == [Exec { pid: 350, program: Program { name: "sh" } }]
+  expect tracker.observe(next)?.ran == [ProgramChange { pid: 350, program: Program { name: "sh" } }]
 
   next.taken = Span { from: 300, to: 302 }
   expect tracker.observe(next) is none
@@ -85,5 +85,5 @@ test "a new name or a new command line is enough to make a new program" {
   changed =
     each(Program { name: "sh", command: ["sh", "job"] }, Program { name: "job", command: ["sh"] })
   next.programs[350] = changed
-  expect tracker.observe(next)?.ran == [Exec { pid: 350, program: changed }]
+  expect tracker.observe(next)?.ran == [ProgramChange { pid: 350, program: changed }]
 }

@@ -1,5 +1,5 @@
 import system
-import ./entries { Birth, Entry, Exec }
+import ./entries { Birth, Entry, ProgramChange }
 import ./fixtures { birth, entry, history_of }
 
 test name {
@@ -28,7 +28,7 @@ test "a listing has each lifetime's ancestors, programs and uncertain edges" {
     child(5, 60, Parent { pid: 7, started: 50, name: "sh" }),
     child(7, 50, Parent { pid: 1, started: 0, name: "init" }),
   ]
-  ran = [Exec { pid: 5, program: Program { name: "cat", command: ["cat", "-n"] } }]
+  ran = [ProgramChange { pid: 5, program: Program { name: "cat", command: ["cat", "-n"] } }]
   all = [
     Entry { ..entry(1000), born },
     Entry { ..entry(2000, after: 1000), ran },

@@ -1,7 +1,7 @@
 // `annotate` with `--short`.
 import server/scenarios { CommandResult, run_command }
 import /src/counter { Pid }
-import /src/entries { Birth, Entry, Exec }
+import /src/entries { Birth, Entry, ProgramChange }
 import /src/fixtures { backup_then_mailer, birth, on_the_fifth, program }
 import /src/main { expect_notes, with_machine, write_history }
 
@@ -51,7 +51,7 @@ test "--short doesn't repeat a name, and counts those after the third" with scen
 
   var all: List<Entry> = [Entry { ..on_the_fifth(5000), born }], after = 5000
   for (at, commands) in changes {
-    ran = commands.map(((pid, command)) => Exec { pid, program: program(command) })
+    ran = commands.map(((pid, command)) => ProgramChange { pid, program: program(command) })
     all.push(Entry { ..on_the_fifth(at, after), ran })
     after = at
   }
