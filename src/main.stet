@@ -61,6 +61,9 @@ fn run(command: Command) -> u8 {
 fn annotate(history: Path, log: Path?, options: Annotate) -> u8 {
   claim never uses files except [files.read]
 
+  // A note goes by just what was found in its line.
+  claim before Annotator.note(_, given) { last Layout.read returned found and given == found }
+
   formats = options.format.map(one => one.text())
   var layout = Layout.new(formats, options.continues.map(one => one.text())) catch refusal {
     io.print_error("who-had-that-number: {refusal.message()}")
