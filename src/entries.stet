@@ -43,12 +43,12 @@ pub data Link { entry: Millis, sample: Millis }
 // The lists take effect in the order that they're declared.
 pub data Entry {
   boot: BootId,
-  sampled: Span,  // the uptimes between which the sample was taken
-  offset: Span,  // where the clock's offset lay at that time
-  follows: Link? = none,  // none in a recording's first entry
-  in_use: List<Pid>? = none,  // every process number on the machine, in a recording's first entry
-  gone: List<Pid> = [],  // processes that have ended since the sample before
-  released: List<Pid> = [],  // numbers of ended processes that are no longer known to be unused
+  sampled: Span,                  // the uptimes between which the sample was taken
+  offset: Span,                   // where the clock's offset lay at that time
+  follows: Link? = none,          // none in a recording's first entry
+  in_use: List<Pid>? = none,      // all the machine's process numbers, in a recording's first entry
+  gone: List<Pid> = [],           // processes that have ended since the sample before
+  released: List<Pid> = [],       // ended processes' numbers, no longer known to be unused
   ran: List<ProgramChange> = [],  // the file's name for them, though not all are new programs
   born: List<Birth> = [],
 } where sampled.is_reading() and offset.is_reading()

@@ -67,9 +67,9 @@ fn may_have_time_member(text: [u8]) -> Bool {
 // Returns none if the text has anything else in it, but for a zone's abbreviation after an offset,
 // as in Go's 12:00:00 +0100 CET.
 fn just_a_stamp(text: [u8]) -> Stamp? {
-  reading = try stamp_forms.read_with_weekday(text, 0)
-  if reading.face_value is :impossible { return none }
-  (end, stamp) = (reading.end, reading.stamp())
+  parsed = try stamp_forms.read_with_weekday(text, 0)
+  if parsed.face_value is :impossible { return none }
+  (end, stamp) = (parsed.end, parsed.stamp())
   if end == text.size { return stamp }
 
   name = try (try text[end..].strip_prefix(" ")).utf8()

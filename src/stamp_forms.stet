@@ -5,27 +5,27 @@ import ./stamps { ClockTime, Parts, Stamp, whole_second }
 import ./suffixes { Doubt }
 
 // A timestamp that was read as far as `end`. Its `face_value` leaves any doubt aside.
-pub data Reading { face_value: Stamp, end: Size, is_doubtful: Bool = false }
+pub data Parsed { face_value: Stamp, end: Size, is_doubtful: Bool = false }
 
-pub fn Reading.stamp(take self) -> Stamp {
+pub fn Parsed.stamp(take self) -> Stamp {
   if @is_doubtful { :unclear } else { @face_value }
 }
 
 // Reads the timestamp that begins just there, in any form.
-pub fn read(line: [u8], at: Size) -> Reading? {
+pub fn read(line: [u8], at: Size) -> Parsed? {
   var cursor = Cursor { line, at }
   (form, bare) = date_and_time(edit cursor) else return seconds_since_1970(Cursor { line, at })
   parts = with_ending(edit cursor, form, bare) catch Doubt(_) {
-    return Reading { face_value: bare.stamp(), end: cursor.at, is_doubtful: true }
+    return Parsed { face_value: bare.stamp(), end: cursor.at, is_doubtful: true }
   }
 
-  Reading { face_value: parts.stamp(), end: cursor.at }
+  Parsed { face_value: parts.stamp(), end: cursor.at }
 }
 
 const weekdays: [Str; 7] = ["Mon", "Tue", "Wed", "Thu", "Fri", "Sat", "Sun"]
 
 // Like `read`, but a weekday may come first.
-pub fn read_with_weekday(line: [u8], at: Size) -> Reading? {
+pub fn read_with_weekday(line: [u8], at: Size) -> Parsed? {
   var cursor = Cursor { line, at }
   has_weekday = weekdays.any(name => cursor.eat(name)) and (cursor.eat(" ") or cursor.eat(", "))
   read(line, if has_weekday { cursor.at } else { at })
@@ -34,13 +34,13 @@ pub fn read_with_weekday(line: [u8], at: Size) -> Reading? {
 // Returns what `%t` reads just there, and its size. That may be a time that doesn't exist, so that
 // a search stops at it and doesn't go on into the message.
 pub fn read_at(line: [u8], at: Size) -> (Stamp, Size)? {
-  reading = try read_with_weekday(line, at)
-  (end, stamp) = (reading.end, reading.stamp())
+  parsed = try read_with_weekday(line, at)
+  (end, stamp) = (parsed.end, parsed.stamp())
   size = end_without_separator(line[..end], at, stamp) - at
   (stamp, size)
 }
 
-// A reading passes over a stray `.` or `:`, or a table's `,4127`, in case a zone follows.
+// `read` passes over a stray `.` or `:`, or a table's `,4127`, in case a zone follows.
 fn end_without_separator(passed: [u8], at: Size, stamp: Stamp) -> Size {
   mark = at + (passed[at..].find_last_where(byte => not byte.is_digit()) else return passed.size)
   is_stray = passed[..mark] is [.., '0'..='9']
@@ -105,14 +105,14 @@ fn month_first(edit cursor: Cursor, year: Int?) -> (Form, Parts)? {
 }
 
 // 1799323200.123, but only where a number is sure to be a time.
-fn seconds_since_1970(take cursor: Cursor) -> Reading? {
+fn seconds_since_1970(take cursor: Cursor) -> Parsed? {
   if not cursor.is_at(digits) { return none }
   before = cursor.passed()
   if not (before.is_empty() or before == "[".bytes or before.ends_with("audit(")) { return none }
   second = try cursor.number(10, 10)
   if cursor.is_at(letters) { return none }
   span = fraction(edit cursor).shifted(second * 1000)
-  Reading { face_value: :since_1970(span), end: cursor.at }
+  Parsed { face_value: :since_1970(span), end: cursor.at }
 }
 
 fn time_of_day(edit cursor: Cursor) -> ClockTime? {
