@@ -87,8 +87,7 @@ These hold as far as what README.md takes on trust does.
   no year that fits, the line is `undated`.
 - A line with a two-digit year, as in `07 Jan 27 12:00`, is `undated`.
 - A zone's abbreviation, other than UTC or GMT, has to be the local zone's, or the line is `undated`.
-  One that the tz database doesn't have, such as BRT, is only noticed before a year. Elsewhere it
-  passes for a word of the message.
+  One that the tz database doesn't have, such as BRT, is only noticed before a year.
 - A zone such as `Europe/Berlin` on a line goes by a copy of the tz database that's built in.
 - After a time in syslog's form, a name like `pm-db` is the host's, and leaves no doubt of the time.
   A year that follows a joined `Z` there is a part of the message.
