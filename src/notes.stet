@@ -119,6 +119,9 @@ fn Annotator.answer(self, pid: Pid, wall_spans: [Span]) -> Text {
 // `summaries` has one for each lifetime among the verdict's candidates.
 fn worded(pid: Pid, verdict: Verdict, summaries: [Text]) -> Text {
   claim every summary in summaries { result.contains(summary) }
+  claim if verdict.identity() is none and not summaries.is_empty() {
+    result.starts_with("{pid} {if summaries.size == 1 { "uncertain" } else { "ambiguous" }}")
+  }
 
   match summaries {
     [] => "{pid} unknown"
