@@ -195,11 +195,11 @@ pub fn Timeline.windows(self, wall_spans: [Span]) -> List<Window> {
     any wall_span in wall_spans { @view(wall_span).has_boot(window.boot) }
   }
 
-  claim every wall_span in wall_spans, stretch in @view(
-    wall_span
-  ).stretches, uptime: Int, offset: Int {
-    if stretch.shows(wall_span, uptime, offset) {
-      any window in result { window.boot == stretch.boot and window.uptime.has(uptime) }
+  claim every wall_span in wall_spans, stretch in @view(wall_span).stretches {
+    every uptime: Int, offset: Int {
+      if stretch.shows(wall_span, uptime, offset) {
+        any window in result { window.boot == stretch.boot and window.uptime.has(uptime) }
+      }
     }
   }
 

@@ -22,12 +22,12 @@ pub fn judge(boots: [Boot], timeline: Timeline, pid: Pid, wall_spans: [Span]) ->
   // An identity is only given if, whenever the clock may have shown one of those times, it was
   // being watched, it was in that lifetime's boot, and no other process can have had the number.
   claim if result.identity() is some(only) {
-    every wall_span in wall_spans, stretch in timeline.view(
-      wall_span
-    ).stretches, uptime: Int, offset: Int {
-      if stretch.shows(wall_span, uptime, offset) {
-        stretch.boot == only.boot
-          and boots[only.boot].lifetimes_of(pid)[only.index].alone.has(uptime)
+    every wall_span in wall_spans, stretch in timeline.view(wall_span).stretches {
+      every uptime: Int, offset: Int {
+        if stretch.shows(wall_span, uptime, offset) {
+          stretch.boot == only.boot
+            and boots[only.boot].lifetimes_of(pid)[only.index].alone.has(uptime)
+        }
       }
     }
   }
@@ -39,12 +39,12 @@ pub fn judge(boots: [Boot], timeline: Timeline, pid: Pid, wall_spans: [Span]) ->
   }
 
   // Every lifetime that may have had the number at such a time is a candidate.
-  claim every wall_span in wall_spans, stretch in timeline.view(
-    wall_span
-  ).stretches, uptime: Int, offset: Int {
-    every index, lifetime in boots[stretch.boot].lifetimes_of(pid) {
-      if stretch.shows(wall_span, uptime, offset) and lifetime.possible().has(uptime) {
-        result.candidates.has(Candidate { boot: stretch.boot, index })
+  claim every wall_span in wall_spans, stretch in timeline.view(wall_span).stretches {
+    every uptime: Int, offset: Int {
+      every index, lifetime in boots[stretch.boot].lifetimes_of(pid) {
+        if stretch.shows(wall_span, uptime, offset) and lifetime.possible().has(uptime) {
+          result.candidates.has(Candidate { boot: stretch.boot, index })
+        }
       }
     }
   }
