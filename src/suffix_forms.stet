@@ -36,7 +36,7 @@ pub fn place(edit cursor: Cursor, after: Str) -> Str? {
   start = cursor.at + after.size
   end = cursor.line.skip(start, place_bytes)
   name = try cursor.line[start..end].utf8()
-  if not places.has(name) { return none }
+  if not (name.has('/') and places.has(name)) { return none }  // Most words need no lookup.
   cursor.at = end
   name
 }
